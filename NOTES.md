@@ -1,0 +1,16 @@
+# Notes
+
+## Open questions about the spec
+- **What do budgets, supplier defaults and approval rules refer to?** Here each names a group category, and not a local code. So a hotel has one budget line for a category in a month, and one approval rule for a category.
+- **Which threshold is stricter?** Here spending of the threshold or more needs approval, so it's the lower one. A category with no rule needs no approval, so any rule is stricter than none.
+- **Which cases are clear?** All of a merge, unless its categories had different approvers. In a split, a code that has a part's name, and the budget and suppliers of a hotel whose codes all go to one part. README.md has the table.
+- **May the group controller overrule a hotel that doesn't answer?** Here only a hotel's own controllers answer, and an open question blocks activation. The group controller can still edit that hotel's books, or give it another controller.
+- **Should a change reach past months' budgets?** Here it repairs every month, so that no line is left on a retired category.
+
+## Rules that must always hold
+1. Every active local code maps to exactly one live group category.
+2. A merge or a split leaves each hotel's budget total for each month the same, to the cent.
+3. Where merged categories had different approval thresholds, the stricter one applies until a controller changes it. No merge or split lets spending escape an approval that it needed.
+4. A change takes effect in every hotel at once or in none, only once, and never while a question is unanswered.
+5. Nothing that a hotel enters while a change is being drafted is lost, or left on a retired category.
+6. A hotel's controller sees and changes only that hotel's books. Only a group controller proposes, cancels or activates a change.
