@@ -1,0 +1,34 @@
+// The group's shared list of expense categories.
+import error
+import json { Json }
+import sql { Row }
+import server/db { Tx }
+import server/http { Created }
+import server/verbs { Verbs }
+import ./access { GroupController }
+import ./names { Name }
+
+pub fn add_routes(edit router: http.Router<Text>) {
+  router.change("POST /categories", add_category)
+}
+
+// A category is proposed while the change that makes it is a draft, and retired once a change has
+// replaced it.
+pub type Status = proposed | live | retired
+pub Status is Json
+pub Status is Row
+
+pub data Category is Json, Row { id: Int, name: Text, status: Status }
+
+data NewCategory is Json { name: Name }
+
+fn add_category(group: GroupController, edit tx: Tx, new: NewCategory) -> Created<Category> {
+  Created(
+    tx.execute_one<Category>("""
+      insert into {access.categories_to_edit(group)} (name, name_key, status)
+      values ({new.name}, {names.key(new.name)}, 'live')
+      on conflict do nothing returning *
+      """)
+      else fail error.conflict("Another category has that name.", code: "name_taken")
+  )
+}

@@ -1,0 +1,17 @@
+// The text that people type.
+import unicode
+
+pub type Name = Text
+  where 1 <= it.char_count() <= 200 and is_tidy(it),
+    "must have 1 to 200 characters, on one line, with no space at either end"
+
+fn is_tidy(text: Str) -> Bool {
+  unicode.trim(text) == text and not text.char_list().any(char => char.is_unsafe_to_print())
+}
+
+// Two names are the same if they have the same key, which ignores case but not accents.
+pub fn key(name: Str) -> Text { unicode.name_key(name) }
+
+expect key("Manutenção") == key("MANUTENÇÃO") and key("Manutenção") != key("Manutencao")
+expect Name.of("Água e luz") is not none
+expect Name.of(each("", " ", "Água ", "a\nb")) is none
