@@ -1,34 +1,73 @@
 // Who is calling, and which rows they may reach. A statement takes each table from one of these
 // functions, so a handler can't forget whose the rows are.
 
+import json { Json }
 import keys
-import sql
+import sql { Row }
 import server/auth
-import server/http { Staff }
+import server/http { MaybeStaff, SignedIn, Staff }
 import server/tables
 
 // ## Callers
 
 // In order of rank, since the library knows a role by its number.
 pub type Role = hotel_controller | group_controller
+pub Role is Json
+pub Role is Row
 
 pub type GroupController = Staff<Text>
 
+// A migration adds this account, which is the first group controller.
 const admin_id: Str = "1"
 
-// The first group controller's token is a setting.
+data TokenOwner is Row { id: Int, role: Role }
+
+// The admin's token is a setting. Every other is stored, as its hash.
 pub fn sign_in(request: http.SignInRequest, admin_token: keys.Key) -> auth.SignIn<Text> {
   proof = auth.verify_key("ADMIN_TOKEN", request.bearer(), admin_token) catch e {
     return auth.key_unavailable(e)
   }
 
-  auth.by_proof_lookup(proof, _ => :found(copy admin_id, Int(Role.group_controller)))
+  if proof is not none {
+    return auth.by_proof_lookup(proof, _ => :found(copy admin_id, Int(Role.group_controller)))
+  }
+
+  auth.by_hash(request.bearer(), hash => {
+    owner = Accounts.whole().find_by_token<TokenOwner>("token_hash", hash) else return :unknown
+    :found("{owner.id}", Int(owner.role))
+  })
 }
 
 // ## The group's tables
 
+pub type Accounts {}
+
+Accounts is tables.OfMember {
+  name = "account"
+  member_column = "id"
+}
+
+pub fn accounts(group: GroupController) -> sql.Writable<Accounts, sql.Everyone> {
+  Accounts.whole().for_staff(group)
+}
+
+pub type Hotels {}
+Hotels is tables.Shared { name = "hotel" }
+
+pub fn all_hotels(_: GroupController) -> sql.Writable<Hotels, sql.Everyone> { Hotels.rows() }
+
+// A group controller sees every hotel, and a hotel's controller only their own.
+pub fn visible_hotels(user: MaybeStaff<Text>) -> sql.Rows<Hotels> {
+  if user.staff is not none { return Hotels.rows().read_only() }
+  own_account = Accounts.readable(user.caller.owner())
+  Hotels.rows().where("id in (select account.hotel_id from {own_account})").read_only()
+}
+
 pub type Categories {}
 Categories is tables.Shared { name = "category" }
+
+// Everyone who is signed in may read these.
+pub fn categories() -> sql.Rows<Categories> { Categories.rows().read_only() }
 
 pub fn categories_to_edit(_: GroupController) -> sql.Writable<Categories, sql.Everyone> {
   Categories.rows()

@@ -2,13 +2,15 @@
 import error
 import json { Json }
 import sql { Row }
-import server/db { Tx }
-import server/http { Created }
+import server/db { Page, Tx }
+import server/http { Created, SignedIn }
 import server/verbs { Verbs }
 import ./access { GroupController }
 import ./names { Name }
+import ./paging { Paging }
 
 pub fn add_routes(edit router: http.Router<Text>) {
+  router.read("GET /categories", list_categories)
   router.change("POST /categories", add_category)
 }
 
@@ -19,6 +21,12 @@ pub Status is Json
 pub Status is Row
 
 pub data Category is Json, Row { id: Int, name: Text, status: Status }
+
+data Filter is http.Query { status: Status = :live }
+
+fn list_categories(_: SignedIn<Text>, filter: Filter, paging: Paging) -> Page<Category> {
+  db.page<Category>(access.categories().where("status = {filter.status}"), "id", paging.page())
+}
 
 data NewCategory is Json { name: Name }
 

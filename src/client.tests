@@ -13,3 +13,14 @@ pub fn group() -> TestClient { with_token("group", admin_token) }
 pub fn named(name: Str) -> Text { json.object().put("name", name).finish() }
 
 pub fn refusal(reply: Reply) -> Text { "{reply.status()} {reply.text_at("code")}" }
+
+// A hotel, as its own controller reaches it.
+pub data Desk { id: Int, account_id: Int, client: TestClient }
+
+pub fn open_hotel(name: Str) -> Desk {
+  id = group().post("/hotels", named(name)).int_at("id")
+  account = json.object().put("name", name).put("role", "hotel_controller").put("hotel_id", id)
+  account_id = group().post("/accounts", account.finish()).int_at("id")
+  token = group().post("/accounts/{account_id}/token", "").text_at("token")
+  Desk { id, account_id, client: with_token(name, token) }
+}

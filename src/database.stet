@@ -21,5 +21,23 @@ pub Migrations is db.Schema {
         create unique index category_name on category (name_key, status) where status <> 'retired'
         """,
     ),
+    db.step(
+      "create_hotel_and_account",
+      """
+        create table hotel (
+          id bigserial primary key,
+          name text not null,
+          name_key text not null unique);
+        create table account (
+          id bigserial primary key,
+          name text not null,
+          name_key text not null unique,
+          role text not null check (role in ('hotel_controller', 'group_controller')),
+          hotel_id bigint references hotel,
+          token_hash bytea unique,
+          check ((role = 'hotel_controller') = (hotel_id is not null)));
+        insert into account (name, name_key, role) values ('admin', 'admin', 'group_controller')
+        """,
+    ),
   ]
 }

@@ -9,14 +9,18 @@ import server/config
 import server/db { Db }
 import server/http
 import ./access { Role }
+import ./accounts
 import ./categories
 import ./database
+import ./hotels
 
 fn add_routes(edit router: http.Router<Text>) {
   // Every write is safe to send again: it either sets a value, or is refused the second time.
   router.ignore_idempotency_keys()
 
   categories.add_routes(edit router)
+  accounts.add_routes(edit router)
+  hotels.add_routes(edit router)
   router.health("/healthz", () => true)
 }
 

@@ -3,7 +3,7 @@ import keys { FakeKeys }
 import server/db { Schema }
 import server/scenarios { anonymous }
 import server/test_db
-import ./client { admin_token, group, named, refusal }
+import ./client { admin_token, group, named, open_hotel, refusal }
 
 with scenarios
 
@@ -21,5 +21,44 @@ test "no two live categories have the same name" {
     expect group().post("/categories", named("Manutenção")).text_at("status") == "live"
     expect refusal(group().post("/categories", named("MANUTENÇÃO"))) == "409 name_taken"
     expect group().post("/categories", named(" ")).status() == 400
+    expect open_hotel("Faro").client.get("/categories").int_at("items.size") == 1
+  })
+}
+
+test "a hotel's controller sees only their hotel, and can't run the group" {
+  with_server(() => {
+    (_, porto) = (open_hotel("Faro"), open_hotel("Porto"))
+    expect group().get("/hotels").int_at("items.size") == 2
+    expect porto.client.get("/hotels").json_at("items") == `[{"id":2,"name":"Porto"}]`
+    expect porto.client.get("/accounts").status() == 403
+    for path in ["/hotels", "/categories", "/accounts", "/accounts/1/token"] {
+      expect porto.client.post(path, named("Braga")).status() == 403
+    }
+  })
+}
+
+test "an account has a hotel only if it's that hotel's controller" {
+  with_server(() => {
+    _ = open_hotel("Faro")
+    for (body, status) in [
+      (`{"name":"Ana","role":"hotel_controller"}`, 400),
+      (`{"name":"Ana","role":"group_controller","hotel_id":1}`, 400),
+      (`{"name":"Ana","role":"hotel_controller","hotel_id":9}`, 422),
+      (`{"name":"Ana","role":"group_controller"}`, 201),
+      (`{"name":"ANA","role":"group_controller"}`, 409),
+    ] {
+      expect group().post("/accounts", body).status() == status
+    }
+  })
+}
+
+test "a token stops working once it's replaced or revoked" {
+  with_server(() => {
+    (faro, porto) = (open_hotel("Faro"), open_hotel("Porto"))
+    expect group().post("/accounts/{faro.account_id}/token", "").status() == 201
+    expect faro.client.get("/hotels").status() == 401
+    expect porto.client.get("/hotels").status() == 200
+    expect group().delete("/accounts/{porto.account_id}/token").status() == 204
+    expect porto.client.get("/hotels").status() == 401
   })
 }

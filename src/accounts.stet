@@ -1,0 +1,58 @@
+// Group controllers add accounts, and hand out their tokens.
+import error
+import json { Json }
+import sql { Row }
+import server/auth
+import server/db { Page, Tx }
+import server/http { Created }
+import server/verbs { Verbs }
+import ./access { GroupController, Role }
+import ./hotels { Hotel }
+import ./names { Name }
+import ./paging { Paging }
+
+pub fn add_routes(edit router: http.Router<Text>) {
+  router.read("GET /accounts", list_accounts)
+  router.change("POST /accounts", add_account)
+  router.change("POST /accounts/:id/token", replace_token)
+  router.change("DELETE /accounts/:id/token", revoke_token)
+}
+
+data Account is Json, Row { id: Int, name: Text, role: Role, hotel_id: Int? }
+
+fn list_accounts(group: GroupController, paging: Paging) -> Page<Account> {
+  db.page<Account>(access.accounts(group), "id", paging.page())
+}
+
+data NewAccount is Json { name: Name, role: Role, hotel_id: Int? }
+
+fn add_account(group: GroupController, edit tx: Tx, new: NewAccount) -> Created<Account> {
+  error.check(
+    (new.role == :hotel_controller) == (new.hotel_id is not none),
+    "A hotel controller needs a hotel_id, and a group controller can't have one.",
+  )
+
+  if new.hotel_id is some(id) and tx.find<Hotel>(access.all_hotels(group), id) is none {
+    fail error.new(422, "There's no such hotel.", code: "unknown_hotel")
+  }
+
+  Created(
+    tx.execute_one<Account>("""
+      insert into {access.accounts(group)} (name, name_key, role, hotel_id)
+      values ({new.name}, {names.key(new.name)}, {new.role}, {new.hotel_id})
+      on conflict do nothing returning *
+      """)
+      else fail error.conflict("Another account has that name.", code: "name_taken")
+  )
+}
+
+// The account's last token stops working.
+fn replace_token(group: GroupController, edit tx: Tx, id: Int) -> http.Response {
+  token = auth.new_token()
+  tx.must_change("update {access.accounts(group)} set token_hash = {token.hash} where id = {id}")
+  http.json_with_token(201, "token", token)
+}
+
+fn revoke_token(group: GroupController, edit tx: Tx, id: Int) {
+  tx.must_change("update {access.accounts(group)} set token_hash = null where id = {id}")
+}

@@ -1,0 +1,34 @@
+// The group's hotels.
+import error
+import json { Json }
+import sql { Row }
+import server/db { Page, Tx }
+import server/http { Created, MaybeStaff }
+import server/verbs { Verbs }
+import ./access { GroupController }
+import ./names { Name }
+import ./paging { Paging }
+
+pub fn add_routes(edit router: http.Router<Text>) {
+  router.read("GET /hotels", list_hotels)
+  router.change("POST /hotels", add_hotel)
+}
+
+pub data Hotel is Json, Row { id: Int, name: Text }
+
+fn list_hotels(user: MaybeStaff<Text>, paging: Paging) -> Page<Hotel> {
+  db.page<Hotel>(access.visible_hotels(user), "id", paging.page())
+}
+
+data NewHotel is Json { name: Name }
+
+fn add_hotel(group: GroupController, edit tx: Tx, new: NewHotel) -> Created<Hotel> {
+  Created(
+    tx.execute_one<Hotel>("""
+      insert into {access.all_hotels(group)} (name, name_key)
+      values ({new.name}, {names.key(new.name)})
+      on conflict do nothing returning *
+      """)
+      else fail error.conflict("Another hotel has that name.", code: "name_taken")
+  )
+}
