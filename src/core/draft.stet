@@ -1,0 +1,189 @@
+// What a merge or a split does to one hotel's books, and what it has to ask first.
+//
+// A draft is worked out afresh from the books and the answers each time that it's needed. So it
+// can't fall behind a hotel that goes on editing its books.
+import json { Json }
+import sql { Row }
+import time { YearMonth }
+import ../names
+import ./approval { Rule }
+import ./budget { Euros, Line, Share }
+
+pub data Category is Json, Row { id: Int, name: Text }
+
+// A merge has several sources and one target, and a split has one source and several targets.
+pub data Plan { sources: List<Category>, targets: List<Category> } where not targets.is_empty()
+
+pub fn Plan.has_target(self, id: Int) -> Bool { @targets.any(target => target.id == id) }
+
+// An active local code or a supplier's default. The key is the code or the supplier's number.
+pub data Mapping is Row { key: Text, name: Text, category_id: Int }
+
+// The part of one hotel's books that's in a plan's sources.
+pub data Books {
+  codes: List<Mapping> = [],
+  suppliers: List<Mapping> = [],
+  budget: List<Line> = [],
+  rules: List<Rule> = [],
+}
+
+// What the hotel's controller has said so far. One that no longer fits the books is ignored.
+pub data Answers {
+  codes: Map<Text, Int> = Map(),
+  suppliers: Map<Text, Int> = Map(),
+  shares: List<Share> = [],
+  approver: Text? = none,
+}
+
+// How a case was settled.
+pub type Basis =
+  | unanswered
+  | answered
+  | merged
+  | same_name
+  | follows_codes
+  | nothing_to_decide
+  | same_approver
+
+// In these three, `to` and `after` are none while the case is unanswered.
+pub data Move { key: Text, name: Text, from: Int, to: Int?, basis: Basis }
+pub data BudgetDraft { before: List<Line>, after: List<Line>?, basis: Basis }
+
+// The threshold is shown even while the approver is unknown, since no answer can change it.
+pub data ApprovalDraft { before: List<Rule>, threshold: Euros?, after: List<Rule>?, basis: Basis }
+
+pub data Draft {
+  codes: List<Move>,
+  suppliers: List<Move>,
+  budget: BudgetDraft,
+  approval: ApprovalDraft,
+}
+
+pub Draft is Json { writes_null = true }
+
+pub fn prepare(plan: Plan, books: Books, answers: Answers) -> Draft {
+  codes = books.codes.map(code => {
+    place(plan, code, answers.codes.get(code.key), namesake(plan, code), :same_name)
+  })
+
+  home = common_target(codes)
+  suppliers = books.suppliers.map(supplier => {
+    place(plan, supplier, answers.suppliers.get(supplier.key), home, :follows_codes)
+  })
+
+  Draft {
+    codes,
+    suppliers,
+    budget: draft_budget(plan, books.budget, answers.shares, home),
+    approval: draft_approval(plan, books.rules, answers.approver),
+  }
+}
+
+// An answer comes before what the service would infer.
+fn place(plan: Plan, mapping: Mapping, answer: Int?, inferred: Int?, inferred_by: Basis) -> Move {
+  open = Move {
+    key: mapping.key,
+    name: mapping.name,
+    from: mapping.category_id,
+    to: none,
+    basis: :unanswered,
+  }
+
+  if plan.targets is [only] { return Move { ..open, to: only.id, basis: :merged } }
+  if answer is some(id) and plan.has_target(id) { return Move { ..open, to: id, basis: :answered } }
+  if inferred is some(id) { return Move { ..open, to: id, basis: inferred_by } }
+  open
+}
+
+// Returns the target that has the code's name. If the old category had that name too, the code may
+// cover all of it, so the name says nothing.
+fn namesake(plan: Plan, code: Mapping) -> Int? {
+  key = names.key(code.name)
+  if plan.sources.any(source => names.key(source.name) == key) { return none }
+  plan.targets.first_where(target => names.key(target.name) == key)?.id
+}
+
+// Returns the target that all of the codes go to, if there are some and they agree.
+fn common_target(codes: [Move]) -> Int? {
+  first = try codes.first()
+  if codes.all(code => code.to == first.to) { first.to } else { none }
+}
+
+fn draft_budget(plan: Plan, lines: [Line], answer: [Share], home: Int?) -> BudgetDraft {
+  (shares, basis) = choose_shares(plan, lines, answer, home)
+    else return BudgetDraft { before: lines, after: none, basis: :unanswered }
+  BudgetDraft { before: lines, after: budget.reallocate(lines, shares), basis }
+}
+
+fn choose_shares(plan: Plan, lines: [Line], answer: [Share], home: Int?) -> (List<Share>, Basis)? {
+  evenly = plan.targets.map(target => Share { category_id: target.id, weight: 1 })
+  if plan.targets.size == 1 { return (evenly, :merged) }
+  if not answer.is_empty() and answer.all(share => plan.has_target(share.category_id)) {
+    return (answer, :answered)
+  }
+
+  if home is some(category_id) { return ([Share { category_id, weight: 1 }], :follows_codes) }
+  if lines.all(line => line.amount == 0) { return (evenly, :nothing_to_decide) }
+  none
+}
+
+fn draft_approval(plan: Plan, rules: [Rule], answer: Text?) -> ApprovalDraft {
+  open = ApprovalDraft {
+    before: rules,
+    threshold: approval.strictest_threshold(rules),
+    after: none,
+    basis: :unanswered,
+  }
+
+  if rules.is_empty() {
+    return ApprovalDraft { ..open, after: some([]), basis: :nothing_to_decide }
+  }
+
+  (approver, basis) = choose_approver(rules, answer) else return open
+  target_ids = plan.targets.map(target => target.id)
+  ApprovalDraft { ..open, after: approval.carry_over(rules, target_ids, approver), basis }
+}
+
+// An answer lapses once the rules no longer name that person, who may have left.
+fn choose_approver(rules: [Rule], answer: Text?) -> (Text, Basis)? {
+  if approval.sole_approver(rules) is some(name) { return (name, :same_approver) }
+  if answer is some(name) and approval.is_approver(rules, name) { return (name, :answered) }
+  none
+}
+
+// ## Questions
+
+pub type Topic = code | supplier | budget | approver
+
+// The key is that of the code or the supplier that it's about.
+pub data Question is Json { about: Topic, key: Text? = none }
+
+pub fn Draft.questions(self) -> List<Question> {
+  var questions = unplaced(@codes, :code) + unplaced(@suppliers, :supplier)
+  if @budget.after is none { questions.push(Question { about: :budget }) }
+  if @approval.after is none { questions.push(Question { about: :approver }) }
+  questions
+}
+
+fn unplaced(moves: [Move], about: Topic) -> List<Question> {
+  moves.filter(move => move.to is none).map(move => Question { about, key: move.key })
+}
+
+// Returns the books as the change leaves them, or none while there are questions.
+pub fn Draft.repaired(self) -> Books? {
+  Books {
+    codes: try moved(@codes),
+    suppliers: try moved(@suppliers),
+    budget: try @budget.after,
+    rules: try @approval.after,
+  }
+}
+
+fn moved(moves: [Move]) -> List<Mapping>? {
+  var mappings = List<Mapping>()
+  for move in moves {
+    mappings.push(Mapping { key: move.key, name: move.name, category_id: try move.to })
+  }
+
+  mappings
+}

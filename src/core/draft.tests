@@ -1,0 +1,97 @@
+const merge = Plan {
+  sources: [Category { id: 1, name: "Luz" }, Category { id: 2, name: "Gás" }],
+  targets: [Category { id: 7, name: "Energia" }],
+}
+
+const split = Plan {
+  sources: [Category { id: 1, name: "Energia" }],
+  targets: [Category { id: 7, name: "Energia" }, Category { id: 8, name: "Água" }],
+}
+
+fn mapping(key: Str, name: Str, category_id: Int = 1) -> Mapping {
+  Mapping { key, name, category_id }
+}
+
+fn line(category_id: Int, amount: Euros) -> Line {
+  Line { month: YearMonth { year: 2027, month: 3 }, category_id, amount }
+}
+
+fn rule(category_id: Int, threshold: Euros, approver: Str) -> Rule {
+  Rule { category_id, threshold, approver }
+}
+
+fn topics(draft: Draft) -> List<Topic> { draft.questions().map(question => question.about) }
+
+test "a merge with one approver needs no answers" {
+  books = Books {
+    codes: [mapping("a", "Luz", 1), mapping("b", "Gás", 2)],
+    suppliers: [mapping("s", "Galp", 2)],
+    budget: [line(1, 10.5), line(2, 0.51)],
+    rules: [rule(1, 500, "Ana"), rule(2, 200, "Ana")],
+  }
+
+  expect prepare(merge, books, Answers {}).repaired() == Books {
+    codes: [mapping("a", "Luz", 7), mapping("b", "Gás", 7)],
+    suppliers: [mapping("s", "Galp", 7)],
+    budget: [line(7, 11.01)],
+    rules: [rule(7, 200, "Ana")],
+  }
+}
+
+test "a merge asks which approver stays, and the answer doesn't bring their threshold" {
+  books = Books { rules: [rule(1, 500, "Ana"), rule(2, 200, "Rui")] }
+  asked = prepare(merge, books, Answers { approver: each(none, some("Someone who left")) })
+  expect topics(asked) == [:approver] and asked.approval.threshold == some(200)
+  expect prepare(merge, books, Answers { approver: "Ana" }).repaired()
+    == Books { rules: [rule(7, 200, "Ana")] }
+}
+
+test "a hotel with nothing in the categories is asked nothing" {
+  expect prepare(each(merge, split), Books {}, Answers {}).repaired() == Books {}
+}
+
+test "a split settles a code by its name, unless the old category had that name too" {
+  books = Books { codes: [mapping("a", "ÁGUA"), mapping("b", "Energia"), mapping("c", "Outros")] }
+  expect prepare(split, books, Answers {}).codes.map(code => code.to) == [8, none, none]
+}
+
+test "the budget and the suppliers follow the codes only if those all go one way" {
+  books = Books {
+    codes: [mapping("a", "Água"), mapping("b", "Outros")],
+    suppliers: [mapping("s", "EPAL")],
+    budget: [line(1, 90)],
+  }
+
+  expect topics(prepare(split, books, Answers {})) == [:code, :supplier, :budget]
+  apart = Answers { codes: Map.of_pairs([("b", 7)]) }
+  expect topics(prepare(split, books, apart)) == [:supplier, :budget]
+  expect topics(prepare(split, Books { ..books, codes: [] }, apart)) == [:supplier, :budget]
+
+  together = prepare(split, books, Answers { codes: Map.of_pairs([("b", 8)]) })
+  expect together.suppliers[0].to == 8 and together.budget.after == some([line(8, 90)])
+}
+
+test "an answer overrules what was inferred" {
+  books = Books {
+    codes: [mapping("a", "Água")],
+    suppliers: [mapping("s", "EPAL")],
+    budget: [line(1, 90)],
+  }
+
+  answers = Answers {
+    codes: Map.of_pairs([("a", 7)]),
+    suppliers: Map.of_pairs([("s", 8)]),
+    shares: [Share { category_id: 7, weight: 1 }, Share { category_id: 8, weight: 2 }],
+  }
+
+  expect prepare(split, books, answers).repaired() == Books {
+    codes: [mapping("a", "Água", 7)],
+    suppliers: [mapping("s", "EPAL", 8)],
+    budget: [line(7, 30), line(8, 60)],
+  }
+}
+
+test "a split doesn't ask how to share a budget of zero" {
+  expect prepare(split, Books { budget: [line(1, 0)] }, Answers {}).budget.after
+    == some([line(7, 0), line(8, 0)])
+}
