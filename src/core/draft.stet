@@ -61,7 +61,54 @@ pub data Draft {
 
 pub Draft is Json { writes_null = true }
 
+// Each mapping is still there, once, and is now in one of the plan's targets.
+spec fn is_remapped(plan: Plan, before: [Mapping], after: [Mapping]) -> Bool {
+  after.size == before.size and every at in 0..before.size {
+    after[at].key == before[at].key
+      and any target in plan.targets { target.id == after[at].category_id }
+  }
+}
+
 pub fn prepare(plan: Plan, books: Books, answers: Answers) -> Draft {
+  claim if result.repaired() is some(after) {
+    is_remapped(plan, books.codes, after.codes)
+      and is_remapped(plan, books.suppliers, after.suppliers)
+  }
+
+  // No month's total changes, and none of it stays behind.
+  claim if result.repaired() is some(after) {
+    every month: YearMonth {
+      budget.cents_in(after.budget, month) == budget.cents_in(books.budget, month)
+    }
+  }
+
+  claim if result.repaired() is some(after) {
+    every line in after.budget { plan.has_target(line.category_id) }
+  }
+
+  // Each new threshold is the lowest of the old ones, whatever the answers were.
+  claim if result.repaired() is some(after) {
+    every new in after.rules {
+      books.rules.any(rule => rule.threshold == new.threshold)
+        and books.rules.all(rule => new.threshold <= rule.threshold)
+    }
+  }
+
+  // No category escapes approval, and nobody becomes an approver who wasn't one.
+  claim if result.repaired() is some(after) and not books.rules.is_empty() {
+    every target in plan.targets { after.rules.any(rule => rule.category_id == target.id) }
+  }
+
+  claim if result.repaired() is some(after) {
+    every new in after.rules { books.rules.any(rule => rule.approver == new.approver) }
+  }
+
+  // A merge asks nothing unless the approvers differ.
+  claim if plan.targets.size == 1
+      and books.rules.all(rule => rule.approver == books.rules[0].approver) {
+    result.repaired() is not none
+  }
+
   codes = books.codes.map(code => {
     place(plan, code, answers.codes.get(code.key), namesake(plan, code), :same_name)
   })
@@ -171,6 +218,8 @@ fn unplaced(moves: [Move], about: Topic) -> List<Question> {
 
 // Returns the books as the change leaves them, or none while there are questions.
 pub fn Draft.repaired(self) -> Books? {
+  claim (result is not none) == @questions().is_empty()
+
   Books {
     codes: try moved(@codes),
     suppliers: try moved(@suppliers),
