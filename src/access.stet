@@ -1,12 +1,15 @@
 // Who is calling, and which rows they may reach. A statement takes each table from one of these
 // functions, so a handler can't forget whose the rows are.
 
+import error
 import json { Json }
 import keys
 import sql { Row }
 import server/auth
+import server/db { Tx }
 import server/http { MaybeStaff, SignedIn, Staff }
 import server/tables
+import server/verbs
 
 // ## Callers
 
@@ -36,6 +39,21 @@ pub fn sign_in(request: http.SignInRequest, admin_token: keys.Key) -> auth.SignI
     owner = Accounts.whole().find_by_token<TokenOwner>("token_hash", hash) else return :unknown
     :found("{owner.id}", Int(owner.role))
   })
+}
+
+// A caller who may read and edit this hotel's books: one of its controllers, or the group's.
+pub check AtHotel { pub id: Int }
+
+data HotelPath { hotel_id: Int }
+
+pub AtHotel is verbs.Caller<Text> {
+  checks = ["hotel"]
+
+  // Another hotel gets 404, as if it didn't exist.
+  fn admit(take by: MaybeStaff<Text>, given: HotelPath, edit tx: Tx) -> AtHotel {
+    found = tx.one<Int>("select id from {visible_hotels(by)} where id = {given.hotel_id}")
+    AtHotel { id: error.found(found) }
+  }
 }
 
 // ## The group's tables
@@ -71,4 +89,17 @@ pub fn categories() -> sql.Rows<Categories> { Categories.rows().read_only() }
 
 pub fn categories_to_edit(_: GroupController) -> sql.Writable<Categories, sql.Everyone> {
   Categories.rows()
+}
+
+// ## One hotel's tables
+
+pub type Codes {}
+
+Codes is tables.Shared {
+  name = "local_code"
+  fixed = ["hotel_id"]
+}
+
+pub fn codes(hotel: AtHotel) -> sql.Writable<Codes, sql.Everyone> {
+  Codes.rows().restrict_to("hotel_id = {hotel.id}")
 }

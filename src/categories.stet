@@ -40,3 +40,14 @@ fn add_category(group: GroupController, edit tx: Tx, new: NewCategory) -> Create
       else fail error.conflict("Another category has that name.", code: "name_taken")
   )
 }
+
+pub fn status_of(edit tx: Tx, id: Int) -> Status? {
+  tx.one<Status>("select status from {access.categories()} where id = {id}")
+}
+
+// The database would refuse the row too, but without a reason that a client could act on.
+pub fn check_live(edit tx: Tx, id: Int) {
+  if status_of(edit tx, id) != :live {
+    fail error.new(422, "There's no live category {id}.", code: "category_not_live")
+  }
+}

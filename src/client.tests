@@ -24,3 +24,17 @@ pub fn open_hotel(name: Str) -> Desk {
   token = group().post("/accounts/{account_id}/token", "").text_at("token")
   Desk { id, account_id, client: with_token(name, token) }
 }
+
+pub fn add_category(name: Str) -> Int { group().post("/categories", named(name)).int_at("id") }
+
+pub fn Desk.get(self, path: Str) -> Reply { @client.get("/hotels/{@id}{path}") }
+pub fn Desk.put(self, path: Str, body: Str) -> Reply { @client.put("/hotels/{@id}{path}", body) }
+pub fn Desk.delete(self, path: Str) -> Reply { @client.delete("/hotels/{@id}{path}") }
+
+pub fn mapped(name: Str, category_id: Int) -> Text {
+  json.object().put("name", name).put("category_id", category_id).finish()
+}
+
+pub fn Desk.set_code(self, code: Str, name: Str, category_id: Int) {
+  expect @put("/codes/{code}", mapped(name, category_id)).status() == 204
+}

@@ -39,5 +39,23 @@ pub Migrations is db.Schema {
         insert into account (name, name_key, role) values ('admin', 'admin', 'group_controller')
         """,
     ),
+    // Keys to live_id are checked at the commit, so an activation may write in any order.
+    db.step(
+      "create_local_code",
+      """
+        create table local_code (
+          hotel_id bigint not null references hotel,
+          code text not null,
+          name text not null,
+          category_id bigint not null references category,
+          is_active boolean not null,
+          live_category_id bigint
+            generated always as (case when is_active then category_id end) stored
+            references category (live_id) deferrable initially deferred,
+          primary key (hotel_id, code));
+        create index on local_code (category_id, hotel_id);
+        create index on local_code (live_category_id)
+        """,
+    ),
   ]
 }

@@ -11,6 +11,7 @@ import server/http
 import ./access { Role }
 import ./accounts
 import ./categories
+import ./codes
 import ./database
 import ./hotels
 
@@ -21,6 +22,7 @@ fn add_routes(edit router: http.Router<Text>) {
   categories.add_routes(edit router)
   accounts.add_routes(edit router)
   hotels.add_routes(edit router)
+  codes.add_routes(edit router)
   router.health("/healthz", () => true)
 }
 

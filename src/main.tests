@@ -3,7 +3,7 @@ import keys { FakeKeys }
 import server/db { Schema }
 import server/scenarios { anonymous }
 import server/test_db
-import ./client { admin_token, group, named, open_hotel, refusal }
+import ./client { Desk, add_category, admin_token, group, mapped, named, open_hotel, refusal }
 
 with scenarios
 
@@ -60,5 +60,33 @@ test "a token stops working once it's replaced or revoked" {
     expect porto.client.get("/hotels").status() == 200
     expect group().delete("/accounts/{porto.account_id}/token").status() == 204
     expect porto.client.get("/hotels").status() == 401
+  })
+}
+
+// ## A hotel's books
+
+test "a local code maps to one category, and setting it again replaces that" {
+  with_server(() => {
+    (faro, power, gas) = (open_hotel("Faro"), add_category("Luz"), add_category("Gás"))
+    faro.set_code("62%2F41", "Luz", power)
+    faro.set_code("62%2F41", "Gás", gas)
+    expect faro.get("/codes").json_at("items")
+      == `[{"code":"62/41","name":"Gás","category_id":2,"is_active":true}]`
+    expect refusal(faro.put("/codes/6242", mapped("Água", 99))) == "422 category_not_live"
+    expect faro.put("/codes/%20", mapped("Água", gas)).status() == 400
+  })
+}
+
+test "a hotel's codes are open to its controller and the group's, and to no other hotel's" {
+  with_server(() => {
+    (faro, porto, power) = (open_hotel("Faro"), open_hotel("Porto"), add_category("Luz"))
+    Desk { ..copy faro, client: group() }.set_code("6241", "Luz", power)
+    expect faro.get("/codes").int_at("items.size") == 1
+    expect porto.get("/codes").int_at("items.size") == 0
+
+    intruder = Desk { ..copy faro, client: porto.client }
+    expect intruder.get("/codes").status() == 404
+    expect intruder.put("/codes/6241", mapped("Luz", power)).status() == 404
+    expect group().get("/hotels/99/codes").status() == 404
   })
 }

@@ -1,9 +1,21 @@
 // The text that people type.
+import error
 import unicode
 
 pub type Name = Text
   where 1 <= it.char_count() <= 200 and is_tidy(it),
     "must have 1 to 200 characters, on one line, with no space at either end"
+
+// A local code or a supplier's number, which is compared exactly as it's written.
+pub type Identifier = Text where 1 <= it.char_count() <= 60 and is_tidy(it)
+
+pub fn identifier(field: Str, text: Str) -> Identifier {
+  error.check_field(
+    field,
+    Identifier.of(text),
+    "must have 1 to 60 characters, on one line, with no space at either end",
+  )
+}
 
 fn is_tidy(text: Str) -> Bool {
   unicode.trim(text) == text and not text.char_list().any(char => char.is_unsafe_to_print())
