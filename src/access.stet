@@ -103,3 +103,14 @@ Codes is tables.Shared {
 pub fn codes(hotel: AtHotel) -> sql.Writable<Codes, sql.Everyone> {
   Codes.rows().restrict_to("hotel_id = {hotel.id}")
 }
+
+pub type BudgetLines {}
+
+BudgetLines is tables.Shared {
+  name = "budget_line"
+  fixed = ["hotel_id"]
+}
+
+pub fn budget_lines(hotel: AtHotel) -> sql.Writable<BudgetLines, sql.Everyone> {
+  BudgetLines.rows().restrict_to("hotel_id = {hotel.id}")
+}

@@ -38,3 +38,7 @@ pub fn mapped(name: Str, category_id: Int) -> Text {
 pub fn Desk.set_code(self, code: Str, name: Str, category_id: Int) {
   expect @put("/codes/{code}", mapped(name, category_id)).status() == 204
 }
+
+pub fn Desk.set_budget(self, month: Str, category_id: Int, amount: Str) {
+  expect @put("/budget/{month}/{category_id}", "\{\"amount\":{amount}}").status() == 204
+}

@@ -57,5 +57,17 @@ pub Migrations is db.Schema {
         create index on local_code (live_category_id)
         """,
     ),
+    db.step(
+      "create_budget_line",
+      """
+        create table budget_line (
+          hotel_id bigint not null references hotel,
+          month text not null,
+          category_id bigint not null references category (live_id) deferrable initially deferred,
+          amount numeric(18, 2) not null check (amount >= 0),
+          primary key (hotel_id, month, category_id));
+        create index on budget_line (category_id, hotel_id)
+        """,
+    ),
   ]
 }

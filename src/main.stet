@@ -10,6 +10,7 @@ import server/db { Db }
 import server/http
 import ./access { Role }
 import ./accounts
+import ./budgets
 import ./categories
 import ./codes
 import ./database
@@ -23,6 +24,7 @@ fn add_routes(edit router: http.Router<Text>) {
   accounts.add_routes(edit router)
   hotels.add_routes(edit router)
   codes.add_routes(edit router)
+  budgets.add_routes(edit router)
   router.health("/healthz", () => true)
 }
 

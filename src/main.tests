@@ -90,3 +90,32 @@ test "a hotel's codes are open to its controller and the group's, and to no othe
     expect group().get("/hotels/99/codes").status() == 404
   })
 }
+
+test "a month's budget is the sum of its lines" {
+  with_server(() => {
+    (faro, power, gas) = (open_hotel("Faro"), add_category("Luz"), add_category("Gás"))
+    faro.set_budget("2027-03", power, "5")
+    faro.set_budget("2027-03", power, "0.10")
+    faro.set_budget("2027-03", gas, "0.20")
+    faro.set_budget("2027-04", gas, "1000000000")
+    expect faro.get("/budget").json_at("items")
+      == `[{"month":"2027-03","total":0.30},{"month":"2027-04","total":1000000000.00}]`
+
+    expect faro.delete("/budget/2027-03/{gas}").status() == 204
+    expect faro.delete("/budget/2027-03/{gas}").status() == 404
+    expect faro.get("/budget/2027-03").body
+      == `{"total":0.10,"lines":[{"month":"2027-03","category_id":1,"amount":0.10}]}`
+  })
+}
+
+test "a budget line is whole cents, in a real month and a live category" {
+  with_server(() => {
+    (faro, power) = (open_hotel("Faro"), add_category("Luz"))
+    for body in [`{"amount":-0.01}`, `{"amount":0.001}`, `{"amount":1000000000.01}`, `{}`] {
+      expect faro.put("/budget/2027-03/{power}", body).status() == 400
+    }
+
+    expect faro.put("/budget/2027-13/{power}", `{"amount":1}`).status() == 404
+    expect refusal(faro.put("/budget/2027-03/99", `{"amount":1}`)) == "422 category_not_live"
+  })
+}

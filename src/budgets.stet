@@ -1,0 +1,54 @@
+// Each hotel's budget, which has a line for a category in a month.
+import json { Json }
+import sql { Row }
+import time { YearMonth }
+import server/db { Page, Tx }
+import server/http
+import server/verbs { Verbs }
+import ./access { AtHotel }
+import ./categories
+import ./core/budget { Amount, Euros, Line }
+import ./paging { Paging }
+
+pub fn add_routes(edit router: http.Router<Text>) {
+  router.query("GET /hotels/:hotel_id/budget", list_months)
+  router.query("GET /hotels/:hotel_id/budget/:month", show_month)
+  router.change("PUT /hotels/:hotel_id/budget/:month/:category_id", set_line)
+  router.change("DELETE /hotels/:hotel_id/budget/:month/:category_id", delete_line)
+}
+
+pub data MonthTotal is Json, Row { month: YearMonth, total: Euros }
+
+pub fn month_totals(hotel: AtHotel) -> sql.Rows<MonthTotal> {
+  "select month, sum(amount) as total from {access.budget_lines(hotel)} group by month"
+}
+
+fn list_months(hotel: AtHotel, edit tx: Tx, paging: Paging) -> Page<MonthTotal> {
+  tx.page<MonthTotal>(month_totals(hotel), "month", paging.page())
+}
+
+data MonthBudget is Json { total: Euros, lines: List<Line> }
+
+fn show_month(hotel: AtHotel, edit tx: Tx, month: YearMonth) -> MonthBudget {
+  lines = tx.all<Line>(
+    "select * from {access.budget_lines(hotel)} where month = {month} order by category_id"
+  )
+  MonthBudget { total: lines.sum(line => line.amount), lines }
+}
+
+data LineBody is Json { amount: Amount }
+
+fn set_line(hotel: AtHotel, edit tx: Tx, month: YearMonth, category_id: Int, body: LineBody) {
+  categories.check_live(edit tx, category_id)
+  tx.execute("""
+    insert into {access.budget_lines(hotel)} (hotel_id, month, category_id, amount)
+    values ({hotel.id}, {month}, {category_id}, {body.amount})
+    on conflict (hotel_id, month, category_id) do update set amount = excluded.amount
+    """)
+}
+
+fn delete_line(hotel: AtHotel, edit tx: Tx, month: YearMonth, category_id: Int) {
+  tx.must_change("""
+    delete from {access.budget_lines(hotel)} where month = {month} and category_id = {category_id}
+    """)
+}
