@@ -114,3 +114,25 @@ BudgetLines is tables.Shared {
 pub fn budget_lines(hotel: AtHotel) -> sql.Writable<BudgetLines, sql.Everyone> {
   BudgetLines.rows().restrict_to("hotel_id = {hotel.id}")
 }
+
+pub type SupplierDefaults {}
+
+SupplierDefaults is tables.Shared {
+  name = "supplier_default"
+  fixed = ["hotel_id"]
+}
+
+pub fn supplier_defaults(hotel: AtHotel) -> sql.Writable<SupplierDefaults, sql.Everyone> {
+  SupplierDefaults.rows().restrict_to("hotel_id = {hotel.id}")
+}
+
+pub type ApprovalRules {}
+
+ApprovalRules is tables.Shared {
+  name = "approval_rule"
+  fixed = ["hotel_id"]
+}
+
+pub fn approval_rules(hotel: AtHotel) -> sql.Writable<ApprovalRules, sql.Everyone> {
+  ApprovalRules.rows().restrict_to("hotel_id = {hotel.id}")
+}

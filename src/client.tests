@@ -42,3 +42,15 @@ pub fn Desk.set_code(self, code: Str, name: Str, category_id: Int) {
 pub fn Desk.set_budget(self, month: Str, category_id: Int, amount: Str) {
   expect @put("/budget/{month}/{category_id}", "\{\"amount\":{amount}}").status() == 204
 }
+
+pub fn Desk.set_supplier(self, supplier: Str, name: Str, category_id: Int) {
+  expect @put("/suppliers/{supplier}", mapped(name, category_id)).status() == 204
+}
+
+pub fn approved_by(approver: Str, threshold: Int) -> Text {
+  json.object().put("threshold", threshold).put("approver", approver).finish()
+}
+
+pub fn Desk.set_rule(self, category_id: Int, threshold: Int, approver: Str) {
+  expect @put("/approval-rules/{category_id}", approved_by(approver, threshold)).status() == 204
+}

@@ -69,5 +69,29 @@ pub Migrations is db.Schema {
         create index on budget_line (category_id, hotel_id)
         """,
     ),
+    db.step(
+      "create_supplier_default",
+      """
+        create table supplier_default (
+          hotel_id bigint not null references hotel,
+          supplier text not null,
+          name text not null,
+          category_id bigint not null references category (live_id) deferrable initially deferred,
+          primary key (hotel_id, supplier));
+        create index on supplier_default (category_id, hotel_id)
+        """,
+    ),
+    db.step(
+      "create_approval_rule",
+      """
+        create table approval_rule (
+          hotel_id bigint not null references hotel,
+          category_id bigint not null references category (live_id) deferrable initially deferred,
+          threshold numeric(18, 2) not null check (threshold >= 0),
+          approver text not null,
+          primary key (hotel_id, category_id));
+        create index on approval_rule (category_id)
+        """,
+    ),
   ]
 }

@@ -10,11 +10,13 @@ import server/db { Db }
 import server/http
 import ./access { Role }
 import ./accounts
+import ./approval_rules
 import ./budgets
 import ./categories
 import ./codes
 import ./database
 import ./hotels
+import ./suppliers
 
 fn add_routes(edit router: http.Router<Text>) {
   // Every write is safe to send again: it either sets a value, or is refused the second time.
@@ -25,6 +27,8 @@ fn add_routes(edit router: http.Router<Text>) {
   hotels.add_routes(edit router)
   codes.add_routes(edit router)
   budgets.add_routes(edit router)
+  suppliers.add_routes(edit router)
+  approval_rules.add_routes(edit router)
   router.health("/healthz", () => true)
 }
 

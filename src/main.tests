@@ -3,7 +3,9 @@ import keys { FakeKeys }
 import server/db { Schema }
 import server/scenarios { anonymous }
 import server/test_db
-import ./client { Desk, add_category, admin_token, group, mapped, named, open_hotel, refusal }
+import ./client {
+  Desk, add_category, admin_token, approved_by, group, mapped, named, open_hotel, refusal,
+}
 
 with scenarios
 
@@ -117,5 +119,35 @@ test "a budget line is whole cents, in a real month and a live category" {
 
     expect faro.put("/budget/2027-13/{power}", `{"amount":1}`).status() == 404
     expect refusal(faro.put("/budget/2027-03/99", `{"amount":1}`)) == "422 category_not_live"
+  })
+}
+
+test "a supplier has one default category at each hotel" {
+  with_server(() => {
+    (faro, porto) = (open_hotel("Faro"), open_hotel("Porto"))
+    (power, gas) = (add_category("Luz"), add_category("Gás"))
+    faro.set_supplier("PT500", "Galp", power)
+    faro.set_supplier("PT500", "Galp", gas)
+    porto.set_supplier("PT500", "Galp", power)
+    expect porto.delete("/suppliers/PT500").status() == 204
+    expect porto.get("/suppliers").int_at("items.size") == 0
+    expect faro.get("/suppliers").json_at("items")
+      == `[{"supplier":"PT500","name":"Galp","category_id":2}]`
+    expect refusal(faro.put("/suppliers/PT500", mapped("Galp", 99))) == "422 category_not_live"
+  })
+}
+
+test "a category has one approval rule at each hotel" {
+  with_server(() => {
+    (faro, porto, power) = (open_hotel("Faro"), open_hotel("Porto"), add_category("Luz"))
+    faro.set_rule(power, 500, "Ana")
+    faro.set_rule(power, 200, "Rui")
+    porto.set_rule(power, 900, "Inês")
+    expect porto.delete("/approval-rules/{power}").status() == 204
+    expect porto.get("/approval-rules").int_at("items.size") == 0
+    expect faro.get("/approval-rules").json_at("items")
+      == `[{"category_id":1,"threshold":200.00,"approver":"Rui"}]`
+    expect faro.put("/approval-rules/{power}", approved_by("Ana", -1)).status() == 400
+    expect refusal(faro.put("/approval-rules/99", approved_by("Ana", 1))) == "422 category_not_live"
   })
 }
