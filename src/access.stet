@@ -91,6 +91,14 @@ pub fn categories_to_edit(_: GroupController) -> sql.Writable<Categories, sql.Ev
   Categories.rows()
 }
 
+pub type Changes {}
+Changes is tables.Shared { name = "change" }
+
+// Everyone who is signed in may read these.
+pub fn changes() -> sql.Rows<Changes> { Changes.rows().read_only() }
+
+pub fn changes_to_edit(_: GroupController) -> sql.Writable<Changes, sql.Everyone> { Changes.rows() }
+
 // ## One hotel's tables
 
 pub type Codes {}

@@ -4,6 +4,7 @@ import json { Json }
 import sql { Row }
 import server/db { Page, Tx }
 import server/http { Created, SignedIn }
+import server/row
 import server/verbs { Verbs }
 import ./access { GroupController }
 import ./names { Name }
@@ -20,7 +21,8 @@ pub type Status = proposed | live | retired
 pub Status is Json
 pub Status is Row
 
-pub data Category is Json, Row { id: Int, name: Text, status: Status }
+// `made_by` and `replaced_by` are changes, which may still be drafts.
+data Category is Json, Row { id: Int, name: Text, status: Status, made_by: Int?, replaced_by: Int? }
 
 data Filter is http.Query { status: Status = :live }
 
@@ -31,14 +33,23 @@ fn list_categories(_: SignedIn<Text>, filter: Filter, paging: Paging) -> Page<Ca
 data NewCategory is Json { name: Name }
 
 fn add_category(group: GroupController, edit tx: Tx, new: NewCategory) -> Created<Category> {
-  Created(
-    tx.execute_one<Category>("""
-      insert into {access.categories_to_edit(group)} (name, name_key, status)
-      values ({new.name}, {names.key(new.name)}, 'live')
-      on conflict do nothing returning *
-      """)
-      else fail error.conflict("Another category has that name.", code: "name_taken")
-  )
+  check_name_is_free(edit tx, new.name, leaving: [])
+  Created(row.required(tx.execute_one<Category>("""
+    insert into {access.categories_to_edit(group)} (name, name_key, status)
+    values ({new.name}, {names.key(new.name)}, 'live') returning *
+    """)))
+}
+
+// A proposed category reserves its name, so that its change can always be activated. A change may
+// reuse the name of a category that it replaces, which is one of those `leaving`.
+pub fn check_name_is_free(edit tx: Tx, name: Str, leaving: [Int]) {
+  holder = tx.one<Int>("""
+    select id from {access.categories()}
+    where name_key = {names.key(name)} and status <> 'retired' and id <> all({leaving}) limit 1
+    """)
+  if holder is some(id) {
+    fail error.conflict("Category {id} has that name.", code: "name_taken")
+  }
 }
 
 pub fn status_of(edit tx: Tx, id: Int) -> Status? {

@@ -54,3 +54,12 @@ pub fn approved_by(approver: Str, threshold: Int) -> Text {
 pub fn Desk.set_rule(self, category_id: Int, threshold: Int, approver: Str) {
   expect @put("/approval-rules/{category_id}", approved_by(approver, threshold)).status() == 204
 }
+
+pub fn merge(category_ids: List<Int>, into: Str) -> Reply {
+  group()
+    .post("/merges", json.object().put("category_ids", category_ids).put("into", into).finish())
+}
+
+pub fn split(category_id: Int, into: List<Text>) -> Reply {
+  group().post("/splits", json.object().put("category_id", category_id).put("into", into).finish())
+}

@@ -93,5 +93,24 @@ pub Migrations is db.Schema {
         create index on approval_rule (category_id)
         """,
     ),
+    db.step(
+      "create_change",
+      """
+        create table change (
+          id bigserial primary key,
+          kind text not null check (kind in ('merge', 'split')),
+          status text not null check (status in ('draft', 'active')),
+          proposed_at timestamptz not null,
+          activated_at timestamptz,
+          check ((status = 'active') = (activated_at is not null)));
+        alter table category
+          add made_by bigint references change on delete cascade,
+          add replaced_by bigint references change on delete set null,
+          add check (status <> 'proposed' or made_by is not null),
+          add check (status <> 'retired' or replaced_by is not null);
+        create index on category (made_by);
+        create index on category (replaced_by)
+        """,
+    ),
   ]
 }

@@ -13,6 +13,7 @@ import ./accounts
 import ./approval_rules
 import ./budgets
 import ./categories
+import ./changes
 import ./codes
 import ./database
 import ./hotels
@@ -29,6 +30,7 @@ fn add_routes(edit router: http.Router<Text>) {
   budgets.add_routes(edit router)
   suppliers.add_routes(edit router)
   approval_rules.add_routes(edit router)
+  changes.add_routes(edit router)
   router.health("/healthz", () => true)
 }
 
