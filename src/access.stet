@@ -56,6 +56,8 @@ pub AtHotel is verbs.Caller<Text> {
   }
 }
 
+pub fn at_hotel(_: GroupController, id: Int) -> AtHotel { AtHotel { id } }
+
 // ## The group's tables
 
 pub type Accounts {}

@@ -20,6 +20,10 @@ fn list_hotels(user: MaybeStaff<Text>, paging: Paging) -> Page<Hotel> {
   db.page<Hotel>(access.visible_hotels(user), "id", paging.page())
 }
 
+pub fn all(group: GroupController, edit tx: Tx) -> List<Hotel> {
+  tx.all<Hotel>("select * from {access.all_hotels(group)} order by id")
+}
+
 data NewHotel is Json { name: Name }
 
 fn add_hotel(group: GroupController, edit tx: Tx, new: NewHotel) -> Created<Hotel> {

@@ -16,6 +16,7 @@ import ./categories
 import ./changes
 import ./codes
 import ./database
+import ./drafts
 import ./hotels
 import ./suppliers
 
@@ -31,6 +32,7 @@ fn add_routes(edit router: http.Router<Text>) {
   suppliers.add_routes(edit router)
   approval_rules.add_routes(edit router)
   changes.add_routes(edit router)
+  drafts.add_routes(edit router)
   router.health("/healthz", () => true)
 }
 

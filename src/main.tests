@@ -200,3 +200,61 @@ test "canceling a draft frees its categories and its names" {
     expect merge([power, gas], "Energia").status() == 201
   })
 }
+
+// ## Drafts and answers
+
+// Two hotels that use the categories 1 (Luz) and 2 (Gás), and 3 (Limpeza), which no test changes.
+// Faro has one approver and one code for Luz, and Porto has two of each.
+fn stocked_hotels() -> (Desk, Desk) {
+  (faro, porto) = (open_hotel("Faro"), open_hotel("Porto"))
+  for name in ["Luz", "Gás", "Limpeza"] { _ = add_category(name) }
+  for hotel in [copy faro, copy porto] {
+    hotel.set_code("6241", "Rede", 1)
+    hotel.set_code("6242", "Gás", 2)
+    hotel.set_code("6267", "Limpeza", 3)
+    hotel.set_supplier("PT500", "EDP", 1)
+    hotel.set_budget("2027-03", 1, "100.00")
+    hotel.set_budget("2027-03", 2, "50.01")
+    hotel.set_budget("2027-03", 3, "7.00")
+    hotel.set_budget("2027-04", 1, "0.01")
+    hotel.set_rule(1, 500, "Ana")
+  }
+
+  faro.set_rule(2, 900, "Ana")
+  porto.set_rule(2, 200, "Rui")
+  porto.set_code("6243", "Outros", 1)
+  (faro, porto)
+}
+
+test "a merge asks only the hotel whose approvers differ" {
+  with_server(() => {
+    (faro, porto) = stocked_hotels()
+    _ = merge([1, 2], "Energia")
+    expect group().get("/changes/1/questions").body
+      == `{"is_ready":false,"waiting_for":[{"hotel":{"id":2,"name":"Porto"},"questions":[{"about":"approver"}]}]}`
+    expect faro.client.get("/changes/1/questions").status() == 403
+    expect faro.get("/questions").json_at("items") == `[{"change_id":1,"questions":[]}]`
+    expect porto.get("/questions").json_at("items.0.questions") == `[{"about":"approver"}]`
+
+    shown = porto.get("/changes/1")
+    expect shown.json_at("repairs.codes.1")
+      == `{"key":"6242","name":"Gás","from":2,"to":4,"basis":"merged"}`
+    expect shown.json_at("repairs.budget.after.0.amount") == "150.01"
+    expect shown.json_at("repairs.approval.threshold") == "200.00"
+  })
+}
+
+test "a draft follows the books as the hotel edits them" {
+  with_server(() => {
+    (faro, _) = stocked_hotels()
+    _ = split(1, ["Rede", "Solar"])
+    expect faro.get("/changes/1").json_at("questions") == "[]"
+
+    faro.set_code("6249", "Diversos", 1)
+    expect faro.get("/changes/1").json_at("questions")
+      == `[{"about":"code","key":"6249"},{"about":"supplier","key":"PT500"},{"about":"budget"}]`
+
+    _ = faro.put("/codes/6249", `{"name":"Diversos","category_id":1,"is_active":false}`)
+    expect faro.get("/changes/1").json_at("questions") == "[]"
+  })
+}
