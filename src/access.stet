@@ -49,11 +49,29 @@ data HotelPath { hotel_id: Int }
 pub AtHotel is verbs.Caller<Text> {
   checks = ["hotel"]
 
-  // Another hotel gets 404, as if it didn't exist.
   fn admit(take by: MaybeStaff<Text>, given: HotelPath, edit tx: Tx) -> AtHotel {
-    found = tx.one<Int>("select id from {visible_hotels(by)} where id = {given.hotel_id}")
-    AtHotel { id: error.found(found) }
+    enter_hotel(edit tx, by, given.hotel_id)
   }
+}
+
+// One of the hotel's own controllers. The group's can't answer in their place.
+pub check HotelController { pub hotel: AtHotel }
+
+pub HotelController is verbs.Caller<Text> {
+  checks = ["hotel", "hotel_controller"]
+
+  fn admit(take by: MaybeStaff<Text>, given: HotelPath, edit tx: Tx) -> HotelController {
+    if by.staff is not none {
+      fail error.forbidden("Only the hotel's controller may answer.")
+    }
+
+    HotelController { hotel: enter_hotel(edit tx, by, given.hotel_id) }
+  }
+}
+
+// Another hotel gets 404, as if it didn't exist.
+fn enter_hotel(edit tx: Tx, user: MaybeStaff<Text>, id: Int) -> AtHotel {
+  AtHotel { id: error.found(tx.one<Int>("select id from {visible_hotels(user)} where id = {id}")) }
 }
 
 pub fn at_hotel(_: GroupController, id: Int) -> AtHotel { AtHotel { id } }
@@ -145,4 +163,25 @@ ApprovalRules is tables.Shared {
 
 pub fn approval_rules(hotel: AtHotel) -> sql.Writable<ApprovalRules, sql.Everyone> {
   ApprovalRules.rows().restrict_to("hotel_id = {hotel.id}")
+}
+
+pub type PlacementAnswers {}
+PlacementAnswers is tables.Shared { name = "placement_answer" }
+
+pub fn placement_answers(hotel: AtHotel) -> sql.Writable<PlacementAnswers, sql.Everyone> {
+  PlacementAnswers.rows().restrict_to("hotel_id = {hotel.id}")
+}
+
+pub type ShareAnswers {}
+ShareAnswers is tables.Shared { name = "share_answer" }
+
+pub fn share_answers(hotel: AtHotel) -> sql.Writable<ShareAnswers, sql.Everyone> {
+  ShareAnswers.rows().restrict_to("hotel_id = {hotel.id}")
+}
+
+pub type ApproverAnswers {}
+ApproverAnswers is tables.Shared { name = "approver_answer" }
+
+pub fn approver_answers(hotel: AtHotel) -> sql.Writable<ApproverAnswers, sql.Everyone> {
+  ApproverAnswers.rows().restrict_to("hotel_id = {hotel.id}")
 }

@@ -63,3 +63,19 @@ pub fn merge(category_ids: List<Int>, into: Str) -> Reply {
 pub fn split(category_id: Int, into: List<Text>) -> Reply {
   group().post("/splits", json.object().put("category_id", category_id).put("into", into).finish())
 }
+
+pub fn placed_in(category_id: Int) -> Text {
+  json.object().put("category_id", category_id).finish()
+}
+
+pub fn chosen(approver: Str) -> Text { json.object().put("approver", approver).finish() }
+
+// Each pair is a category and its weight.
+pub fn shared_by(weights: [(Int, Int)]) -> Text {
+  shares = weights.map(((id, weight)) => "\{\"category_id\":{id},\"weight\":{weight}}")
+  "\{\"shares\":[{shares.join(",")}]}"
+}
+
+pub fn Desk.answer(self, path: Str, body: Str) {
+  expect @put("/changes/{path}", body).status() == 204
+}

@@ -112,5 +112,30 @@ pub Migrations is db.Schema {
         create index on category (replaced_by)
         """,
     ),
+    db.step(
+      "create_answers",
+      """
+        create table placement_answer (
+          change_id bigint not null references change on delete cascade,
+          hotel_id bigint not null references hotel,
+          about text not null check (about in ('code', 'supplier')),
+          key text not null,
+          category_id bigint not null references category on delete cascade,
+          primary key (change_id, hotel_id, about, key));
+        create index on placement_answer (category_id);
+        create table share_answer (
+          change_id bigint not null references change on delete cascade,
+          hotel_id bigint not null references hotel,
+          category_id bigint not null references category on delete cascade,
+          weight bigint not null check (weight > 0),
+          primary key (change_id, hotel_id, category_id));
+        create index on share_answer (category_id);
+        create table approver_answer (
+          change_id bigint not null references change on delete cascade,
+          hotel_id bigint not null references hotel,
+          approver text not null,
+          primary key (change_id, hotel_id))
+        """,
+    ),
   ]
 }

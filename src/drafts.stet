@@ -4,10 +4,10 @@ import server/db { Page, Tx }
 import server/http
 import server/verbs { Verbs }
 import ./access { AtHotel, GroupController }
+import ./answers
+import ./books
 import ./changes { Summary }
-import ./core/approval { Rule }
-import ./core/budget { Line }
-import ./core/draft { Answers, Books, Draft, Mapping, Plan, Question }
+import ./core/draft { Draft, Plan, Question }
 import ./hotels { Hotel }
 import ./paging { Paging }
 
@@ -17,30 +17,8 @@ pub fn add_routes(edit router: http.Router<Text>) {
   router.query("GET /changes/:change_id/questions", show_progress)
 }
 
-pub fn load_books(edit tx: Tx, hotel: AtHotel, plan: Plan) -> Books {
-  ids = plan.sources.map(source => source.id)
-  Books {
-    codes: tx.all<Mapping>("""
-      select code as key, name, category_id from {access.codes(hotel)}
-      where is_active and category_id = any({ids}) order by code
-      """),
-    suppliers: tx.all<Mapping>("""
-      select supplier as key, name, category_id from {access.supplier_defaults(hotel)}
-      where category_id = any({ids}) order by supplier
-      """),
-    budget: tx.all<Line>("""
-      select * from {access.budget_lines(hotel)}
-      where category_id = any({ids}) order by month, category_id
-      """),
-    rules: tx.all<Rule>("""
-      select * from {access.approval_rules(hotel)}
-      where category_id = any({ids}) order by category_id
-      """),
-  }
-}
-
-pub fn current(edit tx: Tx, hotel: AtHotel, _change_id: Int, plan: Plan) -> Draft {
-  draft.prepare(plan, load_books(edit tx, hotel, plan), Answers {})
+pub fn current(edit tx: Tx, hotel: AtHotel, change_id: Int, plan: Plan) -> Draft {
+  draft.prepare(plan, books.load(edit tx, hotel, plan), answers.load(edit tx, hotel, change_id))
 }
 
 data DraftView is Json { questions: List<Question>, repairs: Draft }

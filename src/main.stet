@@ -10,6 +10,7 @@ import server/db { Db }
 import server/http
 import ./access { Role }
 import ./accounts
+import ./answers
 import ./approval_rules
 import ./budgets
 import ./categories
@@ -33,6 +34,7 @@ fn add_routes(edit router: http.Router<Text>) {
   approval_rules.add_routes(edit router)
   changes.add_routes(edit router)
   drafts.add_routes(edit router)
+  answers.add_routes(edit router)
   router.health("/healthz", () => true)
 }
 

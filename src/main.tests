@@ -4,8 +4,8 @@ import server/db { Schema }
 import server/scenarios { anonymous }
 import server/test_db
 import ./client {
-  Desk, add_category, admin_token, approved_by, group, mapped, merge, named, open_hotel, refusal,
-  split,
+  Desk, add_category, admin_token, approved_by, chosen, chosen, group, mapped, merge, named,
+  open_hotel, placed_in, refusal, shared_by, split,
 }
 
 with scenarios
@@ -256,5 +256,61 @@ test "a draft follows the books as the hotel edits them" {
 
     _ = faro.put("/codes/6249", `{"name":"Diversos","category_id":1,"is_active":false}`)
     expect faro.get("/changes/1").json_at("questions") == "[]"
+  })
+}
+
+test "each answer closes its question, and can be replaced" {
+  with_server(() => {
+    (_, porto) = stocked_hotels()
+    _ = split(1, ["Rede", "Solar"])
+    porto.answer("1/codes/6243", placed_in(4))
+    expect group().get("/changes/1/questions").json_at("is_ready") == "true"
+
+    porto.answer("1/codes/6243", placed_in(5))
+    expect porto.get("/changes/1").int_at("questions.size") == 2
+    porto.answer("1/suppliers/PT500", placed_in(5))
+    porto.answer("1/budget", shared_by([(5, 1)]))
+    porto.answer("1/budget", shared_by([(4, 1), (5, 2)]))
+
+    shown = porto.get("/changes/1")
+    expect shown.int_at("questions.size") == 0 and shown.int_at("repairs.suppliers.0.to") == 5
+    expect shown.json_at("repairs.budget.after.1.amount") == "66.67"
+    expect group().delete("/changes/1").status() == 204
+  })
+}
+
+test "an answer has to fit the change, and come from the hotel's own controller" {
+  with_server(() => {
+    (faro, porto) = stocked_hotels()
+    _ = split(1, ["Rede", "Solar"])
+    for (path, body, status) in [
+      ("1/codes/6267", placed_in(4), 404),
+      ("1/codes/6243", placed_in(3), 422),
+      ("1/suppliers/PT999", placed_in(4), 404),
+      ("1/suppliers/PT500", placed_in(1), 422),
+      ("1/budget", shared_by([]), 400),
+      ("1/budget", shared_by([(4, 0)]), 400),
+      ("1/budget", shared_by([(4, 1), (4, 1)]), 400),
+      ("1/budget", shared_by([(4, 1), (3, 1)]), 422),
+      ("1/approver", chosen("Rui"), 422),
+      ("2/codes/6243", placed_in(4), 404),
+    ] {
+      expect porto.put("/changes/{path}", body).status() == status
+    }
+
+    path = "/hotels/{porto.id}/changes/1/codes/6243"
+    expect group().put(path, placed_in(4)).status() == 403
+    expect faro.client.put(path, placed_in(4)).status() == 404
+  })
+}
+
+test "the question comes back if the chosen approver is replaced" {
+  with_server(() => {
+    (_, porto) = stocked_hotels()
+    _ = merge([1, 2], "Energia")
+    porto.answer("1/approver", chosen("Ana"))
+    expect porto.get("/changes/1").json_at("questions") == "[]"
+    porto.set_rule(1, 500, "Inês")
+    expect porto.get("/changes/1").json_at("questions") == `[{"about":"approver"}]`
   })
 }

@@ -14,6 +14,7 @@ pub data Category is Json, Row { id: Int, name: Text }
 // A merge has several sources and one target, and a split has one source and several targets.
 pub data Plan { sources: List<Category>, targets: List<Category> } where not targets.is_empty()
 
+pub fn Plan.source_ids(self) -> List<Int> { @sources.map(source => source.id) }
 pub fn Plan.has_target(self, id: Int) -> Bool { @targets.any(target => target.id == id) }
 
 // An active local code or a supplier's default. The key is the code or the supplier's number.
@@ -201,6 +202,7 @@ fn choose_approver(rules: [Rule], answer: Text?) -> (Text, Basis)? {
 // ## Questions
 
 pub type Topic = code | supplier | budget | approver
+pub Topic is Row
 
 // The key is that of the code or the supplier that it's about.
 pub data Question is Json { about: Topic, key: Text? = none }
