@@ -1,9 +1,13 @@
 // The rows of one hotel's books that a change replaces.
+import sql { Row }
 import server/db { Tx }
 import ./access { AtHotel }
+import ./budgets { MonthTotal }
 import ./core/approval { Rule }
 import ./core/budget { Line }
 import ./core/draft { Books, Mapping, Plan }
+
+// ## Reading
 
 pub fn load(edit tx: Tx, hotel: AtHotel, plan: Plan) -> Books {
   Books {
@@ -40,4 +44,55 @@ pub fn rules(edit tx: Tx, hotel: AtHotel, plan: Plan) -> List<Rule> {
     select * from {access.approval_rules(hotel)}
     where category_id = any({plan.source_ids()}) order by category_id
     """)
+}
+
+// ## Writing
+
+// Saves `repaired` in place of what `load` returned in the same transaction.
+pub fn replace_sources(edit tx: Tx, hotel: AtHotel, plan: Plan, repaired: Books) {
+  for category_id, moved in repaired.codes.group_by(code => code.category_id) {
+    tx.must_change("""
+      update {access.codes(hotel)} set category_id = {category_id}
+      where code = any({moved.map(code => code.key)})
+      """)
+  }
+
+  for category_id, moved in repaired.suppliers.group_by(supplier => supplier.category_id) {
+    tx.must_change("""
+      update {access.supplier_defaults(hotel)} set category_id = {category_id}
+      where supplier = any({moved.map(supplier => supplier.key)})
+      """)
+  }
+
+  replace_budget_lines(edit tx, hotel, plan, repaired.budget)
+  replace_rules(edit tx, hotel, plan, repaired.rules)
+}
+
+data LineRow is Row { hotel_id: Int, line: Line }
+
+fn replace_budget_lines(edit tx: Tx, hotel: AtHotel, plan: Plan, lines: [Line]) {
+  before = month_totals(edit tx, hotel, plan)
+  rows = access.budget_lines(hotel)
+  tx.execute("delete from {rows} where category_id = any({plan.source_ids()})")
+  _ = tx.insert_all(rows, lines.map(line => LineRow { hotel_id: hotel.id, line }))
+
+  // The proof stops at `lines`, so this checks what the statements really did.
+  if month_totals(edit tx, hotel, plan) != before { panic("a change altered a month's total") }
+}
+
+// Adds up only the change's own categories, so as not to conflict with edits to the others.
+fn month_totals(edit tx: Tx, hotel: AtHotel, plan: Plan) -> List<MonthTotal> {
+  ids = plan.source_ids() + plan.target_ids()
+  tx.all<MonthTotal>("""
+    select month, sum(amount) as total from {access.budget_lines(hotel)}
+    where category_id = any({ids}) group by month order by month
+    """)
+}
+
+data RuleRow is Row { hotel_id: Int, rule: Rule }
+
+fn replace_rules(edit tx: Tx, hotel: AtHotel, plan: Plan, new_rules: [Rule]) {
+  rows = access.approval_rules(hotel)
+  tx.execute("delete from {rows} where category_id = any({plan.source_ids()})")
+  _ = tx.insert_all(rows, new_rules.map(rule => RuleRow { hotel_id: hotel.id, rule }))
 }

@@ -19,12 +19,10 @@ pub fn add_routes(edit router: http.Router<Text>) {
 
 pub data MonthTotal is Json, Row { month: YearMonth, total: Euros }
 
-pub fn month_totals(hotel: AtHotel) -> sql.Rows<MonthTotal> {
-  "select month, sum(amount) as total from {access.budget_lines(hotel)} group by month"
-}
-
 fn list_months(hotel: AtHotel, edit tx: Tx, paging: Paging) -> Page<MonthTotal> {
-  tx.page<MonthTotal>(month_totals(hotel), "month", paging.page())
+  totals: sql.Rows<MonthTotal> =
+    "select month, sum(amount) as total from {access.budget_lines(hotel)} group by month"
+  tx.page<MonthTotal>(totals, "month", paging.page())
 }
 
 data MonthBudget is Json { total: Euros, lines: List<Line> }

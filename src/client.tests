@@ -79,3 +79,5 @@ pub fn shared_by(weights: [(Int, Int)]) -> Text {
 pub fn Desk.answer(self, path: Str, body: Str) {
   expect @put("/changes/{path}", body).status() == 204
 }
+
+pub fn activate(change_id: Int) -> Reply { group().post("/changes/{change_id}/activate", "") }

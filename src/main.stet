@@ -10,6 +10,7 @@ import server/db { Db }
 import server/http
 import ./access { Role }
 import ./accounts
+import ./activation
 import ./answers
 import ./approval_rules
 import ./budgets
@@ -35,6 +36,7 @@ fn add_routes(edit router: http.Router<Text>) {
   changes.add_routes(edit router)
   drafts.add_routes(edit router)
   answers.add_routes(edit router)
+  activation.add_routes(edit router)
   router.health("/healthz", () => true)
 }
 

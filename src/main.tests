@@ -1,11 +1,12 @@
 // These tests run the real server beside an empty database, on a simulated network and clock.
 import keys { FakeKeys }
+import sql
 import server/db { Schema }
 import server/scenarios { anonymous }
 import server/test_db
 import ./client {
-  Desk, add_category, admin_token, approved_by, chosen, chosen, group, mapped, merge, named,
-  open_hotel, placed_in, refusal, shared_by, split,
+  Desk, activate, add_category, admin_token, approved_by, chosen, chosen, group, mapped, merge,
+  named, open_hotel, placed_in, refusal, shared_by, split,
 }
 
 with scenarios
@@ -312,5 +313,118 @@ test "the question comes back if the chosen approver is replaced" {
     expect porto.get("/changes/1").json_at("questions") == "[]"
     porto.set_rule(1, 500, "Inês")
     expect porto.get("/changes/1").json_at("questions") == `[{"about":"approver"}]`
+  })
+}
+
+// ## Activation
+
+// Returns a query's one column, with "; " between its rows.
+fn stored(query: Sql) -> Text {
+  test_db.rows(query).map(row => row[0] else "null").join("; ")
+}
+
+fn stored_codes() -> Text {
+  stored("select concat_ws(' ', hotel_id, code, category_id) from local_code order by 1")
+}
+
+fn stored_suppliers() -> Text {
+  stored("select concat_ws(' ', hotel_id, supplier, category_id) from supplier_default order by 1")
+}
+
+fn stored_budget() -> Text {
+  stored("select concat_ws(' ', hotel_id, month, category_id, amount) from budget_line order by 1")
+}
+
+fn stored_rules() -> Text {
+  stored(
+    "select concat_ws(' ', hotel_id, category_id, threshold, approver) from approval_rule order by 1"
+  )
+}
+
+fn live_ids() -> Text {
+  stored("select id from category where status = 'live' order by id")
+}
+
+fn all_books() -> List<Text> {
+  [live_ids(), stored_codes(), stored_suppliers(), stored_budget(), stored_rules()]
+}
+
+// What `stocked_hotels` becomes when 1 and 2 are merged into 4, and Porto chooses Ana.
+const merged_books: List<Text> = [
+  "3; 4",
+  "1 6241 4; 1 6242 4; 1 6267 3; 2 6241 4; 2 6242 4; 2 6243 4; 2 6267 3",
+  "1 PT500 4; 2 PT500 4",
+  "1 2027-03 3 7.00; 1 2027-03 4 150.01; 1 2027-04 4 0.01; "
+    + "2 2027-03 3 7.00; 2 2027-03 4 150.01; 2 2027-04 4 0.01",
+  "1 4 500.00 Ana; 2 4 200.00 Ana",
+]
+
+test "a merge waits for the last answer, and then reaches every hotel, once" {
+  with_server(() => {
+    (_, porto) = stocked_hotels()
+    before = all_books()
+    _ = merge([1, 2], "Energia")
+    expect refusal(activate(1)) == "409 unanswered"
+    porto.answer("1/approver", chosen("Ana"))
+    expect porto.client.post("/changes/1/activate", "").status() == 403
+    expect all_books() == before
+
+    expect activate(1).text_at("status") == "active"
+    expect refusal(activate(1)) == "409 already_active"
+    expect refusal(group().delete("/changes/1")) == "409 already_active"
+    expect refusal(porto.put("/changes/1/approver", chosen("Rui"))) == "409 already_active"
+    expect porto.get("/questions").int_at("items.size") == 0
+    expect all_books() == merged_books
+
+    porto.set_rule(4, 800, "Ana")
+    expect stored_rules() == "1 4 500.00 Ana; 2 4 800.00 Ana"
+  })
+}
+
+test "a split follows each hotel's own answers, and a part may keep the old name" {
+  with_server(() => {
+    (_, porto) = stocked_hotels()
+    _ = split(1, ["Luz", "Rede"])
+    porto.answer("1/codes/6243", placed_in(4))
+    porto.answer("1/suppliers/PT500", placed_in(4))
+    porto.answer("1/budget", shared_by([(4, 1), (5, 2)]))
+    expect activate(1).status() == 200
+    expect live_ids() == "2; 3; 4; 5"
+    expect stored_codes() == "1 6241 5; 1 6242 2; 1 6267 3; 2 6241 5; 2 6242 2; 2 6243 4; 2 6267 3"
+    expect stored_suppliers() == "1 PT500 5; 2 PT500 4"
+    expect stored_budget()
+      == "1 2027-03 2 50.01; 1 2027-03 3 7.00; 1 2027-03 5 100.00; 1 2027-04 5 0.01; "
+        + "2 2027-03 2 50.01; 2 2027-03 3 7.00; 2 2027-03 4 33.33; 2 2027-03 5 66.67; "
+        + "2 2027-04 4 0.00; 2 2027-04 5 0.01"
+    expect stored_rules()
+      == "1 2 900.00 Ana; 1 4 500.00 Ana; 1 5 500.00 Ana; "
+        + "2 2 200.00 Rui; 2 4 500.00 Ana; 2 5 500.00 Ana"
+  })
+}
+
+test "what's entered after the proposal is repaired too, even at a new hotel" {
+  with_server(() => {
+    (power, gas) = (add_category("Luz"), add_category("Gás"))
+    _ = merge([power, gas], "Energia")
+    braga = open_hotel("Braga")
+    braga.set_code("6241", "Luz", power)
+    braga.set_budget("2031-12", power, "1000000000")
+    braga.set_budget("2031-12", gas, "1000000000")
+    braga.set_rule(gas, 50, "Rui")
+    expect activate(1).status() == 200
+    expect all_books() == ["3", "1 6241 3", "", "1 2031-12 3 2000000000.00", "1 3 50.00 Rui"]
+  })
+}
+
+test "an inactive code stays with its retired category, and needs a live one to come back" {
+  with_server(() => {
+    (faro, power) = (open_hotel("Faro"), add_category("Luz"))
+    inactive = `{"name":"Velho","category_id":1,"is_active":false}`
+    expect faro.put("/codes/6200", inactive).status() == 204
+    _ = split(power, ["Rede", "Solar"])
+    expect activate(1).status() == 200 and stored_codes() == "1 6200 1"
+    expect faro.put("/codes/6200", inactive).status() == 204
+    expect refusal(faro.put("/codes/6200", mapped("Velho", power))) == "422 category_not_live"
+    faro.set_code("6200", "Velho", 2)
   })
 }

@@ -15,6 +15,7 @@ pub data Category is Json, Row { id: Int, name: Text }
 pub data Plan { sources: List<Category>, targets: List<Category> } where not targets.is_empty()
 
 pub fn Plan.source_ids(self) -> List<Int> { @sources.map(source => source.id) }
+pub fn Plan.target_ids(self) -> List<Int> { @targets.map(target => target.id) }
 pub fn Plan.has_target(self, id: Int) -> Bool { @targets.any(target => target.id == id) }
 
 // An active local code or a supplier's default. The key is the code or the supplier's number.
@@ -188,8 +189,7 @@ fn draft_approval(plan: Plan, rules: [Rule], answer: Text?) -> ApprovalDraft {
   }
 
   (approver, basis) = choose_approver(rules, answer) else return open
-  target_ids = plan.targets.map(target => target.id)
-  ApprovalDraft { ..open, after: approval.carry_over(rules, target_ids, approver), basis }
+  ApprovalDraft { ..open, after: approval.carry_over(rules, plan.target_ids(), approver), basis }
 }
 
 // An answer lapses once the rules no longer name that person, who may have left.

@@ -1,0 +1,35 @@
+// Activating a change. It's one transaction, so it reaches every hotel at once or none.
+import error
+import server/db { Tx }
+import server/http
+import server/verbs { Verbs }
+import ./access { GroupController }
+import ./books
+import ./changes { Change }
+import ./drafts
+import ./hotels
+
+pub fn add_routes(edit router: http.Router<Text>) {
+  router.change("POST /changes/:change_id/activate", activate)
+}
+
+fn activate(group: GroupController, edit tx: Tx, change_id: Int) -> Change {
+  plan = changes.find_draft(edit tx, change_id)
+  for each_hotel in hotels.all(group, edit tx) {
+    hotel = access.at_hotel(group, each_hotel.id)
+    repairs = drafts.current(edit tx, hotel, change_id, plan)
+    repaired = repairs.repaired()
+      else fail error.conflict("Hotel {hotel.id} has unanswered questions.", code: "unanswered")
+    books.replace_sources(edit tx, hotel, plan, repaired)
+  }
+
+  // The old ones go first, since a new one may have the same name.
+  categories = access.categories_to_edit(group)
+  tx.must_change("update {categories} set status = 'retired' where replaced_by = {change_id}")
+  tx.must_change("update {categories} set status = 'live' where made_by = {change_id}")
+  tx.must_change("""
+    update {access.changes_to_edit(group)} set status = 'active', activated_at = now()
+    where id = {change_id}
+    """)
+  changes.find(edit tx, change_id)
+}
