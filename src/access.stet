@@ -185,3 +185,10 @@ ApproverAnswers is tables.Shared { name = "approver_answer" }
 pub fn approver_answers(hotel: AtHotel) -> sql.Writable<ApproverAnswers, sql.Everyone> {
   ApproverAnswers.rows().restrict_to("hotel_id = {hotel.id}")
 }
+
+pub type AppliedRepairs {}
+AppliedRepairs is tables.Shared { name = "applied_repair" }
+
+pub fn applied_repairs(hotel: AtHotel) -> sql.Writable<AppliedRepairs, sql.Everyone> {
+  AppliedRepairs.rows().restrict_to("hotel_id = {hotel.id}")
+}

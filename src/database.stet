@@ -137,5 +137,15 @@ pub Migrations is db.Schema {
           primary key (change_id, hotel_id))
         """,
     ),
+    db.step(
+      "create_applied_repair",
+      """
+        create table applied_repair (
+          change_id bigint not null references change,
+          hotel_id bigint not null references hotel,
+          repairs jsonb not null,
+          primary key (change_id, hotel_id))
+        """,
+    ),
   ]
 }

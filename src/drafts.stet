@@ -1,4 +1,5 @@
 // What a change would do at each hotel, and what's still unanswered.
+import error
 import json { Json }
 import server/db { Page, Tx }
 import server/http
@@ -6,7 +7,7 @@ import server/verbs { Verbs }
 import ./access { AtHotel, GroupController }
 import ./answers
 import ./books
-import ./changes { Summary }
+import ./changes { Status, Summary }
 import ./core/draft { Draft, Plan, Question }
 import ./hotels { Hotel }
 import ./paging { Paging }
@@ -21,12 +22,34 @@ pub fn current(edit tx: Tx, hotel: AtHotel, change_id: Int, plan: Plan) -> Draft
   draft.prepare(plan, books.load(edit tx, hotel, plan), answers.load(edit tx, hotel, change_id))
 }
 
-data DraftView is Json { questions: List<Question>, repairs: Draft }
+// The books lose their old lines and rules at activation, so this is the only trace of those.
+pub fn record(edit tx: Tx, hotel: AtHotel, change_id: Int, take repairs: Draft) {
+  tx.execute("""
+    insert into {access.applied_repairs(hotel)} (change_id, hotel_id, repairs)
+    values ({change_id}, {hotel.id}, {json.AsText(repairs)})
+    """)
+}
+
+// A hotel that joined after the change has no record of it, and gets 404.
+fn recorded(edit tx: Tx, hotel: AtHotel, change_id: Int) -> Draft {
+  error.found(
+    tx.one<json.AsText<Draft>>(
+      "select repairs from {access.applied_repairs(hotel)} where change_id = {change_id}"
+    )
+  ).value
+}
+
+data DraftView is Json { status: Status, questions: List<Question>, repairs: Draft }
 
 fn show_draft(hotel: AtHotel, edit tx: Tx, change_id: Int) -> DraftView {
-  plan = changes.find_draft(edit tx, change_id)
-  repairs = current(edit tx, hotel, change_id, plan)
-  DraftView { questions: repairs.questions(), repairs }
+  change = changes.find(edit tx, change_id)
+  status = change.summary.value.status
+  repairs = match status {
+    :draft => current(edit tx, hotel, change_id, change.plan.value)
+    :active => recorded(edit tx, hotel, change_id)
+  }
+
+  DraftView { status, questions: repairs.questions(), repairs }
 }
 
 data ChangeQuestions is Json { change_id: Int, questions: List<Question> }

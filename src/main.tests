@@ -428,3 +428,19 @@ test "an inactive code stays with its retired category, and needs a live one to 
     faro.set_code("6200", "Velho", 2)
   })
 }
+
+test "what a hotel was shown is kept as the record, through later edits and changes" {
+  with_server(() => {
+    (_, porto) = stocked_hotels()
+    _ = merge([1, 2], "Energia")
+    porto.answer("1/approver", chosen("Rui"))
+    shown = porto.get("/changes/1").json_at("repairs")
+    expect activate(1).status() == 200
+
+    porto.set_budget("2027-03", 4, "1")
+    expect activate(merge([3, 4], "Serviços").int_at("id")).status() == 200
+    record = porto.get("/changes/1")
+    expect record.text_at("status") == "active" and record.json_at("repairs") == shown
+    expect open_hotel("Braga").get("/changes/1").status() == 404
+  })
+}

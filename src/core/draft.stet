@@ -61,7 +61,11 @@ pub data Draft {
   approval: ApprovalDraft,
 }
 
-pub Draft is Json { writes_null = true }
+// It's saved when its change is activated, as the record of what was done.
+pub Draft is Json {
+  writes_null = true
+  is_saved = true
+}
 
 // Each mapping is still there, once, and is now in one of the plan's targets.
 spec fn is_remapped(plan: Plan, before: [Mapping], after: [Mapping]) -> Bool {
