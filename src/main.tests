@@ -1,8 +1,9 @@
 // These tests run the real server beside an empty database, on a simulated network and clock.
 import keys { FakeKeys }
 import sql
+import tasks
 import server/db { Schema }
-import server/scenarios { anonymous }
+import server/scenarios { anonymous, wait }
 import server/test_db
 import ./client {
   Desk, activate, add_category, admin_token, approved_by, chosen, chosen, group, mapped, merge,
@@ -442,5 +443,102 @@ test "what a hotel was shown is kept as the record, through later edits and chan
     record = porto.get("/changes/1")
     expect record.text_at("status") == "active" and record.json_at("repairs") == shown
     expect open_hotel("Braga").get("/changes/1").status() == 404
+  })
+}
+
+// ## Races, failures and other programs
+
+// Leaves change 1, which merges 1 and 2 into 4, ready to activate.
+fn ready_merge() -> (Desk, Desk) {
+  (faro, porto) = stocked_hotels()
+  _ = merge([1, 2], "Energia")
+  porto.answer("1/approver", chosen("Ana"))
+  (faro, porto)
+}
+
+test "of two activations and a cancellation at once, exactly one happens" {
+  with_server(() => {
+    _ = ready_merge()
+    before = all_books()
+    head_start = each(0ms, 1ms, 1s)
+    statuses = tasks.map_index(3, at => {
+      if at == 2 { wait(head_start) }
+      if at == 2 { group().delete("/changes/1").status() } else { activate(1).status() }
+    })
+
+    if statuses[2] == 204 {
+      expect statuses == [404, 404, 204] and all_books() == before
+    } else {
+      expect statuses.sorted() == [200, 409, 409] and all_books() == merged_books
+    }
+  })
+}
+
+test "of two proposals for one category at once, one is refused" {
+  with_server(() => {
+    for name in ["Luz", "Gás", "Água"] { _ = add_category(name) }
+    statuses = tasks.map_index(2, at => merge([1, 2 + at], "Novo {at}").status())
+    expect statuses.sorted() == [201, 409]
+  })
+}
+
+test "an edit that races an activation is either repaired or refused" {
+  with_server(() => {
+    (faro, porto) = ready_merge()
+    delay = each(0ms, 1ms, 5ms, 20ms)
+    statuses = tasks.map_index(4, at => {
+      if at > 0 { wait(delay) }
+      match at {
+        0 => activate(1).status()
+        1 => porto.put("/codes/6299", mapped("Novo", 1)).status()
+        2 => porto.put("/budget/2027-05/2", `{"amount":9.99}`).status()
+        else => faro.put("/approval-rules/2", approved_by("Ana", 10)).status()
+      }
+    })
+
+    expect statuses[0] == 200 and statuses[1..].all(status => status is 204 | 422)
+    code = stored("select category_id from local_code where code = '6299'")
+    expect code == if statuses[1] == 204 { "4" } else { "" }
+    line = stored("select category_id || ' ' || amount from budget_line where month = '2027-05'")
+    expect line == if statuses[2] == 204 { "4 9.99" } else { "" }
+    threshold = stored("select threshold from approval_rule where hotel_id = 1")
+    expect threshold == if statuses[3] == 204 { "10.00" } else { "500.00" }
+  })
+}
+
+test "whatever fails, an activation reaches every hotel or none, and can be sent again" {
+  set_time_limit(10m)
+  with_server(() => {
+    _ = ready_merge()
+    before = all_books()
+    first = simulate(() => activate(1))
+    was_saved = all_books() != before
+    if was_saved {
+      expect all_books() == merged_books
+    } else {
+      expect first.end is not :status(200)
+    }
+
+    expect activate(1).status() == if was_saved { 409 } else { 200 }
+    expect all_books() == merged_books
+  })
+}
+
+fn database_refuses(statement: Sql) -> Bool {
+  with db.Pool = db.new_pool(), db.Db = test_db.of_scene() {
+    _ = db.execute(db.unchecked(statement)) catch e { return e.cause is :foreign_key(_) }
+  }
+
+  false
+}
+
+test "the database itself keeps active rows off categories that aren't live" {
+  with_server(() => {
+    _ = ready_merge()
+    expect database_refuses("update category set status = 'retired' where id = 1")
+    expect database_refuses("update local_code set category_id = 4 where code = '6267'")
+    expect database_refuses("update supplier_default set category_id = 4")
+    expect database_refuses("update budget_line set category_id = 4 where category_id = 3")
+    expect database_refuses("update approval_rule set category_id = 4 where category_id = 2")
   })
 }
