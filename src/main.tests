@@ -1,7 +1,9 @@
 // These tests run the real server beside an empty database, on a simulated network and clock.
+import json
 import keys { FakeKeys }
 import sql
 import tasks
+import server/access_test { Customer }
 import server/db { Schema }
 import server/scenarios { anonymous, wait }
 import server/test_db
@@ -541,4 +543,62 @@ test "the database itself keeps active rows off categories that aren't live" {
     expect database_refuses("update budget_line set category_id = 4 where category_id = 3")
     expect database_refuses("update approval_rule set category_id = 4 where category_id = 2")
   })
+}
+
+// ## Who may do what
+
+fn set_up_hotel(name: Str) -> Customer {
+  hotel = open_hotel(name)
+  (power, gas) = (add_category("Luz {hotel.id}"), add_category("Gás {hotel.id}"))
+  for category_id in [power, gas] {
+    hotel.set_code("{name}-code{category_id}", name, category_id)
+    hotel.set_supplier("{name}-supplier{category_id}", name, category_id)
+    hotel.set_budget("2027-03", category_id, "12.34")
+    hotel.set_rule(category_id, 500, name)
+  }
+
+  change = split(power, ["Rede {hotel.id}", "Solar {hotel.id}"])
+  (id, part) = (change.int_at("id"), change.int_at("targets.0.id"))
+  hotel.answer("{id}/codes/{name}-code{power}", placed_in(part))
+  hotel.answer("{id}/suppliers/{name}-supplier{power}", placed_in(part))
+  hotel.answer("{id}/budget", shared_by([(part, 1)]))
+  hotel.answer("{id}/approver", chosen(name))
+  spare = json.object().put("name", name).put("category_id", gas).put("is_active", false)
+  _ = hotel.put("/codes/{name}-spare", spare.finish())
+  _ = hotel.get("/codes")
+  _ = group().post("/accounts", "\{\"name\":\"Chefe {hotel.id}\",\"role\":\"group_controller\"}")
+  _ = hotel.get("/changes/{id}")
+  _ = hotel.get("/budget/2027-03")
+  _ = hotel.delete("/budget/2027-03/{gas}")
+  _ = hotel.delete("/suppliers/{name}-supplier{gas}")
+  _ = hotel.delete("/approval-rules/{gas}")
+  Customer {
+    people: [hotel.client],
+    staff: [group()],
+    staff_only: [
+      "/accounts/*",
+      "POST /hotels",
+      "POST /categories",
+      "POST /merges",
+      "POST /splits",
+      "DELETE /changes/:change_id",
+      "/changes/:change_id/questions",
+      "/changes/:change_id/activate",
+    ],
+  }
+}
+
+// This finds each route by itself, including any that are added later, and fails if one hotel's
+// controller can see or change another's books.
+test "each route keeps hotels apart" {
+  set_time_limit(10m)
+  access_test.run(with_server, set_up_hotel, [
+    :shared("GET /categories"),
+    :shared("GET /changes"),
+    :shared("GET /changes/:change_id"),
+    // Changes and categories are the whole group's, so any hotel may name one in its own books.
+    :shared_input("/hotels/:hotel_id/*", "change_id"),
+    :shared_input("/hotels/:hotel_id/*", "category_id"),
+    :shared_reply("GET /hotels/:hotel_id/questions"),  // It lists all of the group's drafts.
+  ])
 }
