@@ -50,7 +50,8 @@ fn main() {
     fail config.invalid("ADMIN_TOKEN", "it's under 16 bytes, so it could be guessed")
   }
 
-  http_config = http.Config { max_body: 65_536, staff_role: Int(Role.group_controller) }
+  // The largest body is a split into 100 parts, whose long names are written as JSON escapes.
+  http_config = http.Config { max_body: 262_144, staff_role: Int(Role.group_controller) }
 
   // Check the settings first, since a migration can't be undone.
   http_config.validate(host)

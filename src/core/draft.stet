@@ -115,8 +115,10 @@ pub fn prepare(plan: Plan, books: Books, answers: Answers) -> Draft {
     result.repaired() is not none
   }
 
+  by_name = telling_names(plan)
   codes = books.codes.map(code => {
-    place(plan, code, answers.codes.get(code.key), namesake(plan, code), :same_name)
+    namesake = by_name.get(names.key(code.name))
+    place(plan, code, answers.codes.get(code.key), namesake, :same_name)
   })
 
   home = common_target(codes)
@@ -148,12 +150,19 @@ fn place(plan: Plan, mapping: Mapping, answer: Int?, inferred: Int?, inferred_by
   open
 }
 
-// Returns the target that has the code's name. If the old category had that name too, the code may
-// cover all of it, so the name says nothing.
-fn namesake(plan: Plan, code: Mapping) -> Int? {
-  key = names.key(code.name)
-  if plan.sources.any(source => names.key(source.name) == key) { return none }
-  plan.targets.first_where(target => names.key(target.name) == key)?.id
+// Returns the targets by their names' keys. It leaves out a name that an old category had too,
+// since a code of that name may cover all of the old category.
+fn telling_names(plan: Plan) -> Map<Text, Int> {
+  claim every _, id in result { plan.has_target(id) }
+
+  old_names = Set.of(plan.sources.map(source => names.key(source.name)))
+  var by_name = Map<Text, Int>()
+  for target in plan.targets {
+    key = names.key(target.name)
+    if not old_names.has(key) { by_name[key] = target.id }
+  }
+
+  by_name
 }
 
 // Returns the target that all of the codes go to, if there are some and they agree.
