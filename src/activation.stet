@@ -10,7 +10,10 @@ import ./drafts
 import ./hotels
 
 pub fn add_routes(edit router: http.Router<Text>) {
-  router.change("POST /changes/:change_id/activate", activate)
+  router.with(
+    drafts.group_wide,
+    routes => routes.change("POST /changes/:change_id/activate", activate),
+  )
 }
 
 fn activate(group: GroupController, edit tx: Tx, change_id: Int) -> Change {

@@ -12,10 +12,16 @@ import ./core/draft { Draft, Plan, Question }
 import ./hotels { Hotel }
 import ./paging { Paging }
 
+// For the routes that work through every hotel.
+pub const group_wide = http.Options { cpu: 2s, time_limit: 5m }
+
 pub fn add_routes(edit router: http.Router<Text>) {
   router.query("GET /hotels/:hotel_id/changes/:change_id", show_draft)
   router.query("GET /hotels/:hotel_id/questions", list_questions)
-  router.query("GET /changes/:change_id/questions", show_progress)
+  router.with(
+    group_wide,
+    routes => routes.query("GET /changes/:change_id/questions", show_progress),
+  )
 }
 
 pub fn current(edit tx: Tx, hotel: AtHotel, change_id: Int, plan: Plan) -> Draft {
