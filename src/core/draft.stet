@@ -89,7 +89,9 @@ pub fn prepare(plan: Plan, books: Books, answers: Answers) -> Draft {
   }
 
   claim if result.repaired() is some(after) {
-    every line in after.budget { plan.has_target(line.category_id) }
+    every line in after.budget {
+      any target in plan.targets { target.id == line.category_id }
+    }
   }
 
   // Each new threshold is the lowest of the old ones, whatever the answers were.
