@@ -14,3 +14,16 @@
 4. A change takes effect in every hotel at once or in none, only once, and never while a question is unanswered.
 5. Nothing that a hotel enters while a change is being drafted is lost, or left on a retired category.
 6. A hotel's controller sees and changes only that hotel's books. Only a group controller proposes, cancels or activates a change.
+
+## Other rules
+- Names of categories, hotels and accounts are compared ignoring case, but not accents. A retired category's name can be used again, and a proposed one's is reserved.
+- Local codes, supplier numbers and approvers are compared exactly as written. An approver is a name, and needn't have an account.
+- A change always makes new categories, with new ids, even if one keeps an old name. A category is in one draft at most.
+- Canceling a draft deletes it, with its answers. An activated change can't be undone, except by another change.
+- A local code is never deleted, only made inactive. A change leaves inactive codes alone, so one needs a live category to become active again.
+- A hotel gives one set of weights for all of its months. The cents that rounding leaves over go to the parts that lost most by it, or else to the first.
+- A budget that's zero in every month isn't asked about. If it can't follow the codes, each part gets a line of zero.
+- The choice of approver lapses if the old categories' rules no longer name that person, or all come to name the same one. No answer changes a threshold: edit the rule, before or after activation.
+- Activation uses the books and answers as they are at that moment, which may be newer than what the group controller last saw.
+- The service keeps approval rules, but doesn't take invoices or ask anyone for approval.
+- The `admin` account's ADMIN_TOKEN can only be revoked by changing that setting.

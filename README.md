@@ -1,3 +1,93 @@
 # Hotel Expense Code Cleanup
 
-An HTTP service on Postgres that merges and splits a hotel group's shared expense categories. SPEC.md is the brief, and NOTES.md has the rules.
+An HTTP service on Postgres that merges and splits a hotel group's shared expense categories. For each hotel it drafts the changes to local codes, budget lines, supplier defaults and approval rules. It settles the clear cases, and asks that hotel's controller about the others. The group controller sees what's unanswered, and activates the change everywhere at once.
+
+SPEC.md is the brief. NOTES.md has the open questions and the rules.
+
+## Running it
+Build it with `stet build`. It needs Postgres 14 or later, and creates its own tables.
+
+    export ADMIN_TOKEN=$(openssl rand -hex 16)   # the first group controller's token
+    kit/bin/with-database tmp/main &             # on a development database
+
+To use a database of your own, set DATABASE_URL and run `tmp/main`. It listens on HOST and PORT, which default to 127.0.0.1:8080, and HOSTS lists the names that it answers to. Several copies can share a database.
+
+This merges two categories whose approvers differ, starting from an empty database:
+
+    call() { curl -s -X "$2" "127.0.0.1:8080$3" -H "Authorization: Bearer $1" ${4:+--json "$4"}; }
+    call $ADMIN_TOKEN POST /categories '{"name": "Luz"}'
+    call $ADMIN_TOKEN POST /categories '{"name": "Gás"}'
+    call $ADMIN_TOKEN POST /hotels '{"name": "Porto"}'
+    call $ADMIN_TOKEN POST /accounts '{"name": "Inês", "role": "hotel_controller", "hotel_id": 1}'
+    INES=$(call $ADMIN_TOKEN POST /accounts/2/token | cut -d'"' -f4)
+
+    call $INES PUT /hotels/1/codes/6241 '{"name": "Eletricidade", "category_id": 1}'
+    call $INES PUT /hotels/1/budget/2027-03/1 '{"amount": 1200.50}'
+    call $INES PUT /hotels/1/budget/2027-03/2 '{"amount": 300.25}'
+    call $INES PUT /hotels/1/approval-rules/1 '{"threshold": 500, "approver": "Ana"}'
+    call $INES PUT /hotels/1/approval-rules/2 '{"threshold": 200, "approver": "Rui"}'
+
+    call $ADMIN_TOKEN POST /merges '{"category_ids": [1, 2], "into": "Energia"}'
+    call $ADMIN_TOKEN GET /changes/1/questions    # Porto has to choose an approver.
+    call $INES PUT /hotels/1/changes/1/approver '{"approver": "Ana"}'
+    call $ADMIN_TOKEN POST /changes/1/activate
+    call $INES GET /hotels/1/budget/2027-03       # one line, of 1500.75
+    call $INES GET /hotels/1/approval-rules       # Ana, from 200.00
+
+## What's settled and what's asked
+| | In a merge | In a split |
+|-|-|-|
+| An active local code | Moves to the new category | Goes to the part that has its name, unless the old category had that name too. Otherwise it's asked |
+| A supplier default | Moves to the new category | Follows the hotel's codes, if those all go to one part. Otherwise it's asked |
+| The budget | Each month's lines are added up | Follows the codes in the same way. Otherwise the hotel is asked for weights |
+| The threshold | The lowest applies | Each part keeps it |
+| The approver | Stays if there's only one. Otherwise it's asked | Each part keeps them |
+
+In a split, a hotel's controller can also answer a code, a supplier or the budget that was settled for them. A draft follows the books, so hotels can go on editing until activation, and an edit may open or close a question.
+
+## Routes
+Send a token as `Authorization: Bearer …`, and bodies as JSON. `H` stands for `/hotels/:hotel_id`.
+
+| Who | Route | Body or reply |
+|-|-|-|
+| Any controller | `GET /categories`, `GET /changes` | `?status=` is `live` (the default), `proposed` or `retired` for categories, and `draft` or `active` for changes |
+| | `GET /changes/:id` | Its `sources` and `targets` |
+| | `GET /hotels` | Those that the caller may see |
+| A group controller | `POST /categories`, `POST /hotels` | `{name}` |
+| | `GET`, `POST /accounts` | `{name, role, hotel_id}`. The role is `hotel_controller`, or `group_controller` with no hotel |
+| | `POST`, `DELETE /accounts/:id/token` | Replaces or revokes its token |
+| | `POST /merges` | `{category_ids, into: name}` |
+| | `POST /splits` | `{category_id, into: [names]}` |
+| | `GET /changes/:id/questions` | `is_ready`, and each hotel that it's `waiting_for`, with its questions |
+| | `POST /changes/:id/activate` | 409 `unanswered` while there are questions |
+| | `DELETE /changes/:id` | Cancels a draft |
+| The hotel's controller or the group's | `GET H/codes`, `PUT H/codes/:code` | `{name, category_id}`, and `is_active` if it's false |
+| | `GET H/suppliers`, `PUT`, `DELETE H/suppliers/:supplier` | `{name, category_id}` |
+| | `GET H/budget`, `GET H/budget/:month` | Each month's total, or one month's lines |
+| | `PUT`, `DELETE H/budget/:month/:category_id` | `{amount}` |
+| | `GET H/approval-rules`, `PUT`, `DELETE H/approval-rules/:category_id` | `{threshold, approver}` |
+| | `GET H/questions` | Each draft, and what it asks of this hotel |
+| | `GET H/changes/:id` | The hotel's `questions` and `repairs`, each with the `basis` that settled it. After activation, it's the record of what was done |
+| The hotel's controller | `PUT H/changes/:id/codes/:code`, `PUT H/changes/:id/suppliers/:supplier` | `{category_id}` |
+| | `PUT H/changes/:id/budget` | `{shares: [{category_id, weight}]}`. Leave out a part that gets nothing |
+| | `PUT H/changes/:id/approver` | `{approver}`, who is one of the old ones |
+
+A list has `items`, up to 500 of them, and a `next` to pass as `?after=`. An error has an `error` to read, and often a `code`. Amounts are euros, in whole cents, from 0 to 1,000,000,000. A weight is a whole number from 1 to 100,000,000,000. A change merges or makes 2 to 100 categories. A name has up to 200 characters, and a code or a supplier's number up to 60, with any slash written as `%2F`.
+
+## How sure it is
+**Proved,** of the calculation in src/core that turns one hotel's books and answers into its repaired books:
+- Each code and supplier default that it's given comes out once, in one of the change's new categories.
+- Each month's budget total is the same to the cent, and all of it is in the new categories.
+- If any old category had an approval rule, every new one has, with the lowest of the old thresholds and one of the old approvers. No answer can change that.
+- It gives repaired books exactly when no question is open, and a merge asks nothing if the approvers are the same.
+
+**Checked at run time:**
+- The database's keys give each local code one category, and refuse an active code, a budget line, a supplier default or a rule whose category isn't live.
+- Each activation adds up every hotel's stored months before and after, in the change's categories, and is rolled back if any differs.
+
+**Only tested:**
+- Reading a hotel's rows for that calculation, and saving its result.
+- Which cases a split settles, that its answers are followed, and that each part's budget is within a cent of its weight's share.
+- That activation is all or nothing and happens once, through crashes, lost replies and races, and that no edit made meanwhile is lost.
+- Who may see and do what.
+- Size: a 100-way split at 40 hotels, with three years of budgets, and the merge back. The split takes about 5 s to activate.
