@@ -8,8 +8,8 @@ import server/db { Schema }
 import server/scenarios { anonymous, wait }
 import server/test_db
 import ./client {
-  Desk, activate, add_category, admin_token, approved_by, chosen, chosen, group, mapped, merge,
-  named, open_hotel, placed_in, refusal, shared_by, split,
+  Desk, activate, add_category, admin_token, approved_by, chosen, group, mapped, merge, named,
+  open_hotel, placed_in, refusal, shared_by, split,
 }
 
 with scenarios
@@ -316,6 +316,94 @@ test "the question comes back if the chosen approver is replaced" {
     expect porto.get("/changes/1").json_at("questions") == "[]"
     porto.set_rule(1, 500, "Inês")
     expect porto.get("/changes/1").json_at("questions") == `[{"about":"approver"}]`
+  })
+}
+
+// ## Whose answer it is
+
+test "an approver is chosen for one merge at one hotel" {
+  with_server(() => {
+    (faro, porto) = (open_hotel("Faro"), open_hotel("Porto"))
+    for name in ["Luz", "Gás", "Pão", "Café"] { _ = add_category(name) }
+    for hotel in [copy faro, copy porto] {
+      for at, approver in ["Ana", "Rui", "Ana", "Rui"] { hotel.set_rule(at + 1, 500, approver) }
+    }
+
+    (_, _) = (merge([1, 2], "Energia"), merge([3, 4], "Comida"))
+    faro.answer("1/approver", chosen("Rui"))
+    expect faro.get("/changes/1").json_at("questions") == "[]"
+    expect faro.get("/changes/2").json_at("questions") == `[{"about":"approver"}]`
+    expect porto.get("/changes/1").json_at("questions") == `[{"about":"approver"}]`
+
+    faro.answer("2/approver", chosen("Ana"))
+    porto.answer("1/approver", chosen("Ana"))
+    porto.answer("2/approver", chosen("Ana"))
+    porto.answer("2/approver", chosen("Rui"))
+    expect activate(1).status() == 200 and activate(2).status() == 200
+    expect stored_rules() == "1 5 500.00 Rui; 1 6 500.00 Ana; 2 5 500.00 Ana; 2 6 500.00 Rui"
+  })
+}
+
+test "weights are given for one split at one hotel" {
+  with_server(() => {
+    (faro, porto) = (open_hotel("Faro"), open_hotel("Porto"))
+    for category_id in [add_category("Luz"), add_category("Pão")] {
+      faro.set_budget("2027-03", category_id, "12")
+      porto.set_budget("2027-03", category_id, "12")
+    }
+
+    (_, _) = (split(1, ["Rede", "Solar"]), split(2, ["Trigo", "Milho"]))
+    faro.answer("1/budget", shared_by([(3, 1), (4, 2)]))
+    expect faro.get("/changes/2").json_at("questions") == `[{"about":"budget"}]`
+    expect porto.get("/changes/1").json_at("questions") == `[{"about":"budget"}]`
+
+    faro.answer("2/budget", shared_by([(5, 1), (6, 3)]))
+    porto.answer("1/budget", shared_by([(4, 1)]))
+    porto.answer("2/budget", shared_by([(5, 1)]))
+    expect activate(1).status() == 200 and activate(2).status() == 200
+    expect stored_budget()
+      == "1 2027-03 3 4.00; 1 2027-03 4 8.00; 1 2027-03 5 3.00; 1 2027-03 6 9.00; "
+        + "2 2027-03 4 12.00; 2 2027-03 5 12.00"
+  })
+}
+
+test "a code and a supplier that have the same key are answered apart" {
+  with_server(() => {
+    (faro, power) = (open_hotel("Faro"), add_category("Luz"))
+    for key in ["500", "600"] {
+      faro.set_code(key, "Outros", power)
+      faro.set_supplier(key, "EDP", power)
+    }
+
+    _ = split(power, ["Rede", "Solar"])
+    faro.answer("1/codes/500", placed_in(2))
+    faro.answer("1/suppliers/600", placed_in(2))
+    expect faro.get("/changes/1").json_at("questions")
+      == `[{"about":"code","key":"600"},{"about":"supplier","key":"500"}]`
+
+    faro.answer("1/codes/600", placed_in(3))
+    faro.answer("1/suppliers/500", placed_in(3))
+    expect activate(1).status() == 200
+    expect stored_codes() == "1 500 2; 1 600 3" and stored_suppliers() == "1 500 3; 1 600 2"
+  })
+}
+
+test "a code that moves between two splits has its own answer in each" {
+  with_server(() => {
+    (faro, power, bread) = (open_hotel("Faro"), add_category("Luz"), add_category("Pão"))
+    (_, _) = (split(power, ["Rede", "Solar"]), split(bread, ["Trigo", "Milho"]))
+    faro.set_code("500", "Outros", power)
+    faro.answer("1/codes/500", placed_in(4))
+    faro.set_code("500", "Outros", bread)
+    expect faro.get("/changes/2").json_at("questions") == `[{"about":"code","key":"500"}]`
+
+    faro.answer("2/codes/500", placed_in(5))
+    expect faro.get("/changes/2").int_at("repairs.codes.0.to") == 5
+    faro.set_code("500", "Outros", power)
+    expect faro.get("/changes/1").int_at("repairs.codes.0.to") == 4
+
+    expect group().delete("/changes/2").status() == 204
+    expect activate(1).status() == 200 and stored_codes() == "1 500 4"
   })
 }
 
