@@ -638,7 +638,10 @@ test "the database itself keeps active rows off categories that aren't live" {
 fn set_up_hotel(name: Str) -> Customer {
   hotel = open_hotel(name)
   (power, gas) = (add_category("Luz {hotel.id}"), add_category("Gás {hotel.id}"))
-  for category_id in [power, gas] {
+
+  // The test copies these requests, and can't make one work if its category is in the split below.
+  // So the category that stays out of it comes first.
+  for category_id in [gas, power] {
     hotel.set_code("{name}-code{category_id}", name, category_id)
     hotel.set_supplier("{name}-supplier{category_id}", name, category_id)
     hotel.set_budget("2027-03", category_id, "12.34")
