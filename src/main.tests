@@ -5,8 +5,9 @@ import sql
 import tasks
 import server/access_test { Customer }
 import server/db { Schema }
-import server/scenarios { anonymous, wait }
+import server/scenarios { Reply, anonymous, wait }
 import server/test_db
+import server/two_worlds
 import ./client {
   Desk, activate, add_category, admin_token, approved_by, chosen, group, mapped, merge, named,
   open_hotel, placed_in, refusal, shared_by, split,
@@ -676,6 +677,7 @@ fn set_up_hotel(name: Str) -> Customer {
       "/changes/:change_id/questions",
       "/changes/:change_id/activate",
     ],
+    refused: [(group(), "PUT /hotels/:hotel_id/changes/*")],  // It can't answer for a hotel.
   }
 }
 
@@ -692,4 +694,46 @@ test "each route keeps hotels apart" {
     :shared_input("/hotels/:hotel_id/*", "category_id"),
     :shared_reply("GET /hotels/:hotel_id/questions"),  // It lists all of the group's drafts.
   ])
+}
+
+// The access test looks for another hotel's data in a reply. This also notices a count, an order
+// or a refusal that depends on it. It tries each id and word of the scene in each input, so the
+// scene has few of them.
+test "a hotel can't tell what another has in its books, or how it has answered" {
+  set_time_limit(10m)
+  two_worlds.run(with_server, worlds => {
+    (faro, porto) = (open_hotel("Faro"), open_hotel("Porto"))
+    _ = split(add_category("Luz"), ["Luz", "Faro"])
+    _ = fill_and_answer(faro, "Faro", 2)
+    _ = worlds.secretly(
+      owner: porto.client,
+      outsiders: [faro.client],
+      () => fill_and_answer(porto, "Porto", 3),
+    )
+  }, except: group_writes)
+}
+
+// The access test shows that these refuse a hotel's controller outright.
+const group_writes: [Str] = [
+  "POST /categories",
+  "POST /accounts",
+  "POST /accounts/:id/token",
+  "DELETE /accounts/:id/token",
+  "POST /hotels",
+  "POST /merges",
+  "POST /splits",
+  "DELETE /changes/:change_id",
+  "POST /changes/:change_id/activate",
+]
+
+// Both hotels use the same keys, so that a row of one could be taken for the other's.
+fn fill_and_answer(hotel: Desk, name: Str, part: Int) -> Reply {
+  hotel.set_code("1", name, 1)
+  hotel.set_supplier("1", name, 1)
+  hotel.set_budget("2027-03", 1, "{part}")
+  hotel.set_rule(1, part, name)
+  hotel.answer("1/codes/1", placed_in(part))
+  hotel.answer("1/suppliers/1", placed_in(part))
+  hotel.answer("1/budget", shared_by([(part, 1)]))
+  hotel.put("/changes/1/approver", chosen(name))
 }
