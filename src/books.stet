@@ -4,7 +4,7 @@ import server/db { Tx }
 import ./access { AtHotel }
 import ./budgets { MonthTotal }
 import ./core/approval { Rule }
-import ./core/budget { Line }
+import ./core/budget { Euros, Line }
 import ./core/draft { Books, Mapping, Plan }
 
 // ## Reading
@@ -92,7 +92,30 @@ fn month_totals(edit tx: Tx, hotel: AtHotel, plan: Plan) -> List<MonthTotal> {
 data RuleRow is Row { hotel_id: Int, rule: Rule }
 
 fn replace_rules(edit tx: Tx, hotel: AtHotel, plan: Plan, new_rules: [Rule]) {
+  strictest = thresholds(edit tx, hotel, plan).map(rule => rule.threshold).min()
   rows = access.approval_rules(hotel)
   tx.execute("delete from {rows} where category_id = any({plan.source_ids()})")
   _ = tx.insert_all(rows, new_rules.map(rule => RuleRow { hotel_id: hotel.id, rule }))
+
+  // The proof stops at `new_rules`, so this checks what the statements really did.
+  due: List<Threshold> = match strictest {
+    some(threshold) =>
+      plan.target_ids().sorted().map(category_id => Threshold { category_id, threshold })
+    none => []
+  }
+
+  if thresholds(edit tx, hotel, plan) != due {
+    panic("a change didn't keep the strictest threshold")
+  }
+}
+
+data Threshold is Row { category_id: Int, threshold: Euros }
+
+// This doesn't go through `rules`, so that a rule which that missed is still counted here.
+fn thresholds(edit tx: Tx, hotel: AtHotel, plan: Plan) -> List<Threshold> {
+  ids = plan.source_ids() + plan.target_ids()
+  tx.all<Threshold>("""
+    select category_id, threshold from {access.approval_rules(hotel)}
+    where category_id = any({ids}) order by category_id
+    """)
 }

@@ -1,6 +1,7 @@
 // These tests run the real server beside an empty database, on a simulated network and clock.
 import json
 import keys { FakeKeys }
+import sim
 import sql
 import tasks
 import server/access_test { Customer }
@@ -615,11 +616,14 @@ test "whatever fails, an activation reaches every hotel or none, and can be sent
   })
 }
 
-fn database_refuses(statement: Sql) -> Bool {
+fn send_to_database(statement: Sql) {
   with db.Pool = db.new_pool(), db.Db = test_db.of_scene() {
-    _ = db.execute(db.unchecked(statement)) catch e { return e.cause is :foreign_key(_) }
+    _ = db.execute(db.unchecked(statement))
   }
+}
 
+fn database_refuses(statement: Sql) -> Bool {
+  send_to_database(statement) catch e { return e.cause is :foreign_key(_) }
   false
 }
 
@@ -631,6 +635,33 @@ test "the database itself keeps active rows off categories that aren't live" {
     expect database_refuses("update supplier_default set category_id = 4")
     expect database_refuses("update budget_line set category_id = 4 where category_id = 3")
     expect database_refuses("update approval_rule set category_id = 4 where category_id = 2")
+  })
+}
+
+// Each stands in for a bug in saving, at the last hotel that an activation reaches.
+const slips: List<(Sql, Sql)> = [
+  ("approval_rule", "'begin new.threshold := new.threshold + 0.01; return new; end'"),
+  ("approval_rule", "'begin new.threshold := new.threshold - 0.01; return new; end'"),
+  ("approval_rule", "'begin return null; end'"),
+  ("budget_line", "'begin new.amount := new.amount + 0.01; return new; end'"),
+  ("budget_line", "'begin return null; end'"),
+]
+
+test "an activation is rolled back if it stores a wrong threshold or total" {
+  sim.allow_panics(1)
+  (table_name, slip) = each(slips)
+  with_server(() => {
+    _ = ready_merge()
+    before = all_books()
+    send_to_database("create function slip() returns trigger language plpgsql as {slip}")
+    send_to_database("""
+      create trigger slip before insert on {table_name}
+      for each row when (new.hotel_id = 2) execute function slip()
+      """)
+    expect activate(1).status() == 500 and all_books() == before
+
+    send_to_database("drop function slip cascade")
+    expect activate(1).status() == 200 and all_books() == merged_books
   })
 }
 
