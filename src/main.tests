@@ -474,24 +474,33 @@ test "a merge waits for the last answer, and then reaches every hotel, once" {
   })
 }
 
+// Leaves change 1, which splits 1 into 4 and 5, ready to activate.
+fn ready_split() -> (Desk, Desk) {
+  (faro, porto) = stocked_hotels()
+  _ = split(1, ["Luz", "Rede"])
+  porto.answer("1/codes/6243", placed_in(4))
+  porto.answer("1/suppliers/PT500", placed_in(4))
+  porto.answer("1/budget", shared_by([(4, 1), (5, 2)]))
+  (faro, porto)
+}
+
+// What `ready_split` becomes.
+const split_books: List<Text> = [
+  "2; 3; 4; 5",
+  "1 6241 5; 1 6242 2; 1 6267 3; 2 6241 5; 2 6242 2; 2 6243 4; 2 6267 3",
+  "1 PT500 5; 2 PT500 4",
+  "1 2027-03 2 50.01; 1 2027-03 3 7.00; 1 2027-03 5 100.00; 1 2027-04 5 0.01; "
+    + "2 2027-03 2 50.01; 2 2027-03 3 7.00; 2 2027-03 4 33.33; 2 2027-03 5 66.67; "
+    + "2 2027-04 4 0.00; 2 2027-04 5 0.01",
+  "1 2 900.00 Ana; 1 4 500.00 Ana; 1 5 500.00 Ana; "
+    + "2 2 200.00 Rui; 2 4 500.00 Ana; 2 5 500.00 Ana",
+]
+
 test "a split follows each hotel's own answers, and a part may keep the old name" {
   with_server(() => {
-    (_, porto) = stocked_hotels()
-    _ = split(1, ["Luz", "Rede"])
-    porto.answer("1/codes/6243", placed_in(4))
-    porto.answer("1/suppliers/PT500", placed_in(4))
-    porto.answer("1/budget", shared_by([(4, 1), (5, 2)]))
+    _ = ready_split()
     expect activate(1).status() == 200
-    expect live_ids() == "2; 3; 4; 5"
-    expect stored_codes() == "1 6241 5; 1 6242 2; 1 6267 3; 2 6241 5; 2 6242 2; 2 6243 4; 2 6267 3"
-    expect stored_suppliers() == "1 PT500 5; 2 PT500 4"
-    expect stored_budget()
-      == "1 2027-03 2 50.01; 1 2027-03 3 7.00; 1 2027-03 5 100.00; 1 2027-04 5 0.01; "
-        + "2 2027-03 2 50.01; 2 2027-03 3 7.00; 2 2027-03 4 33.33; 2 2027-03 5 66.67; "
-        + "2 2027-04 4 0.00; 2 2027-04 5 0.01"
-    expect stored_rules()
-      == "1 2 900.00 Ana; 1 4 500.00 Ana; 1 5 500.00 Ana; "
-        + "2 2 200.00 Rui; 2 4 500.00 Ana; 2 5 500.00 Ana"
+    expect all_books() == split_books
   })
 }
 
@@ -598,21 +607,77 @@ test "an edit that races an activation is either repaired or refused" {
   })
 }
 
-test "whatever fails, an activation reaches every hotel or none, and can be sent again" {
+test "an edit that opens a question either stops a split's activation or is refused" {
+  with_server(() => {
+    (faro, _) = ready_split()
+    before = all_books()
+    (activation_delay, edit_delay) = each((1s, 0ms), (0ms, 0ms), (0ms, 5ms), (0ms, 20ms), (0ms, 1s))
+    statuses = tasks.map_index(2, at => {
+      wait(if at == 0 { activation_delay } else { edit_delay })
+      if at == 0 {
+        activate(1).status()
+      } else {
+        faro.put("/codes/6299", mapped("Novo", 1)).status()
+      }
+    })
+
+    if statuses[0] == 200 {
+      expect statuses[1] == 422 and all_books() == split_books
+    } else {
+      expect statuses == [409, 204] and live_ids() == before[0] and all_books()[2..] == before[2..]
+    }
+  })
+}
+
+test "new weights that race a split's activation are either used or refused" {
+  with_server(() => {
+    (_, porto) = ready_split()
+    (activation_delay, answer_delay) =
+      each((1s, 0ms), (0ms, 0ms), (0ms, 5ms), (0ms, 20ms), (0ms, 1s))
+    statuses = tasks.map_index(2, at => {
+      wait(if at == 0 { activation_delay } else { answer_delay })
+      if at == 0 {
+        activate(1).status()
+      } else {
+        porto.put("/changes/1/budget", shared_by([(4, 3), (5, 1)])).status()
+      }
+    })
+
+    expect statuses[0] == 200 and statuses[1] is 204 | 409
+    march = stored("""
+      select amount from budget_line
+      where hotel_id = 2 and month = '2027-03' and category_id > 3 order by category_id
+      """)
+    expect march == if statuses[1] == 204 { "75.00; 25.00" } else { "33.33; 66.67" }
+  })
+}
+
+// Activates change 1 while things fail. It has to leave `finished`, or else change nothing.
+fn activate_through_faults(hotels: [Desk], finished: [Text]) {
+  before = all_books()
+  shown = hotels.map(hotel => hotel.get("/changes/1").json_at("repairs"))
+  first = simulate(() => activate(1))
+  was_saved = all_books() != before
+  if was_saved { expect all_books() == finished } else { expect first.end is not :status(200) }
+
+  expect activate(1).status() == if was_saved { 409 } else { 200 }
+  expect all_books() == finished
+  expect hotels.map(hotel => hotel.get("/changes/1").json_at("repairs")) == shown
+}
+
+test "whatever fails, a merge reaches every hotel or none, and can be sent again" {
   set_time_limit(10m)
   with_server(() => {
-    _ = ready_merge()
-    before = all_books()
-    first = simulate(() => activate(1))
-    was_saved = all_books() != before
-    if was_saved {
-      expect all_books() == merged_books
-    } else {
-      expect first.end is not :status(200)
-    }
+    (faro, porto) = ready_merge()
+    activate_through_faults([faro, porto], merged_books)
+  })
+}
 
-    expect activate(1).status() == if was_saved { 409 } else { 200 }
-    expect all_books() == merged_books
+test "whatever fails, a split reaches every hotel or none, and can be sent again" {
+  set_time_limit(10m)
+  with_server(() => {
+    (faro, porto) = ready_split()
+    activate_through_faults([faro, porto], split_books)
   })
 }
 
