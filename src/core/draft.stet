@@ -75,6 +75,50 @@ spec fn is_remapped(plan: Plan, before: [Mapping], after: [Mapping]) -> Bool {
   }
 }
 
+spec fn is_part(plan: Plan, id: Int) -> Bool {
+  any target in plan.targets { target.id == id }
+}
+
+// Returns the part that the hotel chose for this key, if it has chosen one.
+spec fn chosen_part(plan: Plan, answers: Map<Text, Int>, key: Str) -> Int? {
+  if answers.get(key) is some(id) and is_part(plan, id) { id } else { none }
+}
+
+// The code has this part's name, which no old category had.
+spec fn is_named_after(plan: Plan, code: Mapping, part: Category) -> Bool {
+  names.key(part.name) == names.key(code.name)
+    and every source in plan.sources { names.key(source.name) != names.key(code.name) }
+}
+
+// The hotel has codes in the old category, and every one of them goes to this part.
+spec fn all_go_to(codes: [Move], id: Int) -> Bool {
+  codes.size > 0 and every code in codes { code.to == some(id) }
+}
+
+// Where a split puts a code. It's none, and so asked about, exactly when the case isn't clear.
+spec fn is_right_for_code(plan: Plan, answers: Answers, code: Mapping, to: Int?) -> Bool {
+  if chosen_part(plan, answers.codes, code.key) is some(id) { return to == some(id) }
+  match to {
+    some(id) => any part in plan.targets { part.id == id and is_named_after(plan, code, part) }
+    none => every part in plan.targets { not is_named_after(plan, code, part) }
+  }
+}
+
+// The same for a supplier, given where the hotel's codes go.
+spec fn is_right_for_supplier(
+  plan: Plan,
+  answers: Answers,
+  codes: [Move],
+  supplier: Mapping,
+  to: Int?,
+) -> Bool {
+  if chosen_part(plan, answers.suppliers, supplier.key) is some(id) { return to == some(id) }
+  match to {
+    some(id) => all_go_to(codes, id)
+    none => every part in plan.targets { not all_go_to(codes, part.id) }
+  }
+}
+
 pub fn prepare(plan: Plan, books: Books, answers: Answers) -> Draft {
   claim if result.repaired() is some(after) {
     is_remapped(plan, books.codes, after.codes)
@@ -117,6 +161,35 @@ pub fn prepare(plan: Plan, books: Books, answers: Answers) -> Draft {
     result.repaired() is not none
   }
 
+  // A split follows each answer, settles the clear cases, and asks about all the others.
+  claim result.codes.size == books.codes.size and every at in 0..books.codes.size {
+    result.codes[at].key == books.codes[at].key
+      and if plan.targets.size > 1 {
+        is_right_for_code(plan, answers, books.codes[at], result.codes[at].to)
+      }
+  }
+
+  claim result.suppliers.size == books.suppliers.size and every at in 0..books.suppliers.size {
+    result.suppliers[at].key == books.suppliers[at].key
+      and if plan.targets.size > 1 {
+        is_right_for_supplier(
+          plan,
+          answers,
+          result.codes,
+          books.suppliers[at],
+          result.suppliers[at].to,
+        )
+      }
+  }
+
+  // Where the approvers differ, only the hotel's choice of one of them settles it.
+  claim if books.rules.any(rule => rule.approver != books.rules[0].approver) {
+    match result.approval.after {
+      some(rules) => every new in rules { answers.approver == some(new.approver) }
+      none => every rule in books.rules { answers.approver != some(rule.approver) }
+    }
+  }
+
   by_name = telling_names(plan)
   codes = books.codes.map(code => {
     namesake = by_name.get(names.key(code.name))
@@ -155,7 +228,15 @@ fn place(plan: Plan, mapping: Mapping, answer: Int?, inferred: Int?, inferred_by
 // Returns the targets by their names' keys. It leaves out a name that an old category had too,
 // since a code of that name may cover all of the old category.
 fn telling_names(plan: Plan) -> Map<Text, Int> {
-  claim every _, id in result { plan.has_target(id) }
+  claim every key, id in result {
+    plan.targets.any(target => target.id == id and names.key(target.name) == key)
+      and plan.sources.all(source => names.key(source.name) != key)
+  }
+
+  claim every target in plan.targets {
+    result.has(names.key(target.name))
+      or plan.sources.any(source => names.key(source.name) == names.key(target.name))
+  }
 
   old_names = Set.of(plan.sources.map(source => names.key(source.name)))
   var by_name = Map<Text, Int>()
@@ -233,9 +314,23 @@ fn unplaced(moves: [Move], about: Topic) -> List<Question> {
   moves.filter(move => move.to is none).map(move => Question { about, key: move.key })
 }
 
+spec fn are_as_shown(moves: [Move], mappings: [Mapping]) -> Bool {
+  mappings.size == moves.size and every at in 0..moves.size {
+    mappings[at].key == moves[at].key and moves[at].to == some(mappings[at].category_id)
+  }
+}
+
 // Returns the books as the change leaves them, or none while there are questions.
 pub fn Draft.repaired(self) -> Books? {
   claim (result is not none) == @questions().is_empty()
+
+  // They're just what the hotel was shown.
+  claim if result is some(after) {
+    are_as_shown(@codes, after.codes)
+      and are_as_shown(@suppliers, after.suppliers)
+      and @budget.after == some(after.budget)
+      and @approval.after == some(after.rules)
+  }
 
   Books {
     codes: try moved(@codes),
