@@ -19,14 +19,69 @@ pub spec fn cents_in(lines: [Line], month: YearMonth) -> Int {
   lines.sum(line => if line.month == month { line.amount.units } else { 0 })
 }
 
+spec fn cents_at(lines: [Line], month: YearMonth, category_id: Int) -> Int {
+  lines.sum(line => {
+    if line.month == month and line.category_id == category_id { line.amount.units } else { 0 }
+  })
+}
+
+// `cents` is less than a cent away from total * weight / whole.
+spec fn is_fair(cents: Int, total: Int, weight: Int, whole: Int) -> Bool {
+  -whole < cents * whole - total * weight < whole
+}
+
+spec fn total_weight(shares: [Share]) -> Int { shares.sum(share => share.weight) }
+
+pub spec fn are_distinct(shares: [Share]) -> Bool {
+  every i in 0..shares.size {
+    every j in 0..i { shares[i].category_id != shares[j].category_id }
+  }
+}
+
+// In every month, each share's category has its part of the old total, to within a cent.
+pub spec fn is_shared_by(shares: [Share], before: [Line], after: [Line]) -> Bool {
+  every month: YearMonth {
+    every share in shares {
+      is_fair(
+        cents_at(after, month, share.category_id),
+        cents_in(before, month),
+        share.weight,
+        total_weight(shares),
+      )
+    }
+  }
+}
+
 // Pools each month's lines, and shares that total out by weight.
 pub fn reallocate(lines: [Line], shares: [Share]) -> List<Line> {
   require not shares.is_empty()
   claim every month: YearMonth { cents_in(result, month) == cents_in(lines, month) }
   claim every line in result { shares.any(share => share.category_id == line.category_id) }
+  claim if are_distinct(shares) { is_shared_by(shares, lines, result) }
 
   var moved = List<Line>()
-  for month, total in monthly_totals(lines) { moved.append(share_out(month, total, shares)) }
+  totals = monthly_totals(lines)
+  for month, total in totals {
+    invariant if are_distinct(shares) {
+      every done: YearMonth {
+        every share in shares {
+          if totals.has(done) and not _rest.has(done) {
+            is_fair(
+              cents_at(moved, done, share.category_id),
+              cents_in(lines, done),
+              share.weight,
+              total_weight(shares),
+            )
+          } else {
+            cents_at(moved, done, share.category_id) == 0
+          }
+        }
+      }
+    }
+
+    moved.append(share_out(month, total, shares))
+  }
+
   moved
 }
 
@@ -46,6 +101,20 @@ fn share_out(month: YearMonth, total: Euros, shares: [Share]) -> List<Line> {
   }
 
   claim every line in result { shares.any(share => share.category_id == line.category_id) }
+  claim every other: YearMonth {
+    every id: Int { other == month or cents_at(result, other, id) == 0 }
+  }
+
+  claim if are_distinct(shares) {
+    every share in shares {
+      is_fair(
+        cents_at(result, month, share.category_id),
+        total.units,
+        share.weight,
+        total_weight(shares),
+      )
+    }
+  }
 
   amounts = total.split_by_weights(shares.map(share => Int(share.weight)))
     else panic("every weight is positive")

@@ -119,6 +119,10 @@ spec fn is_right_for_supplier(
   }
 }
 
+spec fn gave_weights(plan: Plan, answers: Answers) -> Bool {
+  answers.shares.size > 0 and every share in answers.shares { is_part(plan, share.category_id) }
+}
+
 pub fn prepare(plan: Plan, books: Books, answers: Answers) -> Draft {
   claim if result.repaired() is some(after) {
     is_remapped(plan, books.codes, after.codes)
@@ -180,6 +184,30 @@ pub fn prepare(plan: Plan, books: Books, answers: Answers) -> Draft {
           result.suppliers[at].to,
         )
       }
+  }
+
+  // The budget goes by the hotel's weights, and a part that has none gets nothing.
+  claim if plan.targets.size > 1 and gave_weights(plan, answers) {
+    result.budget.after is some(lines)
+      and lines.all(line => answers.shares.any(share => share.category_id == line.category_id))
+      and if budget.are_distinct(answers.shares) {
+        budget.is_shared_by(answers.shares, books.budget, lines)
+      }
+  }
+
+  // With no weights, it follows the codes if they agree. If not, it's asked about unless it's zero.
+  claim if plan.targets.size > 1 and not gave_weights(plan, answers) {
+    every part in plan.targets {
+      if all_go_to(result.codes, part.id) {
+        result.budget.after is some(lines) and every line in lines { line.category_id == part.id }
+      }
+    }
+  }
+
+  claim if plan.targets.size > 1
+      and not gave_weights(plan, answers)
+      and every part in plan.targets { not all_go_to(result.codes, part.id) } {
+    (result.budget.after is none) == books.budget.any(line => line.amount != 0)
   }
 
   // Where the approvers differ, only the hotel's choice of one of them settles it.
@@ -304,6 +332,22 @@ pub Topic is Row
 pub data Question is Json { about: Topic, key: Text? = none }
 
 pub fn Draft.questions(self) -> List<Question> {
+  // Each open case is asked about, and nothing else is.
+  claim every question: Question {
+    result.has(question) == match question.about {
+      :code => @codes.any(move => move.to is none and question.key == some(move.key))
+      :supplier => @suppliers.any(move => move.to is none and question.key == some(move.key))
+      :budget => @budget.after is none and question.key is none
+      :approver => @approval.after is none and question.key is none
+    }
+  }
+
+  claim result.is_empty()
+    == (@codes.all(move => move.to is not none)
+      and @suppliers.all(move => move.to is not none)
+      and @budget.after is not none
+      and @approval.after is not none)
+
   var questions = unplaced(@codes, :code) + unplaced(@suppliers, :supplier)
   if @budget.after is none { questions.push(Question { about: :budget }) }
   if @approval.after is none { questions.push(Question { about: :approver }) }
