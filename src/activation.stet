@@ -7,7 +7,7 @@ import ./access { GroupController }
 import ./books
 import ./changes { Change }
 import ./drafts
-import ./hotels
+import ./hotels { Hotel }
 
 pub fn add_routes(edit router: http.Router<Text>) {
   router.with(
@@ -16,9 +16,29 @@ pub fn add_routes(edit router: http.Router<Text>) {
   )
 }
 
+spec fn are_repaired(listed: [Hotel]) -> Bool {
+  every hotel in listed {
+    any books.replace_sources(_, at, _, _) returned _ { at.id == hotel.id }
+  }
+}
+
 fn activate(group: GroupController, edit tx: Tx, change_id: Int) -> Change {
+  // The books that are saved for a hotel are its own draft of this change, with nothing unanswered.
+  claim before books.replace_sources(_, at, replaced, saved) {
+    last changes.find_draft(id: change_id) returned found
+      and found == replaced
+      and last drafts.current(hotel: at, change_id: change_id, plan: replaced) returned shown
+      and shown.repaired() == some(saved)
+  }
+
+  // No hotel is skipped.
+  claim if succeeds { last hotels.all returned listed and are_repaired(listed) }
+
   plan = changes.find_draft(edit tx, change_id)
-  for each_hotel in hotels.all(group, edit tx) {
+  all_hotels = hotels.all(group, edit tx)
+  for done, each_hotel in all_hotels {
+    invariant are_repaired(all_hotels[..done])
+
     hotel = access.at_hotel(group, each_hotel.id)
     repairs = drafts.current(edit tx, hotel, change_id, plan)
     repaired = repairs.repaired()

@@ -25,6 +25,13 @@ pub fn add_routes(edit router: http.Router<Text>) {
 }
 
 pub fn current(edit tx: Tx, hotel: AtHotel, change_id: Int, plan: Plan) -> Draft {
+  // It's the proved calculation, on this hotel's books and its answers to this change.
+  claim if succeeds {
+    last books.load(hotel: hotel, plan: plan) returned loaded
+      and last answers.load(hotel: hotel, change_id: change_id) returned said
+      and result == draft.prepare(plan, loaded, said)
+  }
+
   draft.prepare(plan, books.load(edit tx, hotel, plan), answers.load(edit tx, hotel, change_id))
 }
 
