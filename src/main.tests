@@ -13,6 +13,7 @@ import ./client {
   Desk, activate, add_category, admin_token, approved_by, chosen, group, mapped, merge, named,
   open_hotel, placed_in, refusal, shared_by, split,
 }
+import ./model
 
 with scenarios
 
@@ -545,6 +546,13 @@ test "what a hotel was shown is kept as the record, through later edits and chan
     expect record.text_at("status") == "active" and record.json_at("repairs") == shown
     expect open_hotel("Braga").get("/changes/1").status() == 404
   })
+}
+
+type Seed = Int where 0 <= it < 64
+
+test "the server agrees with a plain version, through edits, answers and changes" (seed: Seed) {
+  set_time_limit(10m)
+  with_server(() => model.play(seed, steps: 150))
 }
 
 // ## Races, failures and other programs

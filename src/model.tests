@@ -1,0 +1,264 @@
+// A plain version of the service, written from README.md's table without using src/core. `play`
+// takes random steps on both, with several drafts open at once and few keys to choose from.
+import json
+import random { Rng }
+import server/test_db
+import ./client {
+  Desk, activate, add_category, chosen, group, merge, open_hotel, placed_in, shared_by, split,
+}
+
+// Category 7 is named "c7". A split always has two parts.
+data Change { id: Int, sources: List<Int>, targets: List<Int> }
+data Code { name: Text, category_id: Int, is_active: Bool }
+data Rule { threshold: Int, approver: Text }
+
+data Hotel {
+  desk: Desk,
+  codes: Map<Text, Code> = Map(),
+  suppliers: Map<Text, Int> = Map(),
+  cents: Map<(Text, Int), Int> = Map(),  // by month and category
+  rules: Map<Int, Rule> = Map(),
+  // The answers, each by its change's id.
+  code_answers: Map<(Int, Text), Int> = Map(),
+  supplier_answers: Map<(Int, Text), Int> = Map(),
+  weights: Map<Int, List<(Int, Int)>> = Map(),
+  approvers: Map<Int, Text> = Map(),
+}
+
+const keys: List<Text> = ["1", "2"]  // Codes and suppliers share these.
+const months: List<Text> = ["2026-12", "2027-01"]
+const people: List<Text> = ["Ana", "Rui"]
+
+// ## What a change does
+
+// Applies the change as far as it's settled, and returns the questions that are left.
+fn Hotel.repair(edit self, change: Change) -> List<Text> {
+  var asked = List<Text>(), destinations = List<Int?>()
+  only_target: Int? = if change.targets.size == 1 { change.targets[0] } else { none }
+  for key in keys {
+    edit code = @codes.get(key) else continue
+    if not code.is_active or not change.sources.has(code.category_id) { continue }
+    namesake = change.targets.filter(id => code.name == "C{id}").first()
+    to = only_target else @code_answers.get((change.id, key)) else namesake
+    destinations.push(to)
+    if to is some(id) { code.category_id = id } else { asked.push("code {key}") }
+  }
+
+  home = only_target else if Set.of(destinations).size == 1 { destinations[0] } else { none }
+  for key in keys {
+    if not change.sources.has(@suppliers.get(key) else continue) { continue }
+    to = only_target else @supplier_answers.get((change.id, key)) else home
+    if to is some(id) { @suppliers[key] = id } else { asked.push("supplier {key}") }
+  }
+
+  if not @repair_budget(change, home) { asked.push("budget") }
+  if not @repair_rules(change) { asked.push("approver") }
+  asked
+}
+
+fn Hotel.repair_budget(edit self, change: Change, home: Int?) -> Bool {
+  var totals = Map<Text, Int>()
+  for month in months {
+    for id in change.sources {
+      if @cents.swap_remove((month, id)) is some(cents) { totals.get_or_insert(month, 0) += cents }
+    }
+  }
+
+  weights: List<(Int, Int)> = if @weights.get(change.id) is some(given) {
+    given
+  } else if home is some(id) {
+    [(id, 1)]
+  } else if totals.all((_, cents) => cents == 0) {
+    change.targets.map(id => (id, 1))
+  } else {
+    return false
+  }
+
+  whole = weights.sum(pair => pair.1)
+  for month, total in totals {
+    first = (2 * total * weights[0].1 + whole) / (2 * whole)  // Half a cent rounds up.
+    @cents[(month, weights[0].0)] = first
+    if weights.size == 2 { @cents[(month, weights[1].0)] = total - first }
+  }
+
+  true
+}
+
+fn Hotel.repair_rules(edit self, change: Change) -> Bool {
+  var old_rules = List<Rule>()
+  for id in change.sources { old_rules.push(@rules.swap_remove(id) else continue) }
+  threshold = old_rules.map(rule => rule.threshold).min() else return true
+  named = Set.of(old_rules.map(rule => rule.approver)).keys()
+  approver = if named.size == 1 { named[0] } else { @approvers.get(change.id) else return false }
+  for id in change.targets { @rules[id] = Rule { threshold, approver } }
+  named.has(approver)
+}
+
+fn Hotel.questions(self, change: Change) -> List<Text> {
+  var scratch = copy self
+  scratch.repair(change)
+}
+
+// ## Random steps
+
+fn pick<T: Copy>(edit rng: Rng, choices: [T]) -> T { choices[rng.below(choices.size)] }
+
+fn euros(cents: Int) -> Text { "{cents / 100}.{(cents % 100).zero_pad(2)}" }
+
+fn Hotel.edit_books(edit self, edit rng: Rng, category_id: Int, parts: [Int]) {
+  (key, month) = (pick(edit rng, keys), pick(edit rng, months))
+  match rng.below(4) {
+    0 => {
+      name = pick(edit rng, parts.map(id => "C{id}") + ["Outros"])
+      is_active = rng.below(5) > 0
+      body =
+        json.object().put("name", name).put("category_id", category_id).put("is_active", is_active)
+      expect @desk.put("/codes/{key}", body.finish()).status() == 204
+      @codes[key] = Code { name, category_id, is_active }
+    }
+    1 => {
+      @desk.set_supplier(key, "EDP", category_id)
+      @suppliers[key] = category_id
+    }
+    2 => {
+      cents = pick(edit rng, [0, 1, 101, 99_999])
+      @desk.set_budget(month, category_id, euros(cents))
+      @cents[(month, category_id)] = cents
+    }
+    else => {
+      rule = Rule { threshold: rng.below(4), approver: pick(edit rng, people) }
+      @desk.set_rule(category_id, rule.threshold, rule.approver)
+      @rules[category_id] = rule
+    }
+  }
+}
+
+// Sends some answers, whether or not they were asked for, and keeps those that should be accepted.
+fn Hotel.answer(edit self, edit rng: Rng, change: Change) {
+  path = "/changes/{change.id}"
+  if change.targets.size == 1 {
+    approver = pick(edit rng, people)
+    fits = change.sources.any(id => @rules.get(id)?.approver == approver)
+    expect @desk.put("{path}/approver", chosen(approver)).status() == if fits { 204 } else { 422 }
+    if fits { @approvers[change.id] = approver }
+    return
+  }
+
+  (key, part) = (pick(edit rng, keys), pick(edit rng, change.targets))
+  if rng.below(2) == 0 {
+    fits = @codes.get(key) is some(code) and code.is_active and change.sources.has(code.category_id)
+    expect @desk.put("{path}/codes/{key}", placed_in(part)).status() == if fits { 204 } else { 404 }
+    if fits { @code_answers[(change.id, key)] = part }
+  } else {
+    fits = @suppliers.get(key) is some(id) and change.sources.has(id)
+    expect @desk.put("{path}/suppliers/{key}", placed_in(part)).status()
+      == if fits { 204 } else { 404 }
+    if fits { @supplier_answers[(change.id, key)] = part }
+  }
+
+  if rng.below(2) == 0 {
+    weights = change.targets.map(id => (id, rng.below(3))).filter(pair => pair.1 > 0)
+    if weights.is_empty() { return }
+    @desk.answer("{change.id}/budget", shared_by(weights.reversed()))
+    @weights[change.id] = weights
+  }
+}
+
+data Group { hotels: List<Hotel>, live: List<Int>, drafts: List<Change> = [], last_id: Int }
+
+fn Group.propose(edit self, edit rng: Rng) {
+  var free = @live.filter(id => not @drafts.any(change => change.sources.has(id)))
+  if free.is_empty() { return }
+  rng.shuffle(edit free)
+  is_merge = free.size > 1 and rng.below(2) == 0
+  sources = copy free.first_items(if is_merge { 2 } else { 1 })
+  targets: List<Int> = if is_merge { [@last_id + 1] } else { [@last_id + 1, @last_id + 2] }
+  @last_id += targets.size
+  names = targets.map(id => "c{id}")
+  reply = if is_merge { merge(sources, names[0]) } else { split(sources[0], names) }
+  @drafts.push(Change { id: reply.int_at("id"), sources, targets })
+}
+
+fn Group.try_to_activate(edit self, change: Change) {
+  is_ready = @hotels.all(hotel => hotel.questions(change).is_empty())
+  expect group().get("/changes/{change.id}/questions").json_at("is_ready") == "{is_ready}"
+  expect activate(change.id).status() == if is_ready { 200 } else { 409 }
+  if not is_ready { return }
+  for edit hotel in @hotels { _ = hotel.repair(change) }
+  @live = @live.filter(id => not change.sources.has(id)) + change.targets
+  @drafts.retain(other => other.id != change.id)
+}
+
+fn Group.step(edit self, edit rng: Rng) {
+  if @drafts.size < 3 { @propose(edit rng) }
+  change = pick(edit rng, @drafts)
+  at = rng.below(@hotels.size)
+  match rng.below(30) {
+    0..=13 => @hotels[at].edit_books(edit rng, pick(edit rng, change.sources), change.targets)
+    14..=15 => @hotels[at].edit_books(edit rng, pick(edit rng, @live), [])
+    16..=25 => @hotels[at].answer(edit rng, change)
+    26..=28 => @try_to_activate(change)
+    else => {
+      expect group().delete("/changes/{change.id}").status() == 204
+      @drafts.retain(other => other.id != change.id)
+    }
+  }
+}
+
+// ## Comparing
+
+fn Group.rows(self) -> List<Text> {
+  var rows = @live.map(id => "live {id}")
+  for hotel in @hotels {
+    id = hotel.desk.id
+    rows += hotel.codes.map(
+      (key, code) => "code {id} {key} {code.name} {code.category_id} {code.is_active}"
+    )
+    rows += hotel.suppliers.map((key, category_id) => "supplier {id} {key} {category_id}")
+    rows += hotel.cents.map((key, cents) => "line {id} {key.0} {key.1} {euros(cents)}")
+    rows += hotel.rules.map((key, rule) => "rule {id} {key} {rule.threshold}.00 {rule.approver}")
+  }
+
+  rows.sorted()
+}
+
+fn stored_rows() -> List<Text> {
+  rows = test_db.rows("""
+    select 'live ' || id from category where status = 'live'
+    union all select concat_ws(' ', 'code', hotel_id, code, name, category_id, is_active::text) from local_code
+    union all select concat_ws(' ', 'supplier', hotel_id, supplier, category_id) from supplier_default
+    union all select concat_ws(' ', 'line', hotel_id, month, category_id, amount) from budget_line
+    union all select concat_ws(' ', 'rule', hotel_id, category_id, threshold, approver) from approval_rule
+    """)
+  rows.map(row => "{row[0] else "null"}").sorted()
+}
+
+// Returns what the server asks of this hotel, for each draft.
+fn asked_of(desk: Desk) -> List<List<Text>> {
+  listed = json.parse(desk.get("/questions").body)
+  listed.at("items").items().map(item => {
+    item.at("questions").items().map(question => {
+      about = question.at("about").text()
+      if question.at("key").opt_text() is some(key) { "{about} {key}" } else { "{about}" }
+    })
+  })
+}
+
+pub fn play(seed: Int, steps: Int) {
+  var rng = random.new(seed)
+  var model = Group {
+    hotels: [Hotel { desk: open_hotel("Faro") }, Hotel { desk: open_hotel("Porto") }],
+    live: List.filled_by(4, at => add_category("c{at + 1}")),
+    last_id: 4,
+  }
+
+  for done in 1..=steps {
+    model.step(edit rng)
+    expect stored_rows() == model.rows()
+    if done % 10 == 0 {
+      for hotel in model.hotels {
+        expect asked_of(hotel.desk) == model.drafts.map(change => hotel.questions(change))
+      }
+    }
+  }
+}
