@@ -11,7 +11,7 @@ import server/test_db
 import server/two_worlds
 import ./client {
   Desk, activate, add_category, admin_token, approved_by, chosen, group, mapped, merge, named,
-  open_hotel, placed_in, refusal, shared_by, split,
+  open_hotel, placed_in, refusal, shared_by, split, with_token,
 }
 import ./model
 
@@ -38,6 +38,7 @@ test "no two live categories have the same name" {
 test "a hotel's controller sees only their hotel, and can't run the group" {
   with_server(() => {
     (_, porto) = (open_hotel("Faro"), open_hotel("Porto"))
+    expect refusal(group().post("/hotels", named("PORTO"))) == "409 name_taken"
     expect group().get("/hotels").int_at("items.size") == 2
     expect porto.client.get("/hotels").json_at("items") == `[{"id":2,"name":"Porto"}]`
     expect porto.client.get("/accounts").status() == 403
@@ -59,6 +60,22 @@ test "an account has a hotel only if it's that hotel's controller" {
     ] {
       expect group().post("/accounts", body).status() == status
     }
+  })
+}
+
+test "a second group controller can run the group, but can't answer for a hotel" {
+  with_server(() => {
+    (faro, power) = (open_hotel("Faro"), add_category("Luz"))
+    id = group().post("/accounts", `{"name":"Ana","role":"group_controller"}`).int_at("id")
+    ana = with_token("Ana", group().post("/accounts/{id}/token", "").text_at("token"))
+    expect ana.post("/splits", `{"category_id":1,"into":["Rede","Solar"]}`).status() == 201
+
+    at_faro = Desk { ..faro, client: ana }
+    at_faro.set_code("6241", "Rede", power)
+    expect at_faro.put("/changes/1/codes/6241", placed_in(3)).status() == 403
+    expect at_faro.client.post("/changes/1/activate", "").status() == 200
+    expect refusal(group().post("/categories", named("Rede"))) == "409 name_taken"
+    expect group().post("/categories", named("Luz")).status() == 201
   })
 }
 
@@ -319,6 +336,18 @@ test "the question comes back if the chosen approver is replaced" {
     expect porto.get("/changes/1").json_at("questions") == "[]"
     porto.set_rule(1, 500, "Inês")
     expect porto.get("/changes/1").json_at("questions") == `[{"about":"approver"}]`
+  })
+}
+
+test "a choice of approver gives way if the rules agree on another, and returns if it fits again" {
+  with_server(() => {
+    (_, porto) = stocked_hotels()
+    _ = merge([1, 2], "Energia")
+    porto.answer("1/approver", chosen("Ana"))
+    for approver in ["Rui", "Ana"] {
+      porto.set_rule(1, 500, approver)
+      expect porto.get("/changes/1").text_at("repairs.approval.after.0.approver") == approver
+    }
   })
 }
 
