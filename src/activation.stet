@@ -35,10 +35,7 @@ fn activate(group: GroupController, edit tx: Tx, change_id: Int) -> Change {
   claim if succeeds { last hotels.all returned listed and are_repaired(listed) }
 
   plan = changes.find_draft(edit tx, change_id)
-  all_hotels = hotels.all(group, edit tx)
-  for done, each_hotel in all_hotels {
-    invariant are_repaired(all_hotels[..done])
-
+  for each_hotel in hotels.all(group, edit tx) {
     hotel = access.at_hotel(group, each_hotel.id)
     repairs = drafts.current(edit tx, hotel, change_id, plan)
     repaired = repairs.repaired()
