@@ -694,8 +694,12 @@ fn activate_through_faults(hotels: [Desk], finished: [Text]) {
   before = all_books()
   shown = hotels.map(hotel => hotel.get("/changes/1").json_at("repairs"))
   first = simulate(() => activate(1))
+  if first.end is :status(200) { expect all_books() == finished }
+
+  // An activation goes on after its caller is cut off, for as long as its route's time limit.
+  wait(5m)
   was_saved = all_books() != before
-  if was_saved { expect all_books() == finished } else { expect first.end is not :status(200) }
+  if was_saved { expect all_books() == finished }
 
   expect activate(1).status() == if was_saved { 409 } else { 200 }
   expect all_books() == finished
@@ -715,6 +719,15 @@ test "whatever fails, a split reaches every hotel or none, and can be sent again
   with_server(() => {
     (faro, porto) = ready_split()
     activate_through_faults([faro, porto], split_books)
+  })
+}
+
+test "an activation whose caller has given up still happens, once" {
+  with_server(() => {
+    _ = ready_split()
+    _ = group().with_timeout(1ms).post("/changes/1/activate", "")
+    wait(1s)
+    expect all_books() == split_books and refusal(activate(1)) == "409 already_active"
   })
 }
 
