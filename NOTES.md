@@ -14,6 +14,7 @@
 4. A change takes effect in every hotel at once or in none, only once, and never while a question is unanswered.
 5. Nothing that a hotel enters while a change is being drafted is lost, or left on a retired category.
 6. A hotel's controller sees and changes only that hotel's books. Only a group controller proposes, cancels or activates a change.
+7. An answer counts only for the hotel, the draft and the subject that it was given for. A split follows each answer that fits, and settles nothing else unless it's clear.
 
 ## Other rules
 - Names of categories, hotels and accounts are compared ignoring case, but not accents. A retired category's name can be used again, and a proposed one's is reserved.
@@ -24,6 +25,8 @@
 - A hotel gives one set of weights for all of its months. The cents that rounding leaves over go to the parts that lost most by it, or else to the first.
 - A budget that's zero in every month isn't asked about. If it can't follow the codes, each part gets a line of zero.
 - The choice of approver lapses if the old categories' rules no longer name that person, or all come to name the same one. No answer changes a threshold: edit the rule, before or after activation.
+- An answer that stops fitting the books is ignored, but kept. It counts again if the approver, the code or the supplier comes back before activation.
 - Activation uses the books and answers as they are at that moment, which may be newer than what the group controller last saw.
+- An activation goes on if its caller is cut off. Sending it again is safe, and gets 409 `already_active` if the first took effect.
 - The service keeps approval rules, but doesn't take invoices or ask anyone for approval.
 - The `admin` account's ADMIN_TOKEN can only be revoked by changing that setting.

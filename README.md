@@ -79,15 +79,24 @@ A list has `items`, up to 500 of them, and a `next` to pass as `?after=`. An err
 - Each code and supplier default that it's given comes out once, in one of the change's new categories.
 - Each month's budget total is the same to the cent, and all of it is in the new categories.
 - If any old category had an approval rule, every new one has, with the lowest of the old thresholds and one of the old approvers. No answer can change that.
-- It gives repaired books exactly when no question is open, and a merge asks nothing if the approvers are the same.
+- A split puts a code or a supplier in the part that the hotel chose. With no such answer, it settles the clear cases in the table above, and asks about all the others. The same goes for the budget, except that one of zero isn't asked about.
+- If the hotel's weights name each part at most once, each part's budget in each month is within a cent of its weight's share. A part with no weight gets nothing.
+- Where the approvers differ, only the hotel's choice of one of them settles it, and that person gets the new rule. A merge asks nothing if they're the same.
+- The questions are exactly the open cases. It gives repaired books exactly when there are none, and they're the ones that the draft shows.
+
+**Proved,** of an activation: if it succeeds, it has called the saving code for every hotel that it listed. What it passed was that calculation's result, with no question open, on the books and answers that it loaded for that hotel and that change.
+
+The proofs stop at the SQL, since they can't see what a statement reads or writes. They also take for granted which two names count as the same.
 
 **Checked at run time:**
-- The database's keys give each local code one category, and refuse an active code, a budget line, a supplier default or a rule whose category isn't live.
+- The database's keys give each local code one category, and refuse an active code, a budget line, a supplier default or a rule whose category isn't live. They also allow a part only one weight.
 - Each activation adds up every hotel's stored months before and after, in the change's categories, and is rolled back if any differs.
+- It reads the stored thresholds before and after too, and is rolled back unless each new category has the lowest of the old ones, or has no rule where there was none.
 
 **Only tested:**
-- Reading a hotel's rows for that calculation, and saving its result.
-- Which cases a split settles, that its answers are followed, and that each part's budget is within a cent of its weight's share.
-- That activation is all or nothing and happens once, through crashes, lost replies and races, and that no edit made meanwhile is lost.
-- Who may see and do what.
+- Listing the hotels, reading a hotel's rows for that calculation, and saving its result. Besides examples, random edits, answers and changes are compared with a plain version of the service, in src/model.tests.
+- That a stored answer stays with its own hotel, draft and subject.
+- Which names count as the same, which part gets an odd cent, and the `basis` that a draft shows.
+- That the activation of a merge or a split is all or nothing and happens once, through crashes, lost replies and races, and that no edit or new weights sent meanwhile are lost. The tests try a sample of the possible faults.
+- Who may see and do what, on every route, and that no reply to one hotel depends on another's books or answers.
 - Size: a 100-way split at 40 hotels, with three years of budgets, and the merge back. The split takes about 5 s to activate.
