@@ -90,6 +90,23 @@ test "a token stops working once it's replaced or revoked" {
   })
 }
 
+test "a group controller who is being revoked can't give themselves a new token" {
+  with_server(() => {
+    id = group().post("/accounts", `{"name":"Eva","role":"group_controller"}`).int_at("id")
+    eva = with_token("Eva", group().post("/accounts/{id}/token", "").text_at("token"))
+    (held, revoked) = tasks.all(
+      () => eva.with_slow_body(2s).post("/accounts/{id}/token", "\{}").status(),
+      () => {
+        wait(1s)
+        group().delete("/accounts/{id}/token").status()
+      },
+    )
+
+    expect revoked == 204 and held == 401
+    expect stored("select id from account where token_hash is not null") == ""
+  })
+}
+
 // ## A hotel's books
 
 test "a local code maps to one category, and setting it again replaces that" {
