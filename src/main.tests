@@ -6,7 +6,7 @@ import sql
 import tasks
 import server/access_test { Customer }
 import server/db { Schema }
-import server/scenarios { Reply, anonymous, wait }
+import server/scenarios { Reply, TestClient, anonymous, wait }
 import server/test_db
 import server/two_worlds
 import ./client {
@@ -798,6 +798,80 @@ test "an activation is rolled back if it stores a wrong threshold or total" {
 }
 
 // ## Who may do what
+
+data Write { method: Text, path: Text, body: Text }
+
+fn write(method: Str, path: Str, body: Str = `{}`) -> Write { Write { method, path, body } }
+
+fn Write.send_as(self, client: TestClient) -> Int { client.call(@method, @path, @body).status() }
+
+// These three have a request for each route that writes. After `ready_split`, they all succeed in
+// this order, and leave that split ready.
+fn porto_edits() -> List<Write> {
+  [
+    write("PUT", "/hotels/2/codes/6267", mapped("Higiene", 3)),
+    write("PUT", "/hotels/2/suppliers/PT600", mapped("Limpa", 3)),
+    write("DELETE", "/hotels/2/suppliers/PT600"),
+    write("PUT", "/hotels/2/budget/2027-05/1", `{"amount":9.99}`),
+    write("DELETE", "/hotels/2/budget/2027-05/1"),
+    write("PUT", "/hotels/2/approval-rules/3", approved_by("Rui", 10)),
+    write("DELETE", "/hotels/2/approval-rules/3"),
+  ]
+}
+
+fn porto_answers() -> List<Write> {
+  [
+    write("PUT", "/hotels/2/changes/1/codes/6243", placed_in(4)),
+    write("PUT", "/hotels/2/changes/1/suppliers/PT500", placed_in(4)),
+    write("PUT", "/hotels/2/changes/1/budget", shared_by([(4, 1), (5, 2)])),
+    write("PUT", "/hotels/2/changes/1/approver", chosen("Ana")),
+  ]
+}
+
+fn group_chores() -> List<Write> {
+  [
+    write("POST", "/categories", named("Água")),
+    write("POST", "/hotels", named("Braga")),
+    write("POST", "/accounts", `{"name":"Rui","role":"group_controller"}`),
+    write("POST", "/accounts/2/token"),
+    write("DELETE", "/accounts/2/token"),
+    write("POST", "/merges", `{"category_ids":[2,3],"into":"Serviços"}`),
+    write("DELETE", "/changes/2"),
+    write("POST", "/splits", `{"category_id":2,"into":["Butano","Natural"]}`),
+  ]
+}
+
+fn with_new_token(account_id: Int) -> TestClient {
+  token = group().post("/accounts/{account_id}/token", "").text_at("token")
+  with_token("account {account_id}", token)
+}
+
+test "no write is saved once its token has been revoked or replaced, even one that had begun" {
+  ending = each("DELETE", "POST")
+  with_server(() => {
+    (_, porto) = ready_split()
+    eva_id = group().post("/accounts", `{"name":"Eva","role":"group_controller"}`).int_at("id")
+    for (account_id, writes) in [
+      (porto.account_id, porto_edits() + porto_answers()),
+      (eva_id, porto_edits() + group_chores() + [write("POST", "/changes/1/activate")]),
+    ] {
+      for request in writes {
+        slow = with_new_token(account_id).with_slow_body(2s)
+        (status, rows_when_ended) = tasks.all(
+          () => request.send_as(slow),
+          () => {
+            wait(1s)
+            expect group().call(ending, "/accounts/{account_id}/token", "").status() is 201 | 204
+            test_db.read_rows()
+          },
+        )
+
+        expect status == 401 and test_db.read_rows() == rows_when_ended
+        expect request.send_as(with_new_token(account_id).with_slow_body(2s)) is 200 | 201 | 204
+      }
+    }
+  })
+}
 
 fn set_up_hotel(name: Str) -> Customer {
   hotel = open_hotel(name)
