@@ -15,6 +15,7 @@
 5. Nothing that a hotel enters while a change is being drafted is lost, or left on a retired category.
 6. A hotel's controller sees and changes only that hotel's books. Only a group controller proposes, cancels or activates a change.
 7. An answer counts only for the hotel, the draft and the subject that it was given for. A split follows each answer that fits, and settles nothing else unless it's clear.
+8. Once a token has been revoked or replaced, it can't save anything, even by a request that had already begun.
 
 ## Other rules
 - Names of categories, hotels and accounts are compared ignoring case, but not accents. A retired category's name can be used again, and a proposed one's is reserved.

@@ -18,27 +18,58 @@ pub type Role = hotel_controller | group_controller
 pub Role is Json
 pub Role is Row
 
-pub type GroupController = Staff<Text>
+// An account, and the stored token that signed it in. That's none for ADMIN_TOKEN.
+pub type Identity { account_id: Int, token_hash: [u8; 32]? }
+
+fn account_of(identity: Identity) -> Text { "{identity.account_id}" }
 
 // A migration adds this account, which is the first group controller.
-const admin_id: Str = "1"
+const admin = Identity { account_id: 1, token_hash: none }
 
 data TokenOwner is Row { id: Int, role: Role }
 
 // The admin's token is a setting. Every other is stored, as its hash.
-pub fn sign_in(request: http.SignInRequest, admin_token: keys.Key) -> auth.SignIn<Text> {
+pub fn sign_in(request: http.SignInRequest, admin_token: keys.Key) -> auth.SignIn<Identity> {
   proof = auth.verify_key("ADMIN_TOKEN", request.bearer(), admin_token) catch e {
     return auth.key_unavailable(e)
   }
 
   if proof is not none {
-    return auth.by_proof_lookup(proof, _ => :found(copy admin_id, Int(Role.group_controller)))
+    return auth.by_proof_lookup_with_id(
+      proof,
+      _ => :found(admin, Int(Role.group_controller)),
+      account_of,
+    )
   }
 
-  auth.by_hash(request.bearer(), hash => {
-    owner = Accounts.whole().find_by_token<TokenOwner>("token_hash", hash) else return :unknown
-    :found("{owner.id}", Int(owner.role))
-  })
+  auth.by_hash_with_id(request.bearer(), find_token, account_of)
+}
+
+fn find_token(hash: [u8; 32]) -> auth.LookupResult<Identity> {
+  owner = Accounts.whole().find_by_token<TokenOwner>("token_hash", hash) else return :unknown
+  :found(Identity { account_id: owner.id, token_hash: hash }, Int(owner.role))
+}
+
+// `sign_in` ran as the request's headers arrived, and its token may have been revoked since. So
+// each caller below, which is the only way to a table that can be written, starts its transaction
+// with this.
+fn let_in(edit tx: Tx, caller: SignedIn<Identity>) {
+  hash = caller.id.token_hash else return
+  own_account = Accounts.readable(caller.owner())
+  if tx.one<Int>("select id from {own_account} where token_hash = {hash}") is none {
+    fail error.new(401, "That token has been revoked or replaced.")
+  }
+}
+
+pub check GroupController { staff: Staff<Identity> }
+
+pub GroupController is verbs.Caller<Identity> {
+  checks = ["group_controller"]
+
+  fn admit(take by: Staff<Identity>, _given: (), edit tx: Tx) -> GroupController {
+    let_in(edit tx, http.caller_of_staff(by))
+    GroupController { staff: by }
+  }
 }
 
 // A caller who may read and edit this hotel's books: one of its controllers, or the group's.
@@ -46,10 +77,10 @@ pub check AtHotel { pub id: Int }
 
 data HotelPath { hotel_id: Int }
 
-pub AtHotel is verbs.Caller<Text> {
+pub AtHotel is verbs.Caller<Identity> {
   checks = ["hotel"]
 
-  fn admit(take by: MaybeStaff<Text>, given: HotelPath, edit tx: Tx) -> AtHotel {
+  fn admit(take by: MaybeStaff<Identity>, given: HotelPath, edit tx: Tx) -> AtHotel {
     enter_hotel(edit tx, by, given.hotel_id)
   }
 }
@@ -57,10 +88,10 @@ pub AtHotel is verbs.Caller<Text> {
 // One of the hotel's own controllers. The group's can't answer in their place.
 pub check HotelController { pub hotel: AtHotel }
 
-pub HotelController is verbs.Caller<Text> {
+pub HotelController is verbs.Caller<Identity> {
   checks = ["hotel", "hotel_controller"]
 
-  fn admit(take by: MaybeStaff<Text>, given: HotelPath, edit tx: Tx) -> HotelController {
+  fn admit(take by: MaybeStaff<Identity>, given: HotelPath, edit tx: Tx) -> HotelController {
     if by.staff is not none {
       fail error.forbidden("Only the hotel's controller may answer.")
     }
@@ -70,7 +101,8 @@ pub HotelController is verbs.Caller<Text> {
 }
 
 // Another hotel gets 404, as if it didn't exist.
-fn enter_hotel(edit tx: Tx, user: MaybeStaff<Text>, id: Int) -> AtHotel {
+fn enter_hotel(edit tx: Tx, user: MaybeStaff<Identity>, id: Int) -> AtHotel {
+  let_in(edit tx, user.caller)
   AtHotel { id: error.found(tx.one<Int>("select id from {visible_hotels(user)} where id = {id}")) }
 }
 
@@ -86,7 +118,7 @@ Accounts is tables.OfMember {
 }
 
 pub fn accounts(group: GroupController) -> sql.Writable<Accounts, sql.Everyone> {
-  Accounts.whole().for_staff(group)
+  Accounts.whole().for_staff(group.staff)
 }
 
 pub type Hotels {}
@@ -95,7 +127,7 @@ Hotels is tables.Shared { name = "hotel" }
 pub fn all_hotels(_: GroupController) -> sql.Writable<Hotels, sql.Everyone> { Hotels.rows() }
 
 // A group controller sees every hotel, and a hotel's controller only their own.
-pub fn visible_hotels(user: MaybeStaff<Text>) -> sql.Rows<Hotels> {
+pub fn visible_hotels(user: MaybeStaff<Identity>) -> sql.Rows<Hotels> {
   if user.staff is not none { return Hotels.rows().read_only() }
   own_account = Accounts.readable(user.caller.owner())
   Hotels.rows().where("id in (select account.hotel_id from {own_account})").read_only()

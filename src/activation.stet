@@ -3,13 +3,13 @@ import error
 import server/db { Tx }
 import server/http
 import server/verbs { Verbs }
-import ./access { GroupController }
+import ./access { GroupController, Identity }
 import ./books
 import ./changes { Change }
 import ./drafts
 import ./hotels { Hotel }
 
-pub fn add_routes(edit router: http.Router<Text>) {
+pub fn add_routes(edit router: http.Router<Identity>) {
   router.with(
     drafts.group_wide,
     routes => routes.change("POST /changes/:change_id/activate", activate),

@@ -6,7 +6,7 @@ import sql { Row }
 import server/db { Tx }
 import server/http { WithSlashes }
 import server/verbs { Verbs }
-import ./access { AtHotel, HotelController }
+import ./access { AtHotel, HotelController, Identity }
 import ./books
 import ./changes
 import ./core/approval
@@ -14,7 +14,7 @@ import ./core/budget { Share }
 import ./core/draft { Answers, Mapping, Plan, Topic }
 import ./names { Name }
 
-pub fn add_routes(edit router: http.Router<Text>) {
+pub fn add_routes(edit router: http.Router<Identity>) {
   router.change("PUT /hotels/:hotel_id/changes/:change_id/codes/:code*", place_code)
   router.change("PUT /hotels/:hotel_id/changes/:change_id/suppliers/:supplier*", place_supplier)
   router.change("PUT /hotels/:hotel_id/changes/:change_id/budget", share_budget)

@@ -3,14 +3,14 @@ import json { Json }
 import server/db { Page, Tx }
 import server/http
 import server/verbs { Verbs }
-import ./access { AtHotel }
+import ./access { AtHotel, Identity }
 import ./categories
 import ./core/approval { Rule }
 import ./core/budget { Amount }
 import ./names { Name }
 import ./paging { Paging }
 
-pub fn add_routes(edit router: http.Router<Text>) {
+pub fn add_routes(edit router: http.Router<Identity>) {
   router.query("GET /hotels/:hotel_id/approval-rules", list_rules)
   router.change("PUT /hotels/:hotel_id/approval-rules/:category_id", set_rule)
   router.change("DELETE /hotels/:hotel_id/approval-rules/:category_id", delete_rule)

@@ -5,12 +5,12 @@ import time { YearMonth }
 import server/db { Page, Tx }
 import server/http
 import server/verbs { Verbs }
-import ./access { AtHotel }
+import ./access { AtHotel, Identity }
 import ./categories
 import ./core/budget { Amount, Euros, Line }
 import ./paging { Paging }
 
-pub fn add_routes(edit router: http.Router<Text>) {
+pub fn add_routes(edit router: http.Router<Identity>) {
   router.query("GET /hotels/:hotel_id/budget", list_months)
   router.query("GET /hotels/:hotel_id/budget/:month", show_month)
   router.change("PUT /hotels/:hotel_id/budget/:month/:category_id", set_line)

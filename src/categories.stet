@@ -6,11 +6,11 @@ import server/db { Page, Tx }
 import server/http { Created, SignedIn }
 import server/row
 import server/verbs { Verbs }
-import ./access { GroupController }
+import ./access { GroupController, Identity }
 import ./names { Name }
 import ./paging { Paging }
 
-pub fn add_routes(edit router: http.Router<Text>) {
+pub fn add_routes(edit router: http.Router<Identity>) {
   router.read("GET /categories", list_categories)
   router.change("POST /categories", add_category)
 }
@@ -26,7 +26,7 @@ data Category is Json, Row { id: Int, name: Text, status: Status, made_by: Int?,
 
 data Filter is http.Query { status: Status = :live }
 
-fn list_categories(_: SignedIn<Text>, filter: Filter, paging: Paging) -> Page<Category> {
+fn list_categories(_: SignedIn<Identity>, filter: Filter, paging: Paging) -> Page<Category> {
   db.page<Category>(access.categories().where("status = {filter.status}"), "id", paging.page())
 }
 

@@ -8,13 +8,13 @@ import server/db { Page, Tx }
 import server/http { Created, SignedIn }
 import server/row
 import server/verbs { Verbs }
-import ./access { GroupController }
+import ./access { GroupController, Identity }
 import ./categories
 import ./core/draft { Category, Plan }
 import ./names { Name }
 import ./paging { Paging }
 
-pub fn add_routes(edit router: http.Router<Text>) {
+pub fn add_routes(edit router: http.Router<Identity>) {
   router.change("POST /merges", propose_merge)
   router.change("POST /splits", propose_split)
   router.query("GET /changes", list_changes)
@@ -61,13 +61,18 @@ pub fn find_draft(edit tx: Tx, id: Int) -> Plan {
 
 data Filter is http.Query { status: Status? = none }
 
-fn list_changes(_: SignedIn<Text>, edit tx: Tx, filter: Filter, paging: Paging) -> Page<Summary> {
+fn list_changes(
+  _: SignedIn<Identity>,
+  edit tx: Tx,
+  filter: Filter,
+  paging: Paging,
+) -> Page<Summary> {
   var rows = access.changes()
   if filter.status is some(status) { rows = rows.where("status = {status}") }
   tx.page<Summary>(rows, "id", paging.page())
 }
 
-fn show_change(_: SignedIn<Text>, edit tx: Tx, change_id: Int) -> Change {
+fn show_change(_: SignedIn<Identity>, edit tx: Tx, change_id: Int) -> Change {
   find(edit tx, change_id)
 }
 

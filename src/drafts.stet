@@ -4,7 +4,7 @@ import json { Json }
 import server/db { Page, Tx }
 import server/http
 import server/verbs { Verbs }
-import ./access { AtHotel, GroupController }
+import ./access { AtHotel, GroupController, Identity }
 import ./answers
 import ./books
 import ./changes { Status, Summary }
@@ -15,7 +15,7 @@ import ./paging { Paging }
 // For the routes that work through every hotel.
 pub const group_wide = http.Options { cpu: 2s, time_limit: 5m }
 
-pub fn add_routes(edit router: http.Router<Text>) {
+pub fn add_routes(edit router: http.Router<Identity>) {
   router.query("GET /hotels/:hotel_id/changes/:change_id", show_draft)
   router.query("GET /hotels/:hotel_id/questions", list_questions)
   router.with(

@@ -5,18 +5,18 @@ import sql { Row }
 import server/db { Page, Tx }
 import server/http { Created, MaybeStaff }
 import server/verbs { Verbs }
-import ./access { GroupController }
+import ./access { GroupController, Identity }
 import ./names { Name }
 import ./paging { Paging }
 
-pub fn add_routes(edit router: http.Router<Text>) {
+pub fn add_routes(edit router: http.Router<Identity>) {
   router.read("GET /hotels", list_hotels)
   router.change("POST /hotels", add_hotel)
 }
 
 pub data Hotel is Json, Row { id: Int, name: Text }
 
-fn list_hotels(user: MaybeStaff<Text>, paging: Paging) -> Page<Hotel> {
+fn list_hotels(user: MaybeStaff<Identity>, paging: Paging) -> Page<Hotel> {
   db.page<Hotel>(access.visible_hotels(user), "id", paging.page())
 }
 

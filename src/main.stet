@@ -8,7 +8,7 @@ import system
 import server/config
 import server/db { Db }
 import server/http
-import ./access { Role }
+import ./access { Identity, Role }
 import ./accounts
 import ./activation
 import ./answers
@@ -22,7 +22,10 @@ import ./drafts
 import ./hotels
 import ./suppliers
 
-fn add_routes(edit router: http.Router<Text>) {
+// No statement writes until its caller has been let in, in the same transaction.
+claim before Db.write inside db.change { access.let_in returned _ }
+
+fn add_routes(edit router: http.Router<Identity>) {
   // Every write is safe to send again: it either sets a value, or is refused the second time.
   router.ignore_idempotency_keys()
 

@@ -4,12 +4,12 @@ import sql { Row }
 import server/db { Page, Tx }
 import server/http { WithSlashes }
 import server/verbs { Verbs }
-import ./access { AtHotel }
+import ./access { AtHotel, Identity }
 import ./categories
 import ./names { Name }
 import ./paging { Paging }
 
-pub fn add_routes(edit router: http.Router<Text>) {
+pub fn add_routes(edit router: http.Router<Identity>) {
   router.query("GET /hotels/:hotel_id/suppliers", list_defaults)
   router.change("PUT /hotels/:hotel_id/suppliers/:supplier*", set_default)
   router.change("DELETE /hotels/:hotel_id/suppliers/:supplier*", delete_default)
