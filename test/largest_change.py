@@ -1,8 +1,10 @@
 #!/usr/bin/env python3
 """Splits a category into the most parts allowed, at 40 hotels with three years of budgets, and then
-merges them all back."""
+merges them all back. One hotel goes on editing another category meanwhile."""
 import concurrent.futures
+import contextlib
 import decimal
+import threading
 import time
 
 from harness import Client, server
@@ -22,6 +24,25 @@ def stock(port, path, token, category, change):
     client.call("PUT", f"{path}/approval-rules/{category}", {"threshold": 250, "approver": "Ana"})
     shares = [{"category_id": part["id"], "weight": 10**11 - part["id"]} for part in change["targets"]]
     client.call("PUT", f"{path}/changes/{change['id']}/budget", {"shares": shares})
+
+
+@contextlib.contextmanager
+def editing(port, path, token, category):
+    """Sets a budget line of zero twice a second, which has to be accepted every time."""
+    is_done = threading.Event()
+
+    def edit():
+        client = Client(port, token)
+        while not is_done.wait(0.5):
+            client.call("PUT", f"{path}/budget/{MONTHS[0]}/{category}", {"amount": 0})
+
+    with concurrent.futures.ThreadPoolExecutor(1) as pool:
+        editor = pool.submit(edit)
+        try:
+            yield
+        finally:
+            is_done.set()
+        editor.result()
 
 
 def activate(group, change):
@@ -45,17 +66,20 @@ with server() as port:
     group = Client(port)
     hotels = [group.open_hotel(f"Hotel {n}") for n in range(HOTELS)]
     category = group.call("POST", "/categories", {"name": "Tudo"})["id"]
+    other = group.call("POST", "/categories", {"name": "Limpeza"})["id"]
     split = group.call("POST", "/splits", {"category_id": category, "into": NAMES})
     with concurrent.futures.ThreadPoolExecutor(4) as pool:
         list(pool.map(lambda hotel: stock(port, *hotel, category, split), hotels))
 
     group = Client(port)
-    activate(group, split)
+    with editing(port, *hotels[0], other):
+        activate(group, split)
     for path, _ in hotels:
         check_books(group, path, split)
 
     parts = [part["id"] for part in split["targets"]]
     merge = group.call("POST", "/merges", {"category_ids": parts, "into": "Tudo"})
-    activate(group, merge)
+    with editing(port, *hotels[0], other):
+        activate(group, merge)
     for path, _ in hotels:
         check_books(group, path, merge)
