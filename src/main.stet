@@ -6,7 +6,7 @@ import keys
 import settings
 import system
 import server/config
-import server/db { Db }
+import server/db { Db, Tx }
 import server/http
 import ./access { Identity, Role }
 import ./accounts
@@ -24,6 +24,9 @@ import ./suppliers
 
 // No statement writes until its caller has been let in, in the same transaction.
 claim before Db.write inside db.change { access.let_in returned _ }
+
+// Writes take turns, so none can make another start again.
+claim before Db.write inside db.change { Tx.lock returned _ }
 
 fn add_routes(edit router: http.Router<Identity>) {
   // Every write is safe to send again: it either sets a value, or is refused the second time.

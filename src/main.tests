@@ -6,7 +6,7 @@ import sql
 import tasks
 import server/access_test { Customer }
 import server/db { Schema }
-import server/scenarios { Reply, TestClient, anonymous, wait }
+import server/scenarios { Reply, TestClient, anonymous, set_peer, wait }
 import server/test_db
 import server/two_worlds
 import ./client {
@@ -706,6 +706,70 @@ test "new weights that race a split's activation are either used or refused" {
   })
 }
 
+data Write { method: Text, path: Text, body: Text }
+
+fn write(method: Str, path: Str, body: Str = `{}`) -> Write { Write { method, path, body } }
+
+fn Write.send_as(self, client: TestClient) -> Int { client.call(@method, @path, @body).status() }
+
+// These three have a request for each route that writes. After `ready_split`, they all succeed in
+// this order, and leave that split ready.
+fn porto_edits() -> List<Write> {
+  [
+    write("PUT", "/hotels/2/codes/6267", mapped("Higiene", 3)),
+    write("PUT", "/hotels/2/suppliers/PT600", mapped("Limpa", 3)),
+    write("DELETE", "/hotels/2/suppliers/PT600"),
+    write("PUT", "/hotels/2/budget/2027-05/1", `{"amount":9.99}`),
+    write("DELETE", "/hotels/2/budget/2027-05/1"),
+    write("PUT", "/hotels/2/approval-rules/3", approved_by("Rui", 10)),
+    write("DELETE", "/hotels/2/approval-rules/3"),
+  ]
+}
+
+fn porto_answers() -> List<Write> {
+  [
+    write("PUT", "/hotels/2/changes/1/codes/6243", placed_in(4)),
+    write("PUT", "/hotels/2/changes/1/suppliers/PT500", placed_in(4)),
+    write("PUT", "/hotels/2/changes/1/budget", shared_by([(4, 1), (5, 2)])),
+    write("PUT", "/hotels/2/changes/1/approver", chosen("Ana")),
+  ]
+}
+
+fn group_chores() -> List<Write> {
+  [
+    write("POST", "/categories", named("Água")),
+    write("POST", "/hotels", named("Braga")),
+    write("POST", "/accounts", `{"name":"Rui","role":"group_controller"}`),
+    write("POST", "/accounts/2/token"),
+    write("DELETE", "/accounts/2/token"),
+    write("POST", "/merges", `{"category_ids":[2,3],"into":"Serviços"}`),
+    write("DELETE", "/changes/2"),
+    write("POST", "/splits", `{"category_id":2,"into":["Butano","Natural"]}`),
+  ]
+}
+
+// A slow database stands in for large books. The others write for longer than the activation may
+// take, so it can't succeed by outlasting them.
+test "a long activation isn't held off by other writes, and doesn't make them fail" {
+  writes = each(porto_edits(), porto_answers(), group_chores())
+  with_server(() => {
+    (_, porto) = ready_split()
+    writer = if writes[0].path.starts_with("/hotels/2/") { porto.client } else { group() }
+    set_peer("sql", :slow(100ms))
+    started = Clock.monotonic()
+    (status, _) = tasks.all(
+      () => group().with_timeout(15s).post("/changes/1/activate", "").end,
+      () => {
+        while Clock.monotonic() - started < 20s {
+          for request in writes { expect request.send_as(writer) < 500 }
+        }
+      },
+    )
+
+    expect status is :status(200)
+  })
+}
+
 // Activates change 1 while things fail. It has to leave `finished`, or else change nothing.
 fn activate_through_faults(hotels: [Desk], finished: [Text]) {
   before = all_books()
@@ -798,48 +862,6 @@ test "an activation is rolled back if it stores a wrong threshold or total" {
 }
 
 // ## Who may do what
-
-data Write { method: Text, path: Text, body: Text }
-
-fn write(method: Str, path: Str, body: Str = `{}`) -> Write { Write { method, path, body } }
-
-fn Write.send_as(self, client: TestClient) -> Int { client.call(@method, @path, @body).status() }
-
-// These three have a request for each route that writes. After `ready_split`, they all succeed in
-// this order, and leave that split ready.
-fn porto_edits() -> List<Write> {
-  [
-    write("PUT", "/hotels/2/codes/6267", mapped("Higiene", 3)),
-    write("PUT", "/hotels/2/suppliers/PT600", mapped("Limpa", 3)),
-    write("DELETE", "/hotels/2/suppliers/PT600"),
-    write("PUT", "/hotels/2/budget/2027-05/1", `{"amount":9.99}`),
-    write("DELETE", "/hotels/2/budget/2027-05/1"),
-    write("PUT", "/hotels/2/approval-rules/3", approved_by("Rui", 10)),
-    write("DELETE", "/hotels/2/approval-rules/3"),
-  ]
-}
-
-fn porto_answers() -> List<Write> {
-  [
-    write("PUT", "/hotels/2/changes/1/codes/6243", placed_in(4)),
-    write("PUT", "/hotels/2/changes/1/suppliers/PT500", placed_in(4)),
-    write("PUT", "/hotels/2/changes/1/budget", shared_by([(4, 1), (5, 2)])),
-    write("PUT", "/hotels/2/changes/1/approver", chosen("Ana")),
-  ]
-}
-
-fn group_chores() -> List<Write> {
-  [
-    write("POST", "/categories", named("Água")),
-    write("POST", "/hotels", named("Braga")),
-    write("POST", "/accounts", `{"name":"Rui","role":"group_controller"}`),
-    write("POST", "/accounts/2/token"),
-    write("DELETE", "/accounts/2/token"),
-    write("POST", "/merges", `{"category_ids":[2,3],"into":"Serviços"}`),
-    write("DELETE", "/changes/2"),
-    write("POST", "/splits", `{"category_id":2,"into":["Butano","Natural"]}`),
-  ]
-}
 
 fn with_new_token(account_id: Int) -> TestClient {
   token = group().post("/accounts/{account_id}/token", "").text_at("token")
