@@ -16,6 +16,7 @@
 6. A hotel's controller sees and changes only that hotel's books. Only a group controller proposes, cancels or activates a change.
 7. An answer counts only for the hotel, the draft and the subject that it was given for. A split follows each answer that fits, and settles nothing else unless it's clear.
 8. Once a token has been revoked or replaced, it can't save anything, even by a request that had already begun.
+9. Writes take turns, in the order that they came, so other writes can't hold off an activation.
 
 ## Other rules
 - Names of categories, hotels and accounts are compared ignoring case, but not accents. A retired category's name can be used again, and a proposed one's is reserved.
@@ -28,6 +29,7 @@
 - The choice of approver lapses if the old categories' rules no longer name that person, or all come to name the same one. No answer changes a threshold: edit the rule, before or after activation.
 - An answer that stops fitting the books is ignored, but kept. It counts again if the approver, the code or the supplier comes back before activation.
 - Activation uses the books and answers as they are at that moment, which may be newer than what the group controller last saw.
+- While an activation runs, other writes wait for it. One that has waited 30 s gets 503, saves nothing, and can be sent again. Reads go on, but most wait too once about a dozen writes are waiting at one copy of the server.
 - An activation goes on if its caller is cut off. Sending it again is safe, and gets 409 `already_active` if the first took effect.
 - The service keeps approval rules, but doesn't take invoices or ask anyone for approval.
 - The `admin` account's ADMIN_TOKEN can only be revoked by changing that setting.

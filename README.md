@@ -86,7 +86,7 @@ A list has `items`, up to 500 of them, and a `next` to pass as `?after=`. An err
 
 **Proved,** of an activation: if it succeeds, it has called the saving code for every hotel that it listed. What it passed was that calculation's result, with no question open, on the books and answers that it loaded for that hotel and that change.
 
-**Proved,** of every route: it writes nothing until the code that checks its caller's token again has run, in the same transaction.
+**Proved,** of every route: it writes nothing until it has taken a lock, and has run the code that checks its caller's token again, in the same transaction.
 
 The proofs stop at the SQL, since they can't see what a statement reads or writes. They also take for granted which two names count as the same.
 
@@ -101,5 +101,6 @@ The proofs stop at the SQL, since they can't see what a statement reads or write
 - Which names count as the same, which part gets an odd cent, and the `basis` that a draft shows.
 - That the activation of a merge or a split is all or nothing and happens once, through crashes, lost replies and races, and that no edit or new weights sent meanwhile are lost. The tests try a sample of the possible faults.
 - Who may see and do what, on every route, and that no reply to one hotel depends on another's books or answers.
+- That the lock makes all writes take turns, so that a long activation finishes while others keep writing.
 - That a write is refused if its token is revoked or replaced while it's under way.
-- Size: a 100-way split at 40 hotels, with three years of budgets, and the merge back. The split takes about 5 s to activate.
+- Size: a 100-way split at 40 hotels, with three years of budgets, and the merge back, while a hotel goes on editing. The split takes about 5 s to activate.

@@ -8,6 +8,7 @@ import sql { Row }
 import server/auth
 import server/db { Tx }
 import server/http { MaybeStaff, SignedIn, Staff }
+import server/owned
 import server/tables
 import server/verbs
 
@@ -50,10 +51,20 @@ fn find_token(hash: [u8; 32]) -> auth.LookupResult<Identity> {
   :found(Identity { account_id: owner.id, token_hash: hash }, Int(owner.role))
 }
 
-// `sign_in` ran as the request's headers arrived, and its token may have been revoked since. So
-// each caller below, which is the only way to a table that can be written, starts its transaction
-// with this.
+// The whole group, as something to lock.
+type Group {}
+Group is auth.TenantKind { name = "group" }
+
+// Each caller below, which is the only way to a table that can be written, starts its transaction
+// with this. A write waits here for its turn, behind those that came first at any copy of the
+// server, and keeps it until the commit. A read doesn't wait.
 fn let_in(edit tx: Tx, caller: SignedIn<Identity>) {
+  // The token is checked after the wait, which may be as long as an activation.
+  claim before Tx.one { Tx.lock returned _ }
+
+  tx.lock(owned.any_tenant<Group>("group"))
+
+  // `sign_in` ran as the request's headers arrived, and its token may have been revoked since.
   hash = caller.id.token_hash else return
   own_account = Accounts.readable(caller.owner())
   if tx.one<Int>("select id from {own_account} where token_hash = {hash}") is none {

@@ -80,7 +80,7 @@ fn replace_budget_lines(edit tx: Tx, hotel: AtHotel, plan: Plan, lines: [Line]) 
   if month_totals(edit tx, hotel, plan) != before { panic("a change altered a month's total") }
 }
 
-// Adds up only the change's own categories, so as not to conflict with edits to the others.
+// Adds up only the change's own categories, since it writes to no others.
 fn month_totals(edit tx: Tx, hotel: AtHotel, plan: Plan) -> List<MonthTotal> {
   ids = plan.source_ids() + plan.target_ids()
   tx.all<MonthTotal>("""

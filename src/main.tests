@@ -637,6 +637,14 @@ test "of two proposals for one category at once, one is refused" {
   })
 }
 
+test "of two sets of weights at once, one replaces the other" {
+  with_server(() => {
+    (_, porto) = ready_split()
+    tasks.each_index(2, at => porto.answer("1/budget", shared_by([(4 + at, 1)])))
+    expect stored("select category_id from share_answer") is "4" | "5"
+  })
+}
+
 test "an edit that races an activation is either repaired or refused" {
   with_server(() => {
     (faro, porto) = ready_merge()
