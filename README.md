@@ -81,8 +81,9 @@ A list has `items`, up to 500 of them, and a `next` to pass as `?after=`. An err
 - If any old category had an approval rule, every new one has, with the lowest of the old thresholds and one of the old approvers. No answer can change that.
 - A split puts a code or a supplier in the part that the hotel chose. With no such answer, it settles the clear cases in the table above, and asks about all the others. The same goes for the budget, except that one of zero isn't asked about.
 - If the hotel's weights name each part at most once, each part's budget in each month is within a cent of its weight's share. A part with no weight gets nothing.
-- Where the approvers differ, only the hotel's choice of one of them settles it, and that person gets the new rule. A merge asks nothing if they're the same.
+- Where the approvers differ, only the hotel's choice of one of them settles it, and that person gets the new rule. If they're the same, no approver is asked for, and a merge asks nothing at all.
 - The questions are exactly the open cases. It gives repaired books exactly when there are none, and they're the ones that the draft shows.
+- The draft shows the old budget lines and rules, and each code's and supplier's old category, just as it was given them.
 
 **Proved,** of an activation: if it succeeds, it has called the saving code for every hotel that it listed. What it passed was that calculation's result, with no question open, on the books and answers that it loaded for that hotel and that change.
 

@@ -75,6 +75,12 @@ spec fn is_remapped(plan: Plan, before: [Mapping], after: [Mapping]) -> Bool {
   }
 }
 
+spec fn starts_from(before: [Mapping], moves: [Move]) -> Bool {
+  moves.size == before.size and every at in 0..before.size {
+    moves[at].name == before[at].name and moves[at].from == before[at].category_id
+  }
+}
+
 spec fn is_part(plan: Plan, id: Int) -> Bool {
   any target in plan.targets { target.id == id }
 }
@@ -217,6 +223,15 @@ pub fn prepare(plan: Plan, books: Books, answers: Answers) -> Draft {
       none => every rule in books.rules { answers.approver != some(rule.approver) }
     }
   }
+
+  // Where they're the same, nobody is asked, in a split either.
+  claim if books.rules.all(rule => rule.approver == books.rules[0].approver) {
+    result.approval.after is not none
+  }
+
+  // The draft becomes the only record of the old books, so it has them just as they were.
+  claim result.budget.before == books.budget and result.approval.before == books.rules
+  claim starts_from(books.codes, result.codes) and starts_from(books.suppliers, result.suppliers)
 
   by_name = telling_names(plan)
   codes = books.codes.map(code => {
