@@ -4,8 +4,12 @@
 - **What do budgets, supplier defaults and approval rules refer to?** Here each names a group category, and not a local code. So a hotel has one budget line for a category in a month, and one approval rule for a category.
 - **Which threshold is stricter?** Here spending of the threshold or more needs approval, so it's the lower one. A category with no rule needs no approval, so any rule is stricter than none.
 - **Which cases are clear?** All of a merge, unless its categories had different approvers. In a split, a code that has a part's name, and the budget and suppliers of a hotel whose codes all go to one part. README.md has the table.
-- **May the group controller overrule a hotel that doesn't answer?** Here only a hotel's own controllers answer, and an open question blocks activation. The group controller can still edit that hotel's books, or give it another controller.
-- **Should a change reach past months' budgets?** Here it repairs every month, so that no line is left on a retired category.
+- **May the group controller overrule a hotel that doesn't answer?** Here only a hotel's own controllers answer, and an open question blocks activation. The group controller can still edit that hotel's books, give it another controller, or issue a token for its controller and answer with that. Nothing stored says who gave an answer.
+- **Should a change reach past months' budgets?** Here it repairs every month, so that no line is left on a retired category. A split shares old months out by today's codes or weights.
+- **Should an answer lapse when its subject changes?** Here it goes by the code or the supplier's number alone. So if a number is reused for another supplier during a draft, the old answer places the new supplier, and nobody is asked.
+- **Should the group controller activate only what they last saw?** Here a hotel can change its books or its answers up to the last moment, and activation goes ahead if no question is open.
+- **Should revoking the `admin` account's token be refused?** Here it gets 204, but only ends a token that was issued through the API. ADMIN_TOKEN works until that setting is changed.
+- **Should a hotel's books have a limit?** Here they have none, and a month may be in any year from 0000 to 9999. A hotel with 12,000 months makes a 100-way split take over 30 s, during which nobody can write, and its record is then too large to read back.
 
 ## Rules that must always hold
 1. Every active local code maps to exactly one live group category.
@@ -25,11 +29,10 @@
 - Canceling a draft deletes it, with its answers. An activated change can't be undone, except by another change.
 - A local code is never deleted, only made inactive. A change leaves inactive codes alone, so one needs a live category to become active again.
 - A hotel gives one set of weights for all of its months. The cents that rounding leaves over go to the parts that lost most by it, or else to the first.
+- A merged budget line may come to more than the largest amount that can be entered.
 - A budget that's zero in every month isn't asked about. If it can't follow the codes, each part gets a line of zero.
 - The choice of approver lapses if the old categories' rules no longer name that person, or all come to name the same one. No answer changes a threshold: edit the rule, before or after activation.
 - An answer that stops fitting the books is ignored, but kept. It counts again if the approver, the code or the supplier comes back before activation.
-- Activation uses the books and answers as they are at that moment, which may be newer than what the group controller last saw.
 - While an activation runs, other writes wait for it. One that has waited 30 s gets 503, saves nothing, and can be sent again. Reads go on, but most wait too once about a dozen writes are waiting at one copy of the server.
 - An activation goes on if its caller is cut off. Sending it again is safe, and gets 409 `already_active` if the first took effect.
 - The service keeps approval rules, but doesn't take invoices or ask anyone for approval.
-- The `admin` account's ADMIN_TOKEN can only be revoked by changing that setting.

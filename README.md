@@ -55,7 +55,7 @@ Send a token as `Authorization: Bearer …`, and bodies as JSON. `H` stands for 
 | | `GET /hotels` | Those that the caller may see |
 | A group controller | `POST /categories`, `POST /hotels` | `{name}` |
 | | `GET`, `POST /accounts` | `{name, role, hotel_id}`. The role is `hotel_controller`, or `group_controller` with no hotel |
-| | `POST`, `DELETE /accounts/:id/token` | Replaces or revokes its token |
+| | `POST`, `DELETE /accounts/:id/token` | Replaces or revokes its token, but never ADMIN_TOKEN |
 | | `POST /merges` | `{category_ids, into: name}` |
 | | `POST /splits` | `{category_id, into: [names]}` |
 | | `GET /changes/:id/questions` | `is_ready`, and each hotel that it's `waiting_for`, with its questions |
