@@ -99,7 +99,7 @@ The proofs stop at the SQL, since they can't see what a statement reads or write
 **Only tested:**
 - Listing the hotels, reading a hotel's rows for that calculation, and saving its result. Besides examples, random edits, answers and changes are compared with a plain version of the service, in src/model.tests.
 - That a stored answer stays with its own hotel, draft and subject.
-- Which names count as the same, which part gets an odd cent, and the `basis` that a draft shows.
+- Which names count as the same, which part gets an odd cent, and the `basis` and the `threshold` that a draft shows beside its repairs.
 - That the activation of a merge or a split is all or nothing and happens once, through crashes, lost replies and races, and that no edit or new weights sent meanwhile are lost. The tests try a sample of the possible faults.
 - Who may see and do what, on every route, and that no reply to one hotel depends on another's books or answers.
 - That the lock makes all writes take turns, so that a long activation finishes while others keep writing.
