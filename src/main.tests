@@ -456,6 +456,63 @@ test "a code that moves between two splits has its own answer in each" {
   })
 }
 
+// Change 1 splits category 1 into 2 (Limpeza) and 3 (Lavandaria), and Porto has answered it all.
+fn answered_laundry() -> Desk {
+  (porto, both) = (open_hotel("Porto"), add_category("Limpeza e lavandaria"))
+  porto.set_code("6267", "Detergentes", both)
+  porto.set_code("6268", "Roupa", both)
+  porto.set_supplier("F17", "Lavandaria Sol", both)
+  _ = split(both, ["Limpeza", "Lavandaria"])
+  porto.answer("1/codes/6267", placed_in(2))
+  porto.answer("1/codes/6268", placed_in(3))
+  porto.answer("1/suppliers/F17", placed_in(3))
+  porto
+}
+
+// Returns where change 1 puts a code or a supplier, such as "codes.0", and why.
+fn placement(hotel: Desk, subject: Str) -> Text {
+  shown = hotel.get("/changes/1")
+  "{shown.json_at("repairs.{subject}.to")} {shown.text_at("repairs.{subject}.basis")}"
+}
+
+test "a supplier's number that's reused is asked about, until the old name comes back" {
+  with_server(() => {
+    porto = answered_laundry()
+    expect porto.delete("/suppliers/F17").status() == 204
+    porto.set_supplier("F17", "Detergentes Norte", 1)
+    expect porto.get("/changes/1").json_at("questions") == `[{"about":"supplier","key":"F17"}]`
+    expect refusal(activate(1)) == "409 unanswered"
+
+    porto.set_supplier("F17", "LAVANDARIA SOL", 1)
+    expect porto.get("/changes/1").json_at("questions") == "[]"
+    expect placement(porto, "suppliers.0") == "3 answered"
+  })
+}
+
+test "a renamed code is settled afresh if its case is clear" {
+  with_server(() => {
+    porto = answered_laundry()
+    porto.set_code("6268", "Limpeza", 1)
+    expect placement(porto, "codes.1") == "2 same_name"
+    expect placement(porto, "suppliers.0") == "3 answered"
+    expect porto.get("/changes/1").json_at("questions") == "[]"
+    expect activate(1).status() == 200
+    expect all_books() == ["2; 3", "1 6267 2; 1 6268 2", "1 F17 3", "", ""]
+  })
+}
+
+test "an answer under a code's new name replaces the one under its old name" {
+  with_server(() => {
+    (porto, asked) = (answered_laundry(), `[{"about":"code","key":"6268"}]`)
+    porto.set_code("6268", "Vidros", 1)
+    expect porto.get("/changes/1").json_at("questions") == asked
+    porto.answer("1/codes/6268", placed_in(2))
+    expect placement(porto, "codes.1") == "2 answered"
+    porto.set_code("6268", "Roupa", 1)
+    expect porto.get("/changes/1").json_at("questions") == asked
+  })
+}
+
 // ## Activation
 
 // Returns a query's one column, with "; " between its rows.
