@@ -11,7 +11,7 @@ import ./books
 import ./changes
 import ./core/approval
 import ./core/budget { Share }
-import ./core/draft { Answers, Mapping, Plan, Topic }
+import ./core/draft { Answers, Mapping, Placed, Plan, Topic }
 import ./names { Name }
 
 pub fn add_routes(edit router: http.Router<Identity>) {
@@ -27,7 +27,7 @@ fn place_code(by: HotelController, edit tx: Tx, change_id: Int, code: WithSlashe
   plan = changes.find_draft(edit tx, change_id)
   mapping = find_mapping(books.codes(edit tx, by.hotel, plan), code.text)
   check_target(plan, to.category_id)
-  save_placement(edit tx, by.hotel, change_id, :code, mapping.key, to.category_id)
+  save_placement(edit tx, by.hotel, change_id, :code, mapping, to.category_id)
 }
 
 fn place_supplier(
@@ -40,7 +40,7 @@ fn place_supplier(
   plan = changes.find_draft(edit tx, change_id)
   mapping = find_mapping(books.suppliers(edit tx, by.hotel, plan), supplier.text)
   check_target(plan, to.category_id)
-  save_placement(edit tx, by.hotel, change_id, :supplier, mapping.key, to.category_id)
+  save_placement(edit tx, by.hotel, change_id, :supplier, mapping, to.category_id)
 }
 
 fn find_mapping(mappings: [Mapping], key: Str) -> Mapping {
@@ -59,13 +59,14 @@ fn save_placement(
   hotel: AtHotel,
   change_id: Int,
   about: Topic,
-  key: Str,
+  subject: Mapping,
   category_id: Int,
 ) {
   tx.execute("""
-    insert into {access.placement_answers(hotel)} (change_id, hotel_id, about, key, category_id)
-    values ({change_id}, {hotel.id}, {about}, {key}, {category_id})
-    on conflict (change_id, hotel_id, about, key) do update set category_id = excluded.category_id
+    insert into {access.placement_answers(hotel)} (change_id, hotel_id, about, key, name, category_id)
+    values ({change_id}, {hotel.id}, {about}, {subject.key}, {subject.name}, {category_id})
+    on conflict (change_id, hotel_id, about, key) do update
+    set name = excluded.name, category_id = excluded.category_id
     """)
 }
 
@@ -116,11 +117,11 @@ pub fn load(edit tx: Tx, hotel: AtHotel, change_id: Int) -> Answers {
   }
 }
 
-data Placed is Row { key: Text, category_id: Int }
+data PlacedRow is Row { key: Text, placed: Placed }
 
-fn load_placements(edit tx: Tx, hotel: AtHotel, change_id: Int, about: Topic) -> Map<Text, Int> {
-  placed = tx.all<Placed>("""
+fn load_placements(edit tx: Tx, hotel: AtHotel, change_id: Int, about: Topic) -> Map<Text, Placed> {
+  rows = tx.all<PlacedRow>("""
     select * from {access.placement_answers(hotel)} where change_id = {change_id} and about = {about}
     """)
-  Map.of(placed, row => (copy row.key, row.category_id))
+  Map.of(rows, row => (copy row.key, copy row.placed))
 }

@@ -147,5 +147,20 @@ pub Migrations is db.Schema {
           primary key (change_id, hotel_id))
         """,
     ),
+    // An older build would follow an answer whatever its subject is called, so it mustn't start.
+    db.step(
+      "add_answer_name",
+      """
+        alter table placement_answer add name text;
+        update placement_answer answer set name = case about
+          when 'code' then
+            (select name from local_code where hotel_id = answer.hotel_id and code = answer.key)
+          else
+            (select name from supplier_default where hotel_id = answer.hotel_id and supplier = answer.key)
+          end;
+        delete from placement_answer where name is null;
+        alter table placement_answer alter name set not null
+        """,
+    ).block_rollback(),
   ]
 }

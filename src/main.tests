@@ -926,6 +926,41 @@ test "an activation is rolled back if it stores a wrong threshold or total" {
   })
 }
 
+// ## Rows that an older build wrote
+
+// Starts the server on a database that has only the first release's migrations, and these rows.
+fn with_old_rows(rows: Sql, scene: fn()) {
+  test_db.run(main, database.Migrations.steps[..10], inserts: [rows], scene)
+}
+
+// A hotel that was there before the server started, as the group's controller reaches it.
+fn old_hotel(id: Int) -> Desk { Desk { id, account_id: 1, client: group() } }
+
+// Both hotels answered for the code 1 and the suppliers 1 and 2. Porto has since deleted supplier
+// 2, and Faro has made its code inactive.
+const old_answers: Sql = """
+  insert into hotel (name, name_key) values ('Porto', 'porto'), ('Faro', 'faro');
+  insert into change (kind, status, proposed_at) values ('split', 'draft', now());
+  insert into category (name, name_key, status, made_by, replaced_by) values
+    ('Luz', 'luz', 'live', null, 1), ('Rede', 'rede', 'proposed', 1, null), ('Solar', 'solar', 'proposed', 1, null);
+  insert into local_code (hotel_id, code, name, category_id, is_active) values
+    (1, '1', 'Cabos', 1, true), (2, '1', 'Painéis', 1, false);
+  insert into supplier_default values (1, '1', 'EDP', 1), (2, '1', 'Galp', 1), (2, '2', 'Endesa', 1);
+  insert into placement_answer
+    select 1, id, about, key, 3 from hotel, (values ('code', '1'), ('supplier', '1'), ('supplier', '2')) subject (about, key)
+  """
+
+test "an old answer is for the name that its subject has now, and is dropped if that's gone" {
+  with_old_rows(old_answers, () => {
+    expect stored(
+      "select concat_ws(' ', hotel_id, about, key, name) from placement_answer order by 1"
+    )
+      == "1 code 1 Cabos; 1 supplier 1 EDP; 2 code 1 Painéis; 2 supplier 1 Galp; 2 supplier 2 Endesa"
+    expect placement(old_hotel(1), "codes.0") == "3 answered"
+    expect placement(old_hotel(1), "suppliers.0") == "3 answered"
+  })
+}
+
 // ## Who may do what
 
 fn with_new_token(account_id: Int) -> TestClient {

@@ -10,17 +10,19 @@ import ./client {
 // Category 7 is named "c7". A split always has two parts.
 data Change { id: Int, sources: List<Int>, targets: List<Int> }
 data Code { name: Text, category_id: Int, is_active: Bool }
+data Supplier { name: Text, category_id: Int }
+data Answer { name: Text, part: Int }
 data Rule { threshold: Int, approver: Text }
 
 data Hotel {
   desk: Desk,
   codes: Map<Text, Code> = Map(),
-  suppliers: Map<Text, Int> = Map(),
+  suppliers: Map<Text, Supplier> = Map(),
   cents: Map<(Text, Int), Int> = Map(),  // by month and category
   rules: Map<Int, Rule> = Map(),
   // The answers, each by its change's id.
-  code_answers: Map<(Int, Text), Int> = Map(),
-  supplier_answers: Map<(Int, Text), Int> = Map(),
+  code_answers: Map<(Int, Text), Answer> = Map(),
+  supplier_answers: Map<(Int, Text), Answer> = Map(),
   weights: Map<Int, List<(Int, Int)>> = Map(),
   approvers: Map<Int, Text> = Map(),
 }
@@ -28,8 +30,15 @@ data Hotel {
 const keys: List<Text> = ["1", "2"]  // Codes and suppliers share these.
 const months: List<Text> = ["2026-12", "2027-01"]
 const people: List<Text> = ["Ana", "Rui"]
+const other_names: List<Text> = ["Outros", "OUTROS", "Vidros"]  // No category has these.
 
 // ## What a change does
+
+// An answer is ignored while its subject has another name than it had then.
+fn part_for(answer: Answer?, name: Str) -> Int? {
+  given = try answer
+  if given.name.lower_ascii() == name.lower_ascii() { given.part } else { none }
+}
 
 // Applies the change as far as it's settled, and returns the questions that are left.
 fn Hotel.repair(edit self, change: Change) -> List<Text> {
@@ -39,16 +48,17 @@ fn Hotel.repair(edit self, change: Change) -> List<Text> {
     edit code = @codes.get(key) else continue
     if not code.is_active or not change.sources.has(code.category_id) { continue }
     namesake = change.targets.filter(id => code.name == "C{id}").first()
-    to = only_target else @code_answers.get((change.id, key)) else namesake
+    to = only_target else part_for(@code_answers.get((change.id, key)), code.name) else namesake
     destinations.push(to)
     if to is some(id) { code.category_id = id } else { asked.push("code {key}") }
   }
 
   home = only_target else if Set.of(destinations).size == 1 { destinations[0] } else { none }
   for key in keys {
-    if not change.sources.has(@suppliers.get(key) else continue) { continue }
-    to = only_target else @supplier_answers.get((change.id, key)) else home
-    if to is some(id) { @suppliers[key] = id } else { asked.push("supplier {key}") }
+    edit supplier = @suppliers.get(key) else continue
+    if not change.sources.has(supplier.category_id) { continue }
+    to = only_target else part_for(@supplier_answers.get((change.id, key)), supplier.name) else home
+    if to is some(id) { supplier.category_id = id } else { asked.push("supplier {key}") }
   }
 
   if not @repair_budget(change, home) { asked.push("budget") }
@@ -109,7 +119,7 @@ fn Hotel.edit_books(edit self, edit rng: Rng, category_id: Int, parts: [Int]) {
   (key, month) = (pick(edit rng, keys), pick(edit rng, months))
   match rng.below(4) {
     0 => {
-      name = pick(edit rng, parts.map(id => "C{id}") + ["Outros"])
+      name = pick(edit rng, parts.map(id => "C{id}") + other_names)
       is_active = rng.below(5) > 0
       body =
         json.object().put("name", name).put("category_id", category_id).put("is_active", is_active)
@@ -117,8 +127,9 @@ fn Hotel.edit_books(edit self, edit rng: Rng, category_id: Int, parts: [Int]) {
       @codes[key] = Code { name, category_id, is_active }
     }
     1 => {
-      @desk.set_supplier(key, "EDP", category_id)
-      @suppliers[key] = category_id
+      name = pick(edit rng, other_names)
+      @desk.set_supplier(key, name, category_id)
+      @suppliers[key] = Supplier { name, category_id }
     }
     2 => {
       cents = pick(edit rng, [0, 1, 101, 99_999])
@@ -148,12 +159,16 @@ fn Hotel.answer(edit self, edit rng: Rng, change: Change) {
   if rng.below(2) == 0 {
     fits = @codes.get(key) is some(code) and code.is_active and change.sources.has(code.category_id)
     expect @desk.put("{path}/codes/{key}", placed_in(part)).status() == if fits { 204 } else { 404 }
-    if fits { @code_answers[(change.id, key)] = part }
+    if fits {
+      @code_answers[(change.id, key)] = Answer { name: @codes[key].name, part }
+    }
   } else {
-    fits = @suppliers.get(key) is some(id) and change.sources.has(id)
+    fits = @suppliers.get(key) is some(supplier) and change.sources.has(supplier.category_id)
     expect @desk.put("{path}/suppliers/{key}", placed_in(part)).status()
       == if fits { 204 } else { 404 }
-    if fits { @supplier_answers[(change.id, key)] = part }
+    if fits {
+      @supplier_answers[(change.id, key)] = Answer { name: @suppliers[key].name, part }
+    }
   }
 
   if rng.below(2) == 0 {
@@ -214,7 +229,7 @@ fn Group.rows(self) -> List<Text> {
     rows += hotel.codes.map(
       (key, code) => "code {id} {key} {code.name} {code.category_id} {code.is_active}"
     )
-    rows += hotel.suppliers.map((key, category_id) => "supplier {id} {key} {category_id}")
+    rows += hotel.suppliers.map((key, supplier) => "supplier {id} {key} {supplier.category_id}")
     rows += hotel.cents.map((key, cents) => "line {id} {key.0} {key.1} {euros(cents)}")
     rows += hotel.rules.map((key, rule) => "rule {id} {key} {rule.threshold}.00 {rule.approver}")
   }

@@ -29,10 +29,13 @@ pub data Books {
   rules: List<Rule> = [],
 }
 
+// The part that the hotel chose for a code or a supplier, and the name which that had at the time.
+pub data Placed is Row { name: Text, category_id: Int }
+
 // What the hotel's controller has said so far. One that no longer fits the books is ignored.
 pub data Answers {
-  codes: Map<Text, Int> = Map(),
-  suppliers: Map<Text, Int> = Map(),
+  codes: Map<Text, Placed> = Map(),
+  suppliers: Map<Text, Placed> = Map(),
   shares: List<Share> = [],
   approver: Text? = none,
 }
@@ -85,9 +88,22 @@ spec fn is_part(plan: Plan, id: Int) -> Bool {
   any target in plan.targets { target.id == id }
 }
 
-// Returns the part that the hotel chose for this key, if it has chosen one.
-spec fn chosen_part(plan: Plan, answers: Map<Text, Int>, key: Str) -> Int? {
-  if answers.get(key) is some(id) and is_part(plan, id) { id } else { none }
+// Returns the part that the hotel chose for this key under this name, if it has chosen one.
+spec fn chosen_part(plan: Plan, answers: Map<Text, Placed>, subject: Mapping) -> Int? {
+  answer = try answers.get(subject.key)
+  if names.key(answer.name) != names.key(subject.name) { return none }
+  if is_part(plan, answer.category_id) { answer.category_id } else { none }
+}
+
+// Whatever is shown as answered goes where the hotel put something of that key and that name.
+spec fn are_own_answers(answers: Map<Text, Placed>, moves: [Move]) -> Bool {
+  every move in moves {
+    if move.basis == :answered {
+      answers.get(move.key) is some(answer)
+        and names.key(answer.name) == names.key(move.name)
+        and move.to == some(answer.category_id)
+    }
+  }
 }
 
 // The code has this part's name, which no old category had.
@@ -103,7 +119,7 @@ spec fn all_go_to(codes: [Move], id: Int) -> Bool {
 
 // Where a split puts a code. It's none, and so asked about, exactly when the case isn't clear.
 spec fn is_right_for_code(plan: Plan, answers: Answers, code: Mapping, to: Int?) -> Bool {
-  if chosen_part(plan, answers.codes, code.key) is some(id) { return to == some(id) }
+  if chosen_part(plan, answers.codes, code) is some(id) { return to == some(id) }
   match to {
     some(id) => any part in plan.targets { part.id == id and is_named_after(plan, code, part) }
     none => every part in plan.targets { not is_named_after(plan, code, part) }
@@ -118,7 +134,7 @@ spec fn is_right_for_supplier(
   supplier: Mapping,
   to: Int?,
 ) -> Bool {
-  if chosen_part(plan, answers.suppliers, supplier.key) is some(id) { return to == some(id) }
+  if chosen_part(plan, answers.suppliers, supplier) is some(id) { return to == some(id) }
   match to {
     some(id) => all_go_to(codes, id)
     none => every part in plan.targets { not all_go_to(codes, part.id) }
@@ -192,6 +208,10 @@ pub fn prepare(plan: Plan, books: Books, answers: Answers) -> Draft {
       }
   }
 
+  // No answer places a code or a supplier other than the one that it was given for.
+  claim are_own_answers(answers.codes, result.codes)
+  claim are_own_answers(answers.suppliers, result.suppliers)
+
   // The budget goes by the hotel's weights, and a part that has none gets nothing.
   claim if plan.targets.size > 1 and gave_weights(plan, answers) {
     result.budget.after is some(lines)
@@ -253,7 +273,13 @@ pub fn prepare(plan: Plan, books: Books, answers: Answers) -> Draft {
 }
 
 // An answer comes before what the service would infer.
-fn place(plan: Plan, mapping: Mapping, answer: Int?, inferred: Int?, inferred_by: Basis) -> Move {
+fn place(
+  plan: Plan,
+  mapping: Mapping,
+  answer: Placed?,
+  inferred: Int?,
+  inferred_by: Basis,
+) -> Move {
   open = Move {
     key: mapping.key,
     name: mapping.name,
@@ -263,7 +289,10 @@ fn place(plan: Plan, mapping: Mapping, answer: Int?, inferred: Int?, inferred_by
   }
 
   if plan.targets is [only] { return Move { ..open, to: only.id, basis: :merged } }
-  if answer is some(id) and plan.has_target(id) { return Move { ..open, to: id, basis: :answered } }
+  if answer is some(placed) and plan.has_target(placed.category_id) {
+    return Move { ..open, to: placed.category_id, basis: :answered }
+  }
+
   if inferred is some(id) { return Move { ..open, to: id, basis: inferred_by } }
   open
 }

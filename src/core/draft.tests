@@ -20,6 +20,10 @@ fn rule(category_id: Int, threshold: Euros, approver: Str) -> Rule {
   Rule { category_id, threshold, approver }
 }
 
+fn placed(key: Str, name: Str, category_id: Int) -> Map<Text, Placed> {
+  Map.of_pairs([(copy key, Placed { name, category_id })])
+}
+
 fn topics(draft: Draft) -> List<Topic> { draft.questions().map(question => question.about) }
 
 test "a merge with one approver needs no answers" {
@@ -63,11 +67,11 @@ test "the budget and the suppliers follow the codes only if those all go one way
   }
 
   expect topics(prepare(split, books, Answers {})) == [:code, :supplier, :budget]
-  apart = Answers { codes: Map.of_pairs([("b", 7)]) }
+  apart = Answers { codes: placed("b", "Outros", 7) }
   expect topics(prepare(split, books, apart)) == [:supplier, :budget]
   expect topics(prepare(split, Books { ..books, codes: [] }, apart)) == [:supplier, :budget]
 
-  together = prepare(split, books, Answers { codes: Map.of_pairs([("b", 8)]) })
+  together = prepare(split, books, Answers { codes: placed("b", "Outros", 8) })
   expect together.suppliers[0].to == 8 and together.budget.after == some([line(8, 90)])
 }
 
@@ -79,8 +83,8 @@ test "an answer overrules what was inferred" {
   }
 
   answers = Answers {
-    codes: Map.of_pairs([("a", 7)]),
-    suppliers: Map.of_pairs([("s", 8)]),
+    codes: placed("a", "Água", 7),
+    suppliers: placed("s", "EPAL", 8),
     shares: [Share { category_id: 7, weight: 1 }, Share { category_id: 8, weight: 2 }],
   }
 
