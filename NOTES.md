@@ -6,7 +6,6 @@
 - **Which cases are clear?** All of a merge, unless its categories had different approvers. In a split, a code that has a part's name, and the budget and suppliers of a hotel whose codes all go to one part. README.md has the table.
 - **May the group controller overrule a hotel that doesn't answer?** Here only a hotel's own controllers answer, and an open question blocks activation. The group controller can still edit that hotel's books, give it another controller, or issue a token for its controller and answer with that. Nothing stored says who gave an answer.
 - **Should a change reach past months' budgets?** Here it repairs every month, so that no line is left on a retired category. A split shares old months out by today's codes or weights.
-- **Should an answer lapse when its subject changes?** Here it goes by the code or the supplier's number alone. So if a number is reused for another supplier during a draft, the old answer places the new supplier, and nobody is asked.
 - **Should the group controller activate only what they last saw?** Here a hotel can change its books or its answers up to the last moment, and activation goes ahead if no question is open.
 - **Should revoking the `admin` account's token be refused?** Here it gets 204, but only ends a token that was issued through the API. ADMIN_TOKEN works until that setting is changed.
 - **Should a hotel's books have a limit?** Here they have none, and a month may be in any year from 0000 to 9999. A hotel with 12,000 months makes a 100-way split take over 30 s, during which nobody can write, and its record is then too large to read back.
@@ -18,7 +17,7 @@
 4. A change takes effect in every hotel at once or in none, only once, and never while a question is unanswered.
 5. Nothing that a hotel enters while a change is being drafted is lost, or left on a retired category.
 6. A hotel's controller sees and changes only that hotel's books. Only a group controller proposes, cancels or activates a change.
-7. An answer counts only for the hotel, the draft and the subject that it was given for. A split follows each answer that fits, and settles nothing else unless it's clear.
+7. An answer counts only for the hotel, the draft and the subject that it was given for. It never places a code or a supplier that has a different name from the one it was given for. A split follows each answer that fits, and settles nothing else unless it's clear.
 8. Once a token has been revoked or replaced, it can't save anything, even by a request that had already begun.
 9. Writes take turns, in the order that they came, so other writes can't hold off an activation.
 
@@ -32,7 +31,8 @@
 - A merged budget line may come to more than the largest amount that can be entered.
 - A budget that's zero in every month isn't asked about. If it can't follow the codes, each part gets a line of zero.
 - The choice of approver lapses if the old categories' rules no longer name that person, or all come to name the same one. No answer changes a threshold: edit the rule, before or after activation.
-- An answer that stops fitting the books is ignored, but kept. It counts again if the approver, the code or the supplier comes back before activation.
+- An answer that stops fitting the books is ignored, but kept. It counts again if the approver, the code, the supplier or its name comes back before activation, unless a new answer has replaced it.
+- An answer that was stored without a name is for the one that its subject had at the upgrade, and was dropped if its supplier had been deleted.
 - While an activation runs, other writes wait for it. One that has waited 30 s gets 503, saves nothing, and can be sent again. Reads go on, but most wait too once about a dozen writes are waiting at one copy of the server.
 - An activation goes on if its caller is cut off. Sending it again is safe, and gets 409 `already_active` if the first took effect.
 - The service keeps approval rules, but doesn't take invoices or ask anyone for approval.

@@ -43,7 +43,7 @@ This merges two categories whose approvers differ, starting from an empty databa
 | The threshold | The lowest applies | Each part keeps it |
 | The approver | Stays if there's only one. Otherwise it's asked | Each part keeps them |
 
-In a split, a hotel's controller can also answer a code, a supplier or the budget that was settled for them. A draft follows the books, so hotels can go on editing until activation, and an edit may open or close a question.
+In a split, a hotel's controller can also answer a code, a supplier or the budget that was settled for them. A draft follows the books, so hotels can go on editing until activation, and an edit may open or close a question. An answer is for a code or a supplier under the name that it had then. While it has another, the answer is ignored, and the case is settled or asked as above.
 
 ## Routes
 Send a token as `Authorization: Bearer …`, and bodies as JSON. `H` stands for `/hotels/:hotel_id`.
@@ -79,7 +79,7 @@ A list has `items`, up to 500 of them, and a `next` to pass as `?after=`. An err
 - Each code and supplier default that it's given comes out once, in one of the change's new categories.
 - Each month's budget total is the same to the cent, and all of it is in the new categories.
 - If any old category had an approval rule, every new one has, with the lowest of the old thresholds and one of the old approvers. No answer can change that.
-- A split puts a code or a supplier in the part that the hotel chose. With no such answer, it settles the clear cases in the table above, and asks about all the others. The same goes for the budget, except that one of zero isn't asked about.
+- A split puts a code or a supplier in the part that the hotel chose for it under the same name, and no answer places one that has a different name. With no such answer, it settles the clear cases in the table above, and asks about all the others. The same goes for the budget, except that one of zero isn't asked about.
 - If the hotel's weights name each part at most once, each part's budget in each month is within a cent of its weight's share. A part with no weight gets nothing.
 - Where the approvers differ, only the hotel's choice of one of them settles it, and that person gets the new rule. If they're the same, no approver is asked for, and a merge asks nothing at all.
 - The questions are exactly the open cases. It gives repaired books exactly when there are none, and they're the ones that the draft shows.
@@ -98,7 +98,7 @@ The proofs stop at the SQL, since they can't see what a statement reads or write
 
 **Only tested:**
 - Listing the hotels, reading a hotel's rows for that calculation, and saving its result. Besides examples, random edits, answers and changes are compared with a plain version of the service, in src/model.tests.
-- That a stored answer stays with its own hotel, draft and subject.
+- That a stored answer stays with its own hotel, draft and subject, and has the name that its subject had when it was given.
 - Which names count as the same, which part gets an odd cent, and the `basis` and the `threshold` that a draft shows beside its repairs.
 - That the activation of a merge or a split is all or nothing and happens once, through crashes, lost replies and races, and that no edit or new weights sent meanwhile are lost. The tests try a sample of the possible faults.
 - Who may see and do what, on every route, and that no reply to one hotel depends on another's books or answers.

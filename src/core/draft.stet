@@ -272,7 +272,7 @@ pub fn prepare(plan: Plan, books: Books, answers: Answers) -> Draft {
   }
 }
 
-// An answer comes before what the service would infer.
+// An answer that was given under the mapping's present name comes before what would be inferred.
 fn place(
   plan: Plan,
   mapping: Mapping,
@@ -289,7 +289,9 @@ fn place(
   }
 
   if plan.targets is [only] { return Move { ..open, to: only.id, basis: :merged } }
-  if answer is some(placed) and plan.has_target(placed.category_id) {
+  if answer is some(placed)
+      and names.key(placed.name) == names.key(mapping.name)
+      and plan.has_target(placed.category_id) {
     return Move { ..open, to: placed.category_id, basis: :answered }
   }
 
