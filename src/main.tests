@@ -107,6 +107,41 @@ test "a group controller who is being revoked can't give themselves a new token"
   })
 }
 
+// ## Names that look the same
+
+test "a category can't be added again with other spaces or invisible characters" {
+  with_server(() => {
+    for name in ["Água e luz", "Pão", "Café"] { _ = add_category(name) }
+    for name in ["Água\u{a0}e luz", "Água  e luz", "Água e luz\u{200b}", "Á\u{ad}gua e luz"] {
+      expect refusal(group().post("/categories", named(name))) == "409 name_taken"
+      expect refusal(merge([2, 3], name)) == "409 name_taken"
+    }
+
+    for name in ["Agua e luz", "Águaeluz"] {
+      expect group().post("/categories", named(name)).status() == 201
+    }
+  })
+}
+
+test "a category, a hotel or an account can't be named only a zero-width space" {
+  with_server(() => {
+    expect group().post("/categories", named("\u{200b}")).status() == 400
+    expect group().post("/hotels", named("\u{200b}")).status() == 400
+    expect group().post("/accounts", `{"name":"\u200b","role":"group_controller"}`).status() == 400
+  })
+}
+
+test "a code has its part's name whatever spaces it was typed with, and keeps them" {
+  with_server(() => {
+    (porto, linen) = (open_hotel("Porto"), add_category("Roupa"))
+    porto.set_code("6268", "Roupa\u{a0}de cama", linen)
+    _ = split(linen, ["Roupa de cama", "Fardas"])
+    expect placement(porto, "codes.0") == "2 same_name"
+    expect activate(1).status() == 200
+    expect porto.get("/codes").text_at("items.0.name") == "Roupa\u{a0}de cama"
+  })
+}
+
 // ## A hotel's books
 
 test "a local code maps to one category, and setting it again replaces that" {
@@ -958,6 +993,26 @@ test "an old answer is for the name that its subject has now, and is dropped if 
       == "1 code 1 Cabos; 1 supplier 1 EDP; 2 code 1 Painéis; 2 supplier 1 Galp; 2 supplier 2 Endesa"
     expect placement(old_hotel(1), "codes.0") == "3 answered"
     expect placement(old_hotel(1), "suppliers.0") == "3 answered"
+  })
+}
+
+const old_twins: Sql = """
+  insert into hotel (name, name_key) values ('Porto', 'porto');
+  insert into category (name, name_key, status) values
+    ('Luz', 'luz', 'live'), ('Luz\u{200b}', 'luz\u{200b}', 'live');
+  insert into budget_line values (1, '0227-03', 1, 10), (1, '0227-03', 2, 10)
+  """
+
+test "two old categories that now have the same name go on working, and can be merged" {
+  with_old_rows(old_twins, () => {
+    listed = group().get("/categories")
+    expect listed.text_at("items.0.name") == "Luz"
+      and listed.text_at("items.1.name") == "Luz\u{200b}"
+    expect refusal(group().post("/categories", named("LUZ"))) == "409 name_taken"
+    expect merge([1, 2], "Luz").status() == 201 and activate(1).status() == 200
+    expect old_hotel(1).get("/budget/0227-03").json_at("lines")
+      == `[{"month":"0227-03","category_id":3,"amount":20.00}]`
+    expect old_hotel(1).delete("/budget/0227-03/3").status() == 204 and stored_budget() == ""
   })
 }
 
