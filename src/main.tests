@@ -131,6 +131,106 @@ test "a category, a hotel or an account can't be named only a zero-width space" 
   })
 }
 
+// Ways to type "Sol e mar" that nobody could tell from it.
+const look_alikes: List<Text> = [
+  "SOL\u{a0}E\u{202f}MAR",
+  "Sol \u{200b} e  mar",
+  "\u{feff} Sol e mar \u{2060}",
+  "S\u{ad}ol e\u{fe0f} mar\u{e0001}",
+]
+
+fn account_named(name: Str) -> Text {
+  json.object().put("name", name).put("role", "group_controller").finish()
+}
+
+// Tries each route that gives a name to a category, a hotel or an account. 1 and 2 have to be free.
+fn expect_taken(name: Str) {
+  for reply in [
+    group().post("/categories", named(name)),
+    merge([1, 2], name),
+    split(1, ["Outra", name]),
+    group().post("/hotels", named(name)),
+    group().post("/accounts", account_named(name)),
+  ] {
+    expect refusal(reply) == "409 name_taken"
+  }
+}
+
+test "no route gives out a name that looks like one in use" {
+  first = each(look_alikes)
+  with_server(() => {
+    for name in ["Pão", "Café", copy first] { _ = add_category(name) }
+    _ = open_hotel(first)
+    for name in look_alikes + ["Sol e mar"] {
+      expect_taken(name)
+      expect split(3, [first, name]).status() == 400
+    }
+
+    for path in ["/categories", "/hotels", "/accounts"] {
+      expect group().get(path).body.contains("\"name\":{json.quote(first)}")
+    }
+  })
+}
+
+test "of several look-alike names that are sent at once, one is given out" {
+  path = each("/categories", "/hotels", "/accounts")
+  with_server(() => {
+    statuses = tasks.map(look_alikes, name => {
+      group()
+        .post(path, if path == "/accounts" { account_named(name) } else { named(name) })
+        .status()
+    })
+
+    expect statuses.sorted() == [201, 409, 409, 409]
+  })
+}
+
+test "no route takes a new name with nothing visible" {
+  name = each("\u{200b}", "\u{ad} \u{3164}", "\u{2060}\u{a0}\u{fe0f}")
+  with_server(() => {
+    (faro, power, gas) = (open_hotel("Faro"), add_category("Luz"), add_category("Gás"))
+    for reply in [
+      group().post("/categories", named(name)),
+      merge([power, gas], name),
+      split(power, ["Rede", name]),
+      group().post("/hotels", named(name)),
+      group().post("/accounts", account_named(name)),
+      faro.put("/codes/6241", mapped(name, power)),
+      faro.put("/suppliers/PT500", mapped(name, power)),
+      faro.put("/approval-rules/{power}", approved_by(name, 500)),
+    ] {
+      expect reply.status() == 400
+    }
+  })
+}
+
+test "codes, suppliers' numbers and approvers are compared exactly" {
+  with_server(() => {
+    (faro, power, gas) = (open_hotel("Faro"), add_category("Luz"), add_category("Gás"))
+    for key in ["62%2041", "62%C2%A041", "62%2041%E2%80%8B"] {
+      faro.set_code(key, "Luz", power)
+      faro.set_supplier(key, "EDP", power)
+    }
+
+    expect faro.get("/codes").int_at("items.size") == 3
+    expect faro.get("/suppliers").int_at("items.size") == 3
+
+    faro.set_rule(power, 500, "Ana")
+    faro.set_rule(gas, 500, "Ana\u{200b}")
+    _ = merge([power, gas], "Energia")
+    expect faro.get("/changes/1").json_at("questions") == `[{"about":"approver"}]`
+  })
+}
+
+test "an answer still counts while its subject's name only looks the same" {
+  with_server(() => {
+    porto = answered_laundry()
+    porto.set_code("6268", "Rou\u{ad}pa", 1)
+    porto.set_supplier("F17", "Lavandaria\u{a0} Sol", 1)
+    expect porto.get("/changes/1").json_at("questions") == "[]"
+  })
+}
+
 test "a code has its part's name whatever spaces it was typed with, and keeps them" {
   with_server(() => {
     (porto, linen) = (open_hotel("Porto"), add_category("Roupa"))
@@ -1013,6 +1113,33 @@ test "two old categories that now have the same name go on working, and can be m
     expect old_hotel(1).get("/budget/0227-03").json_at("lines")
       == `[{"month":"0227-03","category_id":3,"amount":20.00}]`
     expect old_hotel(1).delete("/budget/0227-03/3").status() == 204 and stored_budget() == ""
+  })
+}
+
+// The last of each is a twin of the one before, and none is typed plainly.
+const old_look_alikes: Sql = """
+  insert into category (name, name_key, status) select name, lower(name), 'live'
+    from unnest(array['Pao', 'Cafe', 'Sol  e mar', 'Sol e mar\u{200b}']) name;
+  insert into hotel (name, name_key) select name, name_key from category where id > 2 order by id;
+  insert into account (name, name_key, role) select name, name_key, 'group_controller' from hotel order by id
+  """
+
+test "an old name is compared in the new way, for as long as it or its twin is in use" {
+  leaving = each(3, 4)
+  with_old_rows(old_look_alikes, () => {
+    expect_taken("Sol e mar")
+    expect refusal(split(leaving, ["Sol e mar", "Praia"])) == "409 name_taken"
+    expect activate(split(leaving, ["Sol", "Mar"]).int_at("id")).status() == 200
+    expect_taken("Sol e mar")
+
+    scenarios.kill()
+    scenarios.start([])
+    expect_taken("Sol e mar")
+    for id in [1, 2] {
+      Desk { ..old_hotel(id), client: with_new_token(id + 1) }.set_code("1", "Pão", 1)
+    }
+
+    expect stored("select name from hotel order by id") == "Sol  e mar; Sol e mar\u{200b}"
   })
 }
 
