@@ -20,9 +20,12 @@
 7. An answer counts only for the hotel, the draft and the subject that it was given for. It never places a code or a supplier that has a different name from the one it was given for. A split follows each answer that fits, and settles nothing else unless it's clear.
 8. Once a token has been revoked or replaced, it can't save anything, even by a request that had already begun.
 9. Writes take turns, in the order that they came, so other writes can't hold off an activation.
+10. No new category, hotel or account gets a name that counts as the same as one that stays in use.
 
 ## Other rules
-- Names of categories, hotels and accounts are compared ignoring case, but not accents. A retired category's name can be used again, and a proposed one's is reserved.
+- A retired category's name can be used again, and a proposed one's is reserved.
+- Stored names that have come to count as the same all go on working. Two such categories can be merged, and a draft that had already proposed one can be activated. A new category can take their name only by replacing them all.
+- A code's name, a supplier's name and an approver need something visible too, whenever they're set. A stored one that has nothing visible stays until then, and such an approver can still be chosen in a draft.
 - Local codes, supplier numbers and approvers are compared exactly as written. An approver is a name, and needn't have an account.
 - A change always makes new categories, with new ids, even if one keeps an old name. A category is in one draft at most.
 - Canceling a draft deletes it, with its answers. An activated change can't be undone, except by another change.

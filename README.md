@@ -10,7 +10,7 @@ Build it with `stet build`. It needs Postgres 14 or later, and creates its own t
     export ADMIN_TOKEN=$(openssl rand -hex 16)   # the first group controller's token
     kit/bin/with-database tmp/main &             # on a development database
 
-To use a database of your own, set DATABASE_URL and run `tmp/main`. It listens on HOST and PORT, which default to 127.0.0.1:8080, and HOSTS lists the names that it answers to. Several copies can share a database.
+To use a database of your own, set DATABASE_URL and run `tmp/main`. It listens on HOST and PORT, which default to 127.0.0.1:8080, and HOSTS lists the names that it answers to. Several copies can share a database. To upgrade, stop every copy of the old build first. It won't start again on a database that this one has migrated.
 
 This merges two categories whose approvers differ, starting from an empty database:
 
@@ -74,6 +74,8 @@ Send a token as `Authorization: Bearer …`, and bodies as JSON. `H` stands for 
 
 A list has `items`, up to 500 of them, and a `next` to pass as `?after=`. An error has an `error` to read, and often a `code`. Amounts are euros, in whole cents, from 0 to 1,000,000,000. A weight is a whole number from 1 to 100,000,000,000. A change merges or makes 2 to 100 categories. A name has up to 200 characters, and a code or a supplier's number up to 60, with any slash written as `%2F`.
 
+Names are kept as typed, and one with nothing visible, or with a space at either end, gets 400. Comparing them ignores case, invisible characters (Unicode's default ignorable ones) and spaces at either end, and counts any run of spaces, of any kind, as one. Accents count. Look-alike letters from other alphabets stay different, so "Água" with a Cyrillic "а" is another name. Codes, suppliers' numbers and approvers are compared exactly.
+
 ## How sure it is
 **Proved,** of the calculation in src/core that turns one hotel's books and answers into its repaired books:
 - Each code and supplier default that it's given comes out once, in one of the change's new categories.
@@ -99,7 +101,8 @@ The proofs stop at the SQL, since they can't see what a statement reads or write
 **Only tested:**
 - Listing the hotels, reading a hotel's rows for that calculation, and saving its result. Besides examples, random edits, answers and changes are compared with a plain version of the service, in src/model.tests.
 - That a stored answer stays with its own hotel, draft and subject, and has the name that its subject had when it was given.
-- Which names count as the same, which part gets an odd cent, and the `basis` and the `threshold` that a draft shows beside its repairs.
+- Which names count as the same, and that no new category, hotel or account gets one that's in use, even beside rows that an older build wrote.
+- Which part gets an odd cent, and the `basis` and the `threshold` that a draft shows beside its repairs.
 - That the activation of a merge or a split is all or nothing and happens once, through crashes, lost replies and races, and that no edit or new weights sent meanwhile are lost. The tests try a sample of the possible faults.
 - Who may see and do what, on every route, and that no reply to one hotel depends on another's books or answers.
 - That the lock makes all writes take turns, so that a long activation finishes while others keep writing.

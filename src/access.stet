@@ -11,6 +11,7 @@ import server/http { MaybeStaff, SignedIn, Staff }
 import server/owned
 import server/tables
 import server/verbs
+import ./names
 
 // ## Callers
 
@@ -161,6 +162,36 @@ Changes is tables.Shared { name = "change" }
 pub fn changes() -> sql.Rows<Changes> { Changes.rows().read_only() }
 
 pub fn changes_to_edit(_: GroupController) -> sql.Writable<Changes, sql.Everyone> { Changes.rows() }
+
+// ## At startup
+
+// Brings the stored keys into line with `names.key`, which Postgres can't work out. This has no
+// caller, so only main may use it, before it serves.
+pub fn refresh_name_keys() {
+  refresh_keys_of(Categories.rows())
+  refresh_keys_of(Hotels.rows())
+  refresh_keys_of(Accounts.whole().shared())
+}
+
+data Keyed is Row { id: Int, name: Text, name_key: Text }
+
+// A row that comes to share its key is marked as a twin, which the unique indexes leave out. The
+// other row is still in them.
+fn refresh_keys_of<T: sql.Named>(rows: sql.Writable<T, sql.Everyone>) {
+  for row in db.all<Keyed>("select id, name, name_key from {rows} order by id") {
+    key = names.key(row.name)
+    if key == row.name_key { continue }
+    db.transaction(tx => {
+      tx.lock(owned.any_tenant<Group>("group"))
+      holder = tx.one<Int>(
+        "select id from {rows} where name_key = {key} and not is_twin and id <> {row.id} limit 1"
+      )
+      tx.execute(
+        "update {rows} set name_key = {key}, is_twin = {holder is not none} where id = {row.id}"
+      )
+    })
+  }
+}
 
 // ## One hotel's tables
 

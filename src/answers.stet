@@ -12,7 +12,7 @@ import ./changes
 import ./core/approval
 import ./core/budget { Share }
 import ./core/draft { Answers, Mapping, Placed, Plan, Topic }
-import ./names { Name }
+import ./names { AnyName }
 
 pub fn add_routes(edit router: http.Router<Identity>) {
   router.change("PUT /hotels/:hotel_id/changes/:change_id/codes/:code*", place_code)
@@ -89,7 +89,7 @@ fn share_budget(by: HotelController, edit tx: Tx, change_id: Int, body: Shares) 
   }
 }
 
-data Choice is Json { approver: Name }
+data Choice is Json { approver: AnyName }
 
 fn choose_approver(by: HotelController, edit tx: Tx, change_id: Int, choice: Choice) {
   plan = changes.find_draft(edit tx, change_id)

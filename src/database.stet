@@ -162,5 +162,21 @@ pub Migrations is db.Schema {
         alter table placement_answer alter name set not null
         """,
     ).block_rollback(),
+    // A twin is a row whose name has come to count as the same as another's since it was stored
+    // (`access.refresh_name_keys`). An older build would compare names in its own way.
+    db.step(
+      "allow_twin_names",
+      """
+        alter table category add is_twin boolean not null default false;
+        drop index category_name;
+        create unique index category_name on category (name_key, status)
+          where status <> 'retired' and not is_twin;
+        create index on category (name_key);
+        alter table hotel add is_twin boolean not null default false, drop constraint hotel_name_key_key;
+        create unique index hotel_name on hotel (name_key) where not is_twin;
+        alter table account add is_twin boolean not null default false, drop constraint account_name_key_key;
+        create unique index account_name on account (name_key) where not is_twin
+        """,
+    ).block_rollback(),
   ]
 }

@@ -66,6 +66,7 @@ fn main() {
   // commits. Each has to see what the one before it saved, which a serializable one wouldn't.
   var opened = db.open_from_settings(db.all_read_committed())
   opened.migrate<database.Migrations>()
+  with Db = opened { access.refresh_name_keys() }
 
   // Up to four cores serve requests. They share what's created above, and the database's
   // connections. Each has its own copy of anything that's created inside this call

@@ -807,9 +807,9 @@ test "of two activations and a cancellation at once, exactly one happens" {
   with_server(() => {
     _ = ready_merge()
     before = all_books()
-    head_start = each(0ms, 1ms, 1s)
+    (activation_delay, cancel_delay) = each((1s, 0ms), (0ms, 0ms), (0ms, 1ms), (0ms, 1s))
     statuses = tasks.map_index(3, at => {
-      if at == 2 { wait(head_start) }
+      wait(if at == 2 { cancel_delay } else { activation_delay })
       if at == 2 { group().delete("/changes/1").status() } else { activate(1).status() }
     })
 
@@ -1140,6 +1140,21 @@ test "an old name is compared in the new way, for as long as it or its twin is i
     }
 
     expect stored("select name from hotel order by id") == "Sol  e mar; Sol e mar\u{200b}"
+  })
+}
+
+const old_blank_approver: Sql = """
+  insert into hotel (name, name_key) values ('Porto', 'porto');
+  insert into account (name, name_key, role, hotel_id) values ('Rui', 'rui', 'hotel_controller', 1);
+  insert into category (name, name_key, status) values ('Luz', 'luz', 'live'), ('\u{200b}', '\u{200b}', 'live');
+  insert into approval_rule values (1, 1, 500, 'Ana'), (1, 2, 200, '\u{200b}')
+  """
+
+test "an old name with nothing visible goes on working, even as the chosen approver" {
+  with_old_rows(old_blank_approver, () => {
+    _ = merge([1, 2], "Energia")
+    Desk { ..old_hotel(1), client: with_new_token(2) }.answer("1/approver", chosen("\u{200b}"))
+    expect activate(1).status() == 200 and stored_rules() == "1 3 200.00 \u{200b}"
   })
 }
 

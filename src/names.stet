@@ -2,9 +2,13 @@
 import error
 import unicode
 
-pub type Name = Text
+// A name that may be stored already. An older build accepted one with nothing visible.
+pub type AnyName = Text
   where 1 <= it.char_count() <= 200 and is_tidy(it),
     "must have 1 to 200 characters, on one line, with no space at either end"
+
+// A name that's being given to something.
+pub type Name = AnyName where not key(it).is_empty(), "must have something visible"
 
 // A local code or a supplier's number, which is compared exactly as it's written.
 pub type Identifier = Text where 1 <= it.char_count() <= 60 and is_tidy(it)
@@ -21,8 +25,12 @@ fn is_tidy(text: Str) -> Bool {
   unicode.trim(text) == text and not text.char_list().any(char => char.is_unsafe_to_print())
 }
 
-// Two names are the same if they have the same key, which ignores case but not accents.
-pub fn key(name: Str) -> Text { unicode.name_key(name) }
+// Two names are the same if they have the same key. It ignores case, invisible characters and
+// spaces at either end, and takes any run of spaces for one. Accents count.
+pub fn key(name: Str) -> Text {
+  visible = unicode.split_where(name, char => unicode.is_default_ignorable(char)).join("")
+  unicode.name_key(unicode.words(visible).join(" "))
+}
 
 expect key("Manutenção") == key("MANUTENÇÃO") and key("Manutenção") != key("Manutencao")
 expect Name.of("Água e luz") is not none
