@@ -1143,6 +1143,25 @@ test "an old name is compared in the new way, for as long as it or its twin is i
   })
 }
 
+const old_twin_parts: Sql = """
+  insert into hotel (name, name_key) values ('Porto', 'porto');
+  insert into account (name, name_key, role, hotel_id) values ('Rui', 'rui', 'hotel_controller', 1);
+  insert into change (kind, status, proposed_at) values ('split', 'draft', now());
+  insert into category (name, name_key, status, made_by, replaced_by) values
+    ('Luz', 'luz', 'live', null, 1),
+    ('Rede', 'rede', 'proposed', 1, null), ('Rede\u{200b}', 'rede\u{200b}', 'proposed', 1, null);
+  insert into local_code (hotel_id, code, name, category_id, is_active) values (1, '1', 'Rede', 1, true)
+  """
+
+test "an old split whose parts now have the same name asks about a code of that name" {
+  with_old_rows(old_twin_parts, () => {
+    porto = Desk { ..old_hotel(1), client: with_new_token(2) }
+    expect porto.get("/changes/1").json_at("questions") == `[{"about":"code","key":"1"}]`
+    porto.answer("1/codes/1", placed_in(2))
+    expect activate(1).status() == 200 and all_books()[..2] == ["2; 3", "1 1 2"]
+  })
+}
+
 const old_blank_approver: Sql = """
   insert into hotel (name, name_key) values ('Porto', 'porto');
   insert into account (name, name_key, role, hotel_id) values ('Rui', 'rui', 'hotel_controller', 1);
