@@ -106,9 +106,12 @@ spec fn are_own_answers(answers: Map<Text, Placed>, moves: [Move]) -> Bool {
   }
 }
 
-// The code has this part's name, which no old category had.
+// The code has this part's name, which no other part has, and no old category had.
 spec fn is_named_after(plan: Plan, code: Mapping, part: Category) -> Bool {
   names.key(part.name) == names.key(code.name)
+    and every other in plan.targets {
+      other.id == part.id or names.key(other.name) != names.key(code.name)
+    }
     and every source in plan.sources { names.key(source.name) != names.key(code.name) }
 }
 
