@@ -24,7 +24,7 @@
 
 ## Other rules
 - A retired category's name can be used again, and a proposed one's is reserved.
-- Stored names that have come to count as the same all go on working. Two such categories can be merged, and a draft that had already proposed one can be activated. A new category can take their name only by replacing them all.
+- Stored names that have come to count as the same all go on working. Two such categories can be merged, and a draft that had already proposed one can be activated. A new category can take their name only by replacing them all. If two parts of a split have the same name, a code of that name is asked about.
 - A code's name, a supplier's name and an approver need something visible too, whenever they're set. A stored one that has nothing visible stays until then, and such an approver can still be chosen in a draft.
 - Local codes, supplier numbers and approvers are compared exactly as written. An approver is a name, and needn't have an account.
 - A change always makes new categories, with new ids, even if one keeps an old name. A category is in one draft at most.

@@ -303,23 +303,29 @@ fn place(
 }
 
 // Returns the targets by their names' keys. It leaves out a name that an old category had too,
-// since a code of that name may cover all of the old category.
+// since a code of that name may cover all of the old category. It also leaves out one that two
+// parts share, as they may in a draft that an older build stored.
 fn telling_names(plan: Plan) -> Map<Text, Int> {
   claim every key, id in result {
     plan.targets.any(target => target.id == id and names.key(target.name) == key)
+      and plan.targets.all(target => target.id == id or names.key(target.name) != key)
       and plan.sources.all(source => names.key(source.name) != key)
   }
 
   claim every target in plan.targets {
     result.has(names.key(target.name))
       or plan.sources.any(source => names.key(source.name) == names.key(target.name))
+      or plan.targets.any(
+        other => other.id != target.id and names.key(other.name) == names.key(target.name)
+      )
   }
 
   old_names = Set.of(plan.sources.map(source => names.key(source.name)))
+  parts = plan.targets.map(target => (names.key(target.name), target.id))
   var by_name = Map<Text, Int>()
-  for target in plan.targets {
-    key = names.key(target.name)
-    if not old_names.has(key) { by_name[key] = target.id }
+  for (key, id) in parts {
+    is_shared = parts.any(other => other.1 != id and other.0 == key)
+    if not old_names.has(key) and not is_shared { by_name[key] = id }
   }
 
   by_name
