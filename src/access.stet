@@ -56,6 +56,8 @@ fn find_token(hash: [u8; 32]) -> auth.LookupResult<Identity> {
 type Group {}
 Group is auth.TenantKind { name = "group" }
 
+fn take_turn(edit tx: Tx) { tx.lock(owned.any_tenant<Group>("group")) }
+
 // Each caller below, which is the only way to a table that can be written, starts its transaction
 // with this. A write waits here for its turn, behind those that came first at any copy of the
 // server, and keeps it until the commit. A read doesn't wait.
@@ -63,7 +65,7 @@ fn let_in(edit tx: Tx, caller: SignedIn<Identity>) {
   // The token is checked after the wait, which may be as long as an activation.
   claim before Tx.one { Tx.lock returned _ }
 
-  tx.lock(owned.any_tenant<Group>("group"))
+  take_turn(edit tx)
 
   // `sign_in` ran as the request's headers arrived, and its token may have been revoked since.
   hash = caller.id.token_hash else return
@@ -173,6 +175,9 @@ pub fn refresh_name_keys() {
   refresh_keys_of(Accounts.whole().shared())
 }
 
+// There's no token to check, but other copies of the server may be writing.
+fn let_in_at_startup(edit tx: Tx) { take_turn(edit tx) }
+
 data Keyed is Row { id: Int, name: Text, name_key: Text }
 
 // A row that comes to share its key is marked as a twin, which the unique indexes leave out. The
@@ -182,7 +187,7 @@ fn refresh_keys_of<T: sql.Named>(rows: sql.Writable<T, sql.Everyone>) {
     key = names.key(row.name)
     if key == row.name_key { continue }
     db.transaction(tx => {
-      tx.lock(owned.any_tenant<Group>("group"))
+      let_in_at_startup(edit tx)
       holder = tx.one<Int>(
         "select id from {rows} where name_key = {key} and not is_twin and id <> {row.id} limit 1"
       )

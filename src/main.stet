@@ -23,10 +23,15 @@ import ./hotels
 import ./suppliers
 
 // No statement writes until its caller has been let in, in the same transaction.
-claim before Db.write inside db.change { access.let_in returned _ }
+claim before Db.write inside db.change, db.transaction {
+  access.let_in returned _ or access.let_in_at_startup returned _
+}
+
+// The only writes that have no caller are those to the names' keys, at startup.
+claim before access.let_in_at_startup inside access.refresh_name_keys { true }
 
 // Writes take turns, so none can make another start again.
-claim before Db.write inside db.change { Tx.lock returned _ }
+claim before Db.write inside db.change, db.transaction { Tx.lock returned _ }
 
 fn add_routes(edit router: http.Router<Identity>) {
   // Every write is safe to send again: it either sets a value, or is refused the second time.
