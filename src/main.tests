@@ -90,6 +90,27 @@ test "a token stops working once it's replaced or revoked" {
   })
 }
 
+test "the admin's token can't be revoked or replaced, since it's a setting" {
+  with_server(() => {
+    faro = open_hotel("Faro")
+    id = group().post("/accounts", account_named("Eva")).int_at("id")
+    eva = with_new_token(id)
+    for method in ["DELETE", "POST"] {
+      for caller in [copy eva, group()] {
+        reply = caller.call(method, "/accounts/1/token", "")
+        expect refusal(reply) == "409 admin_token"
+          and reply.text_at("error").contains("ADMIN_TOKEN")
+      }
+
+      expect faro.client.call(method, "/accounts/1/token", "").status() == 403
+      expect group().get("/accounts").status() == 200
+    }
+
+    expect eva.delete("/accounts/{id}/token").status() == 204
+    expect eva.get("/accounts").status() == 401
+  })
+}
+
 test "a group controller who is being revoked can't give themselves a new token" {
   with_server(() => {
     id = group().post("/accounts", `{"name":"Eva","role":"group_controller"}`).int_at("id")
@@ -1174,6 +1195,19 @@ test "an old name with nothing visible goes on working, even as the chosen appro
     _ = merge([1, 2], "Energia")
     Desk { ..old_hotel(1), client: with_new_token(2) }.answer("1/approver", chosen("\u{200b}"))
     expect activate(1).status() == 200 and stored_rules() == "1 3 200.00 \u{200b}"
+  })
+}
+
+const old_tokens: Sql = """
+  insert into account (name, name_key, role) values ('Eva', 'eva', 'group_controller');
+  update account set token_hash = sha256(convert_to(repeat(id::text, 64), 'UTF8'))
+  """
+
+test "a token that was issued for the admin stops working, and no other does" {
+  with_old_rows(old_tokens, () => {
+    expect with_token("Eva", "2".repeat(64)).get("/accounts").status() == 200
+    expect with_token("admin", "1".repeat(64)).get("/accounts").status() == 401
+    expect group().get("/accounts").status() == 200
   })
 }
 
