@@ -1245,6 +1245,34 @@ test "no write is saved once its token has been revoked or replaced, even one th
   })
 }
 
+type TokenCall = replace | revoke
+
+// The admin, a hotel's controller and a second group controller.
+type AccountId = Int where 1 <= it <= 3
+
+test "once revoking or replacing succeeds, no earlier token of that account works" (
+  calls: [(TokenCall, AccountId); 6],
+) {
+  with_server(() => {
+    faro = open_hotel("Faro")
+    eva = with_new_token(group().post("/accounts", account_named("Eva")).int_at("id"))
+    boss = with_new_token(group().post("/accounts", account_named("Rui")).int_at("id"))
+    var working = Map.of_pairs([(1, group()), (2, faro.client), (3, eva)])
+    var ended = List<TestClient>()
+    for (call, id) in calls {
+      reply =
+        boss.call(if call == :replace { "POST" } else { "DELETE" }, "/accounts/{id}/token", "")
+      if reply.status() < 300 and working.swap_remove(id) is some(earlier) { ended.push(earlier) }
+      if reply.status() == 201 {
+        working[id] = with_token("account {id}", reply.text_at("token"))
+      }
+
+      for client in ended { expect client.get("/hotels").status() == 401 }
+      for _, client in working { expect client.get("/hotels").status() == 200 }
+    }
+  })
+}
+
 fn set_up_hotel(name: Str) -> Customer {
   hotel = open_hotel(name)
   (power, gas) = (add_category("Luz {hotel.id}"), add_category("Gás {hotel.id}"))
