@@ -7,7 +7,6 @@
 - **May the group controller overrule a hotel that doesn't answer?** Here only a hotel's own controllers answer, and an open question blocks activation. The group controller can still edit that hotel's books, give it another controller, or issue a token for its controller and answer with that. Nothing stored says who gave an answer.
 - **Should a change reach past months' budgets?** Here it repairs every month, so that no line is left on a retired category. A split shares old months out by today's codes or weights.
 - **Should the group controller activate only what they last saw?** Here a hotel can change its books or its answers up to the last moment, and activation goes ahead if no question is open.
-- **Should revoking the `admin` account's token be refused?** Here it gets 204, but only ends a token that was issued through the API. ADMIN_TOKEN works until that setting is changed.
 - **Should a hotel's books have a limit?** Here they have none, and a month may be in any year from 0000 to 9999. A hotel with 12,000 months makes a 100-way split take over 30 s, during which nobody can write, and its record is then too large to read back.
 
 ## Rules that must always hold
@@ -18,7 +17,7 @@
 5. Nothing that a hotel enters while a change is being drafted is lost, or left on a retired category.
 6. A hotel's controller sees and changes only that hotel's books. Only a group controller proposes, cancels or activates a change.
 7. An answer counts only for the hotel, the draft and the subject that it was given for. It never places a code or a supplier that has a different name from the one it was given for. A split follows each answer that fits, and settles nothing else unless it's clear.
-8. Once a token has been revoked or replaced, it can't save anything, even by a request that had already begun.
+8. When revoking or replacing an account's token succeeds, no earlier token of that account works. Nor can one save anything by a request that had already begun.
 9. Writes take turns, in the order that they came, so other writes can't hold off an activation.
 10. No new category, hotel or account gets a name that counts as the same as one that stays in use.
 

@@ -55,7 +55,7 @@ Send a token as `Authorization: Bearer …`, and bodies as JSON. `H` stands for 
 | | `GET /hotels` | Those that the caller may see |
 | A group controller | `POST /categories`, `POST /hotels` | `{name}` |
 | | `GET`, `POST /accounts` | `{name, role, hotel_id}`. The role is `hotel_controller`, or `group_controller` with no hotel |
-| | `POST`, `DELETE /accounts/:id/token` | Replaces or revokes its token, but never ADMIN_TOKEN |
+| | `POST`, `DELETE /accounts/:id/token` | Replaces or revokes its token. For account 1, `admin`, both get 409 `admin_token`: it signs in by ADMIN_TOKEN alone, so change that setting |
 | | `POST /merges` | `{category_ids, into: name}` |
 | | `POST /splits` | `{category_id, into: [names]}` |
 | | `GET /changes/:id/questions` | `is_ready`, and each hotel that it's `waiting_for`, with its questions |
@@ -106,5 +106,5 @@ The proofs stop at the SQL, since they can't see what a statement reads or write
 - That the activation of a merge or a split is all or nothing and happens once, through crashes, lost replies and races, and that no edit or new weights sent meanwhile are lost. The tests try a sample of the possible faults.
 - Who may see and do what, on every route, and that no reply to one hotel depends on another's books or answers.
 - That the lock makes all writes take turns, so that a long activation finishes while others keep writing.
-- That a write is refused if its token is revoked or replaced while it's under way.
+- That no token works once it has been revoked or replaced, and that a write is refused if that happens while it's under way.
 - Size: a 100-way split at 40 hotels, with three years of budgets, and the merge back, while a hotel goes on editing. The split takes about 5 s to activate.

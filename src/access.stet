@@ -26,7 +26,8 @@ pub type Identity { account_id: Int, token_hash: [u8; 32]? }
 fn account_of(identity: Identity) -> Text { "{identity.account_id}" }
 
 // A migration adds this account, which is the first group controller.
-const admin = Identity { account_id: 1, token_hash: none }
+pub const admin_id = 1
+const admin = Identity { account_id: admin_id, token_hash: none }
 
 data TokenOwner is Row { id: Int, role: Role }
 

@@ -49,10 +49,21 @@ fn add_account(group: GroupController, edit tx: Tx, new: NewAccount) -> Created<
 // The account's last token stops working.
 fn replace_token(group: GroupController, edit tx: Tx, id: Int) -> http.Response {
   token = auth.new_token()
-  tx.must_change("update {access.accounts(group)} set token_hash = {token.hash} where id = {id}")
+  set_token(group, edit tx, id, token.hash)
   http.json_with_token(201, "token", token)
 }
 
 fn revoke_token(group: GroupController, edit tx: Tx, id: Int) {
-  tx.must_change("update {access.accounts(group)} set token_hash = null where id = {id}")
+  set_token(group, edit tx, id, none)
+}
+
+fn set_token(group: GroupController, edit tx: Tx, id: Int, hash: [u8; 32]?) {
+  if id == access.admin_id {
+    fail error.conflict(
+      "The admin signs in by ADMIN_TOKEN alone. Change that setting, and restart every copy of the server.",
+      code: "admin_token",
+    )
+  }
+
+  tx.must_change("update {access.accounts(group)} set token_hash = {hash} where id = {id}")
 }

@@ -178,5 +178,13 @@ pub Migrations is db.Schema {
         create unique index account_name on account (name_key) where not is_twin
         """,
     ).block_rollback(),
+    // The admin signs in by ADMIN_TOKEN alone.
+    db.step(
+      "end_admin_stored_token",
+      """
+        update account set token_hash = null where id = 1;
+        alter table account add check (id <> 1 or token_hash is null)
+        """,
+    ),
   ]
 }
