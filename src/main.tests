@@ -320,6 +320,16 @@ test "a budget line is whole cents, in a real month and a live category" {
   })
 }
 
+test "a budget line can be set only for 2000-01 to 2099-12" {
+  with_server(() => {
+    (faro, power) = (open_hotel("Faro"), add_category("Luz"))
+    for month in ["2000-01", "2099-12"] { faro.set_budget(month, power, "1") }
+    for month in ["1999-12", "2100-01", "0227-03"] {
+      expect faro.put("/budget/{month}/{power}", `{"amount":1}`).status() == 400
+    }
+  })
+}
+
 test "a supplier has one default category at each hotel" {
   with_server(() => {
     (faro, porto) = (open_hotel("Faro"), open_hotel("Porto"))
