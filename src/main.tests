@@ -4,6 +4,7 @@ import keys { FakeKeys }
 import sim
 import sql
 import tasks
+import time { YearMonth }
 import server/access_test { Customer }
 import server/db { Schema }
 import server/scenarios { Reply, TestClient, anonymous, set_peer, wait }
@@ -327,6 +328,16 @@ test "a budget line can be set only for 2000-01 to 2099-12" {
     for month in ["1999-12", "2100-01", "0227-03"] {
       expect faro.put("/budget/{month}/{power}", `{"amount":1}`).status() == 400
     }
+  })
+}
+
+test "any month can be read, but only one of this century is stored" (month: YearMonth) {
+  with_server(() => {
+    (faro, power) = (open_hotel("Faro"), add_category("Luz"))
+    is_allowed = "{month}".starts_with("20")
+    expect faro.put("/budget/{month}/{power}", `{"amount":1}`).status()
+      == if is_allowed { 204 } else { 400 }
+    expect faro.get("/budget/{month}").int_at("lines.size") == if is_allowed { 1 } else { 0 }
   })
 }
 
