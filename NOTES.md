@@ -7,7 +7,6 @@
 - **May the group controller overrule a hotel that doesn't answer?** Here only a hotel's own controllers answer, and an open question blocks activation. The group controller can still edit that hotel's books, give it another controller, or issue a token for its controller and answer with that. Nothing stored says who gave an answer.
 - **Should a change reach past months' budgets?** Here it repairs every month, so that no line is left on a retired category. A split shares old months out by today's codes or weights.
 - **Should the group controller activate only what they last saw?** Here a hotel can change its books or its answers up to the last moment, and activation goes ahead if no question is open.
-- **Should a hotel's books have a limit?** Here they have none, and a month may be in any year from 0000 to 9999. A hotel with 12,000 months makes a 100-way split take over 30 s, during which nobody can write, and its record is then too large to read back.
 
 ## Rules that must always hold
 1. Every active local code maps to exactly one live group category.
@@ -30,6 +29,7 @@
 - Canceling a draft deletes it, with its answers. An activated change can't be undone, except by another change.
 - A local code is never deleted, only made inactive. A change leaves inactive codes alone, so one needs a live category to become active again.
 - A hotel gives one set of weights for all of its months. The cents that rounding leaves over go to the parts that lost most by it, or else to the first.
+- A budget line that's already stored outside 2000 to 2099 can be read and deleted, and a change repairs it, but its amount can't be set. A path that names no month at all, such as `2027-13`, gets 404.
 - A merged budget line may come to more than the largest amount that can be entered.
 - A budget that's zero in every month isn't asked about. If it can't follow the codes, each part gets a line of zero.
 - The choice of approver lapses if the old categories' rules no longer name that person, or all come to name the same one. No answer changes a threshold: edit the rule, before or after activation.

@@ -64,7 +64,7 @@ Send a token as `Authorization: Bearer …`, and bodies as JSON. `H` stands for 
 | The hotel's controller or the group's | `GET H/codes`, `PUT H/codes/:code` | `{name, category_id}`, and `is_active` if it's false |
 | | `GET H/suppliers`, `PUT`, `DELETE H/suppliers/:supplier` | `{name, category_id}` |
 | | `GET H/budget`, `GET H/budget/:month` | Each month's total, or one month's lines |
-| | `PUT`, `DELETE H/budget/:month/:category_id` | `{amount}` |
+| | `PUT`, `DELETE H/budget/:month/:category_id` | `{amount}`. `PUT` gets 400 unless the month is from 2000-01 to 2099-12 |
 | | `GET H/approval-rules`, `PUT`, `DELETE H/approval-rules/:category_id` | `{threshold, approver}` |
 | | `GET H/questions` | Each draft, and what it asks of this hotel |
 | | `GET H/changes/:id` | The hotel's `questions` and `repairs`, each with the `basis` that settled it. After activation, it's the record of what was done |

@@ -1,4 +1,5 @@
 // Each hotel's budget, which has a line for a category in a month.
+import error
 import json { Json }
 import sql { Row }
 import time { YearMonth }
@@ -37,6 +38,8 @@ fn show_month(hotel: AtHotel, edit tx: Tx, month: YearMonth) -> MonthBudget {
 data LineBody is Json { amount: Amount }
 
 fn set_line(hotel: AtHotel, edit tx: Tx, month: YearMonth, category_id: Int, body: LineBody) {
+  // This bounds what a change has to do. An older build stored other months, so only this checks.
+  error.check(2000 <= month.year <= 2099, "The month must be from 2000-01 to 2099-12.")
   categories.check_live(edit tx, category_id)
   tx.execute("""
     insert into {access.budget_lines(hotel)} (hotel_id, month, category_id, amount)
