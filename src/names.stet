@@ -32,6 +32,9 @@ pub fn key(name: Str) -> Text {
   unicode.name_key(unicode.words(visible).join(" "))
 }
 
+// A key takes a while to work out, and most names that are compared haven't been retyped.
+pub fn are_same(a: Str, b: Str) -> Bool { a == b or key(a) == key(b) }
+
 expect key("Manutenção") == key("MANUTENÇÃO") and key("Manutenção") != key("Manutencao")
 expect Name.of("Água e luz") is not none
 expect Name.of(each("", " ", "Água ", "a\nb")) is none

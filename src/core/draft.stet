@@ -293,7 +293,7 @@ fn place(
 
   if plan.targets is [only] { return Move { ..open, to: only.id, basis: :merged } }
   if answer is some(placed)
-      and names.key(placed.name) == names.key(mapping.name)
+      and names.are_same(placed.name, mapping.name)
       and plan.has_target(placed.category_id) {
     return Move { ..open, to: placed.category_id, basis: :answered }
   }
