@@ -106,5 +106,6 @@ The proofs stop at the SQL, since they can't see what a statement reads or write
 - That the activation of a merge or a split is all or nothing and happens once, through crashes, lost replies and races, and that no edit or new weights sent meanwhile are lost. The tests try a sample of the possible faults.
 - Who may see and do what, on every route, and that no reply to one hotel depends on another's books or answers.
 - That the lock makes all writes take turns, so that a long activation finishes while others keep writing.
+- That a budget line is set only for 2000 to 2099, and that an older one outside those years is still repaired.
 - That no token works once it has been revoked or replaced, and that a write is refused if that happens while it's under way.
-- Size: a 100-way split at 40 hotels, with three years of budgets, and the merge back, while a hotel goes on editing. The split takes about 5 s to activate.
+- Size: a 100-way split at 40 hotels, with three years of budgets, and the merge back, while a hotel goes on editing. The split takes about 5 s to activate. Also the same at one hotel that has all 1,200 months, which takes about 3 s, and reading its records.

@@ -16,7 +16,11 @@ import ./paging { Paging }
 pub const group_wide = http.Options { cpu: 2s, time_limit: 5m }
 
 pub fn add_routes(edit router: http.Router<Identity>) {
-  router.query("GET /hotels/:hotel_id/changes/:change_id", show_draft)
+  // A draft or a record may have 120,000 budget lines: 100 parts in each of 1,200 months.
+  router.with(
+    http.Options { cpu: 2s },
+    routes => routes.query("GET /hotels/:hotel_id/changes/:change_id", show_draft),
+  )
   router.query("GET /hotels/:hotel_id/questions", list_questions)
   router.with(
     group_wide,
