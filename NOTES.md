@@ -1,12 +1,8 @@
 # Notes
 
 ## Open questions about the spec
-- **What do budgets, supplier defaults and approval rules refer to?** Here each names a group category, and not a local code. So a hotel has one budget line for a category in a month, and one approval rule for a category.
-- **Which threshold is stricter?** Here spending of the threshold or more needs approval, so it's the lower one. A category with no rule needs no approval, so any rule is stricter than none.
-- **Which cases are clear?** All of a merge, unless its categories had different approvers. In a split, a code that has a part's name, and the budget and suppliers of a hotel whose codes all go to one part. README.md has the table.
-- **May the group controller overrule a hotel that doesn't answer?** Here only a hotel's own controllers answer, and an open question blocks activation. The group controller can still edit that hotel's books, give it another controller, or issue a token for its controller and answer with that. Nothing stored says who gave an answer.
-- **Should a change reach past months' budgets?** Here it repairs every month, so that no line is left on a retired category. A split shares old months out by today's codes or weights.
-- **Should the group controller activate only what they last saw?** Here a hotel can change its books or its answers up to the last moment, and activation goes ahead if no question is open.
+- **Should a change have a limit across hotels?** Here only each hotel's months have one. A 100-way split takes about 3 s for each hotel that has all 1,200 of them, so about ten such hotels would make other writes get 503. Lines that are already stored outside 2000 to 2099 add to that, and 12,000 months still make a record too large to read, so delete those first.
+- **May a draft from before names were compared in this way make a look-alike live?** Here its proposed names count as already stored, so it can be activated even if one now counts as the same as another category's. Cancel it to avoid that, or merge the two afterward.
 
 ## Rules that must always hold
 1. Every active local code maps to exactly one live group category.
@@ -21,10 +17,16 @@
 10. No new category, hotel or account gets a name that counts as the same as one that stays in use.
 
 ## Other rules
+- Budgets, supplier defaults and approval rules each name a group category, and not a local code. A hotel has one budget line for a category in a month, and one approval rule for a category.
+- Spending of the threshold or more needs approval, so the lower threshold is the stricter. A category with no rule needs no approval, so any rule is stricter than none.
+- The clear cases are those in README.md's table, and no others.
+- Only a hotel's own controllers answer. The group controller can still edit that hotel's books, give it another controller, or issue a token for its controller and answer with that. Nothing stored says who gave an answer.
+- A change repairs every month, including past ones. A split shares old months out by today's codes or weights.
+- Activation uses the latest books and answers, even if they're newer than what the group controller last saw.
 - A retired category's name can be used again, and a proposed one's is reserved.
 - Stored names that have come to count as the same all go on working. Two such categories can be merged, and a draft that had already proposed one can be activated. A new category can take their name only by replacing them all. If two parts of a split have the same name, a code of that name is asked about.
 - A code's name, a supplier's name and an approver need something visible too, whenever they're set. A stored one that has nothing visible stays until then, and such an approver can still be chosen in a draft.
-- Local codes, supplier numbers and approvers are compared exactly as written. An approver is a name, and needn't have an account.
+- An approver is a name, and needn't have an account.
 - A change always makes new categories, with new ids, even if one keeps an old name. A category is in one draft at most.
 - Canceling a draft deletes it, with its answers. An activated change can't be undone, except by another change.
 - A local code is never deleted, only made inactive. A change leaves inactive codes alone, so one needs a live category to become active again.
