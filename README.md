@@ -37,7 +37,7 @@ This merges two categories whose approvers differ, starting from an empty databa
 ## What's settled and what's asked
 | | In a merge | In a split |
 |-|-|-|
-| An active local code | Moves to the new category | Goes to the part that has its name, unless the old category had that name too. Otherwise it's asked |
+| An active local code | Moves to the new category | Goes to the one part that has its name, unless the old category had that name too. Otherwise it's asked |
 | A supplier default | Moves to the new category | Follows the hotel's codes, if those all go to one part. Otherwise it's asked |
 | The budget | Each month's lines are added up | Follows the codes in the same way. Otherwise the hotel is asked for weights |
 | The threshold | The lowest applies | Each part keeps it |
@@ -108,4 +108,4 @@ The proofs stop at the SQL, since they can't see what a statement reads or write
 - That the lock makes all writes take turns, so that a long activation finishes while others keep writing.
 - That a budget line is set only for 2000 to 2099, and that an older one outside those years is still repaired.
 - That no token works once it has been revoked or replaced, and that a write is refused if that happens while it's under way.
-- Size: a 100-way split at 40 hotels, with three years of budgets, and the merge back, while a hotel goes on editing. The split takes about 5 s to activate. Also the same at one hotel that has all 1,200 months, which takes about 3 s, and reading its records.
+- Size: a 100-way split at 40 hotels, with three years of budgets, and the merge back, while a hotel goes on editing. The split takes about 5 s to activate. At one hotel that has all 1,200 months, such a split takes about 3 s, and the hotel can read its record, and that of the merge back.

@@ -38,7 +38,8 @@ fn show_month(hotel: AtHotel, edit tx: Tx, month: YearMonth) -> MonthBudget {
 data LineBody is Json { amount: Amount }
 
 fn set_line(hotel: AtHotel, edit tx: Tx, month: YearMonth, category_id: Int, body: LineBody) {
-  // This bounds what a change has to do. An older build stored other months, so only this checks.
+  // This bounds the lines that a change has to repair. The other routes take any month, since an
+  // older build stored some outside these years.
   error.check(2000 <= month.year <= 2099, "The month must be from 2000-01 to 2099-12.")
   categories.check_live(edit tx, category_id)
   tx.execute("""
