@@ -1,42 +1,46 @@
 # Notes
 
 ## Open questions about the spec
-- **Should a change have a limit across hotels?** Here only each hotel's months have one. A 100-way split takes about 3 s for each hotel that has all 1,200 of them, so about ten such hotels would make other writes get 503. Lines that are already stored outside 2000 to 2099 add to that, and 12,000 months still make a record too large to read, so delete those first.
-- **May a draft from before names were compared in this way make a look-alike live?** Here its proposed names count as already stored, so it can be activated even if one now counts as the same as another category's. Cancel it to avoid that, or merge the two afterward.
+None.
 
 ## Rules that must always hold
 1. Every active local code maps to exactly one live group category.
 2. A merge or a split leaves each hotel's budget total for each month the same, to the cent.
 3. Where merged categories had different approval thresholds, the stricter one applies until a controller changes it. No merge or split lets spending escape an approval that it needed.
 4. A change takes effect in every hotel at once or in none, only once, and never while a question is unanswered.
-5. Nothing that a hotel enters while a change is being drafted is lost, or left on a retired category.
-6. A hotel's controller sees and changes only that hotel's books. Only a group controller proposes, cancels or activates a change.
+5. Nothing that a hotel enters while a change is being drafted is lost, or left on a retired category, unless it's a line of a month that has been closed by the time of activation.
+6. A hotel's controller sees and changes only that hotel's books. Only a group controller proposes, cancels or activates a change, or closes months.
 7. An answer counts only for the hotel, the draft and the subject that it was given for. It never places a code or a supplier that has a different name from the one it was given for. A split follows each answer that fits, and settles nothing else unless it's clear.
 8. When revoking or replacing an account's token succeeds, no earlier token of that account works. Nor can one save anything by a request that had already begun.
 9. Writes take turns, in the order that they came, so other writes can't hold off an activation.
 10. No new category, hotel or account gets a name that counts as the same as one that stays in use.
+11. Once closing has succeeded, no line of a closed month is ever added, removed, moved or changed, even by a request that had already begun. Nothing reopens.
+12. Every line of an open month is in a live category.
+13. In a split, each part's amount in an open month is within a cent of its share by the weights that apply to that month.
 
 ## Other rules
 - Budgets, supplier defaults and approval rules each name a group category, and not a local code. A hotel has one budget line for a category in a month, and one approval rule for a category.
 - Spending of the threshold or more needs approval, so the lower threshold is the stricter. A category with no rule needs no approval, so any rule is stricter than none.
 - The clear cases are those in README.md's table, and no others.
 - Only a hotel's own controllers answer. The group controller can still edit that hotel's books, give it another controller, or issue a token for its controller and answer with that. Nothing stored says who gave an answer.
-- A change repairs every month, including past ones. A split shares old months out by today's codes or weights.
+- A change repairs every month that's open when it's activated, including past ones. A split shares those out by today's codes or weights.
+- A change has no limit across hotels. A 100-way split takes about 3 s for each hotel that has all 1,200 months open, so about ten such hotels make other writes get 503. Lines that are stored outside 2000 to 2099 add to that, and 12,000 months make a record too large to read, so delete those first.
 - Activation uses the latest books and answers, even if they're newer than what the group controller last saw.
 - A retired category's name can be used again, and a proposed one's is reserved.
-- Stored names that have come to count as the same all go on working. Two such categories can be merged, and a draft that had already proposed one can be activated. A new category can take their name only by replacing them all. If two parts of a split have the same name, a code of that name is asked about.
+- Stored names that have come to count as the same all go on working. Two such categories can be merged, and a draft that had already proposed one can be activated, even though that makes a look-alike live. A new category can take their name only by replacing them all. If two parts of a split have the same name, a code of that name is asked about.
 - A code's name, a supplier's name and an approver need something visible too, whenever they're set. A stored one that has nothing visible stays until then, and such an approver can still be chosen in a draft.
 - An approver is a name, and needn't have an account.
 - A change always makes new categories, with new ids, even if one keeps an old name. A category is in one draft at most.
 - Canceling a draft deletes it, with its answers. An activated change can't be undone, except by another change.
 - A local code is never deleted, only made inactive. A change leaves inactive codes alone, so one needs a live category to become active again.
-- A hotel gives one set of weights for all of its months. The cents that rounding leaves over go to the parts that lost most by it, or else to the first.
-- A budget line that's already stored outside 2000 to 2099 can be read and deleted, and a change repairs it, but its amount can't be set. A path that names no month at all, such as `2027-13`, gets 404.
+- The cents that rounding leaves over go to the parts that lost most by it, or else to the first of the change's parts, in whatever order the weights were sent.
+- In a budget answer, a field that's null counts as left out. If the answer has several faults, a 400 comes before 422 `not_a_target`, and that before 409 `month_closed`. A merge checks such an answer in the same way, and then ignores it.
+- A budget line that's already stored outside 2000 to 2099 is never closed. It can be read and deleted, and a change repairs it, but its amount can't be set or its month given weights of its own. A path that names no month at all, such as `2027-13`, gets 404.
 - A merged budget line may come to more than the largest amount that can be entered.
-- A budget that's zero in every month isn't asked about. If it can't follow the codes, each part gets a line of zero.
+- A month of zero isn't asked about. It goes by its weights or the codes like any other, and only if there are neither does every part get a line of zero.
 - The choice of approver lapses if the old categories' rules no longer name that person, or all come to name the same one. No answer changes a threshold: edit the rule, before or after activation.
 - An answer that stops fitting the books is ignored, but kept. It counts again if the approver, the code, the supplier or its name comes back before activation, unless a new answer has replaced it.
 - An answer that was stored without a name is for the one that its subject had at the upgrade, and was dropped if its supplier had been deleted.
-- While an activation runs, other writes wait for it. One that has waited 30 s gets 503, saves nothing, and can be sent again. Reads go on, but most wait too once about a dozen writes are waiting at one copy of the server.
+- While an activation or a closing runs, other writes wait for it. One that has waited 30 s gets 503, saves nothing, and can be sent again. Reads go on, but most wait too once about a dozen writes are waiting at one copy of the server.
 - An activation goes on if its caller is cut off. Sending it again is safe, and gets 409 `already_active` if the first took effect.
 - The service keeps approval rules, but doesn't take invoices or ask anyone for approval.
