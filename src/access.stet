@@ -166,6 +166,16 @@ pub fn changes() -> sql.Rows<Changes> { Changes.rows().read_only() }
 
 pub fn changes_to_edit(_: GroupController) -> sql.Writable<Changes, sql.Everyone> { Changes.rows() }
 
+pub type ClosedMonths {}
+ClosedMonths is tables.Shared { name = "closed_months" }
+
+// Everyone who is signed in may read this. It has one row once something is closed.
+pub fn closed_months() -> sql.Rows<ClosedMonths> { ClosedMonths.rows().read_only() }
+
+pub fn closed_months_to_edit(_: GroupController) -> sql.Writable<ClosedMonths, sql.Everyone> {
+  ClosedMonths.rows()
+}
+
 // ## At startup
 
 // Brings the stored keys into line with `names.key`, which Postgres can't work out. This has no
@@ -219,8 +229,25 @@ BudgetLines is tables.Shared {
   fixed = ["hotel_id"]
 }
 
+// These are only the open months' lines.
 pub fn budget_lines(hotel: AtHotel) -> sql.Writable<BudgetLines, sql.Everyone> {
   BudgetLines.rows().restrict_to("hotel_id = {hotel.id}")
+}
+
+pub type ClosedLines {}
+ClosedLines is tables.Shared { name = "closed_line" }
+
+pub fn closed_lines(hotel: AtHotel) -> sql.Rows<ClosedLines> {
+  ClosedLines.rows().where("hotel_id = {hotel.id}").read_only()
+}
+
+// Closing takes every hotel's lines from the first of these to the second.
+pub fn all_open_lines(_: GroupController) -> sql.Writable<BudgetLines, sql.Everyone> {
+  BudgetLines.rows()
+}
+
+pub fn all_closed_lines(_: GroupController) -> sql.Writable<ClosedLines, sql.Everyone> {
+  ClosedLines.rows()
 }
 
 pub type SupplierDefaults {}

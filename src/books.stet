@@ -1,4 +1,5 @@
-// The rows of one hotel's books that a change replaces.
+// The rows of one hotel's books that a change replaces. A closed month's lines aren't among them,
+// since closing has taken those out of `access.budget_lines`.
 import sql { Row }
 import server/db { Tx }
 import ./access { AtHotel }

@@ -8,6 +8,7 @@ import server/http
 import server/verbs { Verbs }
 import ./access { AtHotel, Identity }
 import ./categories
+import ./closing
 import ./core/budget { Amount, Euros, Line }
 import ./paging { Paging }
 
@@ -18,29 +19,41 @@ pub fn add_routes(edit router: http.Router<Identity>) {
   router.change("DELETE /hotels/:hotel_id/budget/:month/:category_id", delete_line)
 }
 
+// The lines of open and closed months alike.
+fn all_lines(hotel: AtHotel) -> sql.Rows<Line> {
+  """
+    select month, category_id, amount from {access.budget_lines(hotel)}
+    union all select month, category_id, amount from {access.closed_lines(hotel)}
+    """
+}
+
 pub data MonthTotal is Json, Row { month: YearMonth, total: Euros }
 
 fn list_months(hotel: AtHotel, edit tx: Tx, paging: Paging) -> Page<MonthTotal> {
   totals: sql.Rows<MonthTotal> =
-    "select month, sum(amount) as total from {access.budget_lines(hotel)} group by month"
+    "select month, sum(amount) as total from {all_lines(hotel)} group by month"
   tx.page<MonthTotal>(totals, "month", paging.page())
 }
 
 data MonthBudget is Json { total: Euros, lines: List<Line> }
 
 fn show_month(hotel: AtHotel, edit tx: Tx, month: YearMonth) -> MonthBudget {
-  lines = tx.all<Line>(
-    "select * from {access.budget_lines(hotel)} where month = {month} order by category_id"
-  )
+  lines =
+    tx.all<Line>("select * from {all_lines(hotel)} where month = {month} order by category_id")
   MonthBudget { total: lines.sum(line => line.amount), lines }
+}
+
+// This bounds the lines that a change has to repair. Reading and deleting take any month, since an
+// older build stored some outside these years.
+pub fn check_century(month: YearMonth) {
+  error.check(2000 <= month.year <= 2099, "The month must be from 2000-01 to 2099-12.")
 }
 
 data LineBody is Json { amount: Amount }
 
 fn set_line(hotel: AtHotel, edit tx: Tx, month: YearMonth, category_id: Int, body: LineBody) {
-  // This bounds the lines that a change has to repair. The other routes take any month, since an
-  // older build stored some outside these years.
-  error.check(2000 <= month.year <= 2099, "The month must be from 2000-01 to 2099-12.")
+  check_century(month)
+  closing.load(edit tx).check_open(month)
   categories.check_live(edit tx, category_id)
   tx.execute("""
     insert into {access.budget_lines(hotel)} (hotel_id, month, category_id, amount)
@@ -50,6 +63,7 @@ fn set_line(hotel: AtHotel, edit tx: Tx, month: YearMonth, category_id: Int, bod
 }
 
 fn delete_line(hotel: AtHotel, edit tx: Tx, month: YearMonth, category_id: Int) {
+  closing.load(edit tx).check_open(month)
   tx.must_change("""
     delete from {access.budget_lines(hotel)} where month = {month} and category_id = {category_id}
     """)

@@ -81,3 +81,7 @@ pub fn Desk.answer(self, path: Str, body: Str) {
 }
 
 pub fn activate(change_id: Int) -> Reply { group().post("/changes/{change_id}/activate", "") }
+
+pub fn through(month: Str) -> Text { json.object().put("through", month).finish() }
+
+pub fn close(month: Str) -> Reply { group().put("/closed-months", through(month)) }

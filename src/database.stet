@@ -186,5 +186,22 @@ pub Migrations is db.Schema {
         alter table account add check (id <> 1 or token_hash is null)
         """,
     ),
+    // A closed month's lines leave budget_line, so that its key to live_id still holds for all the
+    // others. An older build wouldn't show them, and would let their months be edited.
+    db.step(
+      "create_closed_months",
+      """
+        create table closed_months (
+          is_only_row boolean primary key default true check (is_only_row),
+          through text not null);
+        create table closed_line (
+          hotel_id bigint not null references hotel,
+          month text not null,
+          category_id bigint not null references category,
+          amount numeric(18, 2) not null check (amount >= 0),
+          primary key (hotel_id, month, category_id));
+        create index on closed_line (category_id)
+        """,
+    ).block_rollback(),
   ]
 }

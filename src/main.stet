@@ -16,6 +16,7 @@ import ./approval_rules
 import ./budgets
 import ./categories
 import ./changes
+import ./closing
 import ./codes
 import ./database
 import ./drafts
@@ -42,6 +43,7 @@ fn add_routes(edit router: http.Router<Identity>) {
   hotels.add_routes(edit router)
   codes.add_routes(edit router)
   budgets.add_routes(edit router)
+  closing.add_routes(edit router)
   suppliers.add_routes(edit router)
   approval_rules.add_routes(edit router)
   changes.add_routes(edit router)

@@ -7,13 +7,14 @@ import tasks
 import time { YearMonth }
 import server/access_test { Customer }
 import server/db { Schema }
-import server/scenarios { Reply, TestClient, anonymous, set_peer, wait }
+import server/scenarios { Reply, TestClient, anonymous, move_clock, set_peer, wait }
 import server/test_db
 import server/two_worlds
 import ./client {
-  Desk, activate, add_category, admin_token, approved_by, chosen, group, mapped, merge, named,
-  open_hotel, placed_in, refusal, shared_by, split, with_token,
+  Desk, activate, add_category, admin_token, approved_by, chosen, close, group, mapped, merge,
+  named, open_hotel, placed_in, refusal, shared_by, split, through, with_token,
 }
+import ./core/budget { Line }
 import ./model
 
 with scenarios
@@ -706,7 +707,10 @@ fn stored_suppliers() -> Text {
 }
 
 fn stored_budget() -> Text {
-  stored("select concat_ws(' ', hotel_id, month, category_id, amount) from budget_line order by 1")
+  stored("""
+    select concat_ws(' ', hotel_id, month, category_id, amount)
+    from (select * from budget_line union all select * from closed_line) line order by 1
+    """)
 }
 
 fn stored_rules() -> Text {
@@ -833,6 +837,128 @@ type Seed = Int where 0 <= it < 64
 test "the server agrees with a plain version, through edits, answers and changes" (seed: Seed) {
   set_time_limit(10m)
   with_server(() => model.play(seed, steps: 150))
+}
+
+// ## Closed months
+
+fn set_clock(to: Str) {
+  move_clock((time.parse(to) else panic("that's no time")) - Clock.now())
+}
+
+fn stock_laundry(hotel: Desk) {
+  hotel.set_code("6267", "Limpeza", 1)
+  hotel.set_code("6268", "Lavandaria", 1)
+  for (month, category_id, amount) in [
+    ("2026-11", 1, "600"),
+    ("2026-12", 1, "900"),
+    ("2027-01", 1, "3500"),
+    ("2027-02", 1, "0"),
+    ("2027-08", 1, "12000.01"),
+    ("2026-11", 2, "40"),
+    ("2027-01", 2, "40"),
+  ] {
+    hotel.set_budget(month, category_id, amount)
+  }
+}
+
+// It's January 2027, and 2026-11 is closed. Each hotel uses the categories 1 and 2 (Jardins), and
+// change 1 splits the first into 3 (Limpeza) and 4 (Lavandaria).
+fn laundries(hotel_names: [Str]) -> List<Desk> {
+  set_clock("2027-01-07T09:00:00Z")
+  for name in ["Limpeza e lavandaria", "Jardins"] { _ = add_category(name) }
+  desks = hotel_names.map(name => open_hotel(name))
+  for desk in desks { stock_laundry(desk) }
+  _ = split(1, ["Limpeza", "Lavandaria"])
+  expect close("2026-11").status() == 204
+  desks
+}
+
+fn laundry() -> Desk { laundries(["Porto"])[0] }
+
+fn listed(lines: Str) -> Text {
+  json.decode<List<Line>>(lines)
+    .map(line => "{line.month} {line.category_id} {line.amount}")
+    .join("; ")
+}
+
+// Returns a month's lines, as the hotel reads them.
+fn lines_in(hotel: Desk, month: Str) -> Text {
+  listed(hotel.get("/budget/{month}").json_at("lines"))
+}
+
+// Returns the lines that change 1 has `before` or `after` it.
+fn drafted(hotel: Desk, side: Str = "after") -> Text {
+  listed(hotel.get("/changes/1").json_at("repairs.budget.{side}"))
+}
+
+test "only the group closes months, and only forward, through one that has ended" {
+  with_server(() => {
+    expect group().get("/closed-months").body == `{}`
+    porto = laundry()
+    expect porto.client.put("/closed-months", through("2026-12")).status() == 403
+    expect close("2026-11").status() == 204
+    expect refusal(close("2026-10")) == "409 already_closed"
+    for month in ["2027-01", "2099-12"] { expect refusal(close(month)) == "422 month_not_ended" }
+    for month in ["1999-12", "2100-01", "2026-13"] { expect close(month).status() == 400 }
+    expect group().put("/closed-months", `{}`).status() == 400
+    expect porto.client.get("/closed-months").body == `{"through":"2026-11"}`
+    expect anonymous().get("/closed-months").status() == 401
+  })
+}
+
+test "a month can be closed from midnight in UTC" {
+  with_server(() => {
+    set_clock("2026-12-31T23:59:59Z")
+    expect refusal(close("2026-12")) == "422 month_not_ended"
+    wait(1s)
+    expect close("2026-12").status() == 204
+  })
+}
+
+test "nobody sets or deletes a closed month's line, even if nothing would change" {
+  with_server(() => {
+    (porto, braga) = (laundry(), open_hotel("Braga"))
+    before = stored_budget()
+    for desk in [copy porto, Desk { ..copy porto, client: group() }, braga] {
+      for line in ["2026-11/1", "2026-10/1", "2000-01/2", "2026-11/3", "2026-11/99"] {
+        expect refusal(desk.put("/budget/{line}", `{"amount":600.00}`)) == "409 month_closed"
+        expect refusal(desk.delete("/budget/{line}")) == "409 month_closed"
+      }
+    }
+
+    expect stored_budget() == before
+    expect lines_in(porto, "2026-11") == "2026-11 1 600.00; 2026-11 2 40.00"
+    porto.set_budget("2026-12", 1, "901")
+    expect porto.delete("/budget/2026-12/1").status() == 204
+  })
+}
+
+test "a change repairs only the months that are open when it's activated" {
+  with_server(() => {
+    porto = laundry()
+    porto.answer("1/budget", shared_by([(3, 1), (4, 2)]))
+    expect drafted(porto).starts_with("2026-12 3 300.00; 2026-12 4 600.00; 2027-01")
+    expect close("2026-12").status() == 204
+    totals = porto.get("/budget").body
+    expect activate(1).status() == 200 and porto.get("/budget").body == totals
+
+    expect drafted(porto, "before") == "2027-01 1 3500.00; 2027-02 1 0.00; 2027-08 1 12000.01"
+    expect drafted(porto).starts_with("2027-01 3 1166.67; 2027-01 4 2333.33; 2027-02")
+    expect lines_in(porto, "2026-12") == "2026-12 1 900.00"
+    expect live_ids() == "2; 3; 4"
+    expect group().post("/categories", named("Limpeza e lavandaria")).status() == 201
+  })
+}
+
+test "closing leaves the record of an earlier change as it was" {
+  with_server(() => {
+    porto = laundry()
+    porto.answer("1/budget", shared_by([(3, 1)]))
+    expect activate(1).status() == 200
+    record = porto.get("/changes/1").body
+    expect close("2026-12").status() == 204
+    expect porto.get("/changes/1").body == record and drafted(porto).starts_with("2026-12 3 900.00")
+  })
 }
 
 // ## Races, failures and other programs
@@ -987,6 +1113,7 @@ fn group_chores() -> List<Write> {
     write("POST", "/merges", `{"category_ids":[2,3],"into":"Serviços"}`),
     write("DELETE", "/changes/2"),
     write("POST", "/splits", `{"category_id":2,"into":["Butano","Natural"]}`),
+    write("PUT", "/closed-months", through("2026-12")),
   ]
 }
 
@@ -1316,6 +1443,8 @@ fn set_up_hotel(name: Str) -> Customer {
   spare = json.object().put("name", name).put("category_id", gas).put("is_active", false)
   _ = hotel.put("/codes/{name}-spare", spare.finish())
   _ = hotel.get("/codes")
+  hotel.set_budget("2026-0{hotel.id}", gas, "56.78")
+  _ = close("2026-0{hotel.id}")
   _ = group().post("/accounts", "\{\"name\":\"Chefe {hotel.id}\",\"role\":\"group_controller\"}")
   _ = hotel.get("/changes/{id}")
   _ = hotel.get("/budget/2027-03")
@@ -1331,6 +1460,7 @@ fn set_up_hotel(name: Str) -> Customer {
       "POST /categories",
       "POST /merges",
       "POST /splits",
+      "PUT /closed-months",
       "DELETE /changes/:change_id",
       "/changes/:change_id/questions",
       "/changes/:change_id/activate",
@@ -1347,6 +1477,7 @@ test "each route keeps hotels apart" {
     :shared("GET /categories"),
     :shared("GET /changes"),
     :shared("GET /changes/:change_id"),
+    :shared("GET /closed-months"),
     // Changes and categories are the whole group's, so any hotel may name one in its own books.
     :shared_input("/hotels/:hotel_id/*", "change_id"),
     :shared_input("/hotels/:hotel_id/*", "category_id"),
@@ -1382,6 +1513,7 @@ const group_writes: [Str] = [
   "POST /splits",
   "DELETE /changes/:change_id",
   "POST /changes/:change_id/activate",
+  "PUT /closed-months",
 ]
 
 // Both hotels use the same keys, so that a row of one could be taken for the other's.
