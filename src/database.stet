@@ -1,5 +1,6 @@
 // The tables, and the constraints that keep the rules whichever route or program writes to them.
 import server/db
+import server/db_rules
 
 pub type Migrations {}
 
@@ -203,5 +204,26 @@ pub Migrations is db.Schema {
         create index on closed_line (category_id)
         """,
     ).block_rollback(),
+    db_rules.on_update("closed_line_is_never_changed", "closed_line", "false"),
+    db_rules.on_delete("closed_line_is_never_removed", "closed_line", "false"),
+    db_rules.on_update("months_never_reopen", "closed_months", "new.through >= old.through"),
+    db_rules.on_delete("closing_is_never_removed", "closed_months", "false"),
+    db_rules.on_update("line_keeps_its_month", "budget_line", "new.month = old.month"),
+    // This runs once for a statement. `db_rules.on_insert` runs for each row, which makes a large
+    // split take half as long again.
+    db.step(
+      "refuse_lines_in_closed_months",
+      """
+        create function refuse_closed_months() returns trigger language plpgsql as $$
+        begin
+          if exists (select 1 from added where month between '2000-01' and (select through from closed_months)) then
+            raise check_violation using message = 'a line was added to a closed month';
+          end if;
+          return null;
+        end $$;
+        create trigger refuse_closed_months after insert on budget_line
+          referencing new table as added for each statement execute function refuse_closed_months()
+        """,
+    ),
   ]
 }

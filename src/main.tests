@@ -1,4 +1,5 @@
 // These tests run the real server beside an empty database, on a simulated network and clock.
+import error
 import json
 import keys { FakeKeys }
 import sim
@@ -1074,6 +1075,88 @@ test "new weights that race a split's activation are either used or refused" {
   })
 }
 
+test "a closing that races an activation comes before it at every hotel, or after it" {
+  with_server(() => {
+    desks = laundries(["Porto", "Faro"])
+    for desk in desks { desk.answer("1/budget", shared_by([(3, 1), (4, 1)])) }
+    (activation_delay, closing_delay) =
+      each((1s, 0ms), (1ms, 0ms), (0ms, 0ms), (0ms, 5ms), (0ms, 20ms), (0ms, 1s))
+    (status, when_closed) = tasks.all(
+      () => {
+        wait(activation_delay)
+        activate(1).status()
+      },
+      () => {
+        wait(closing_delay)
+        expect close("2026-12").status() == 204
+        desks.map(desk => lines_in(desk, "2026-12"))
+      },
+    )
+
+    expect status == 200 and desks.map(desk => lines_in(desk, "2026-12")) == when_closed
+    expect when_closed[0] == when_closed[1]
+    expect when_closed[0] is "2026-12 1 900.00" | "2026-12 3 450.00; 2026-12 4 450.00"
+  })
+}
+
+test "an edit that had begun is refused once its month is closed" {
+  request = each(
+    write("PUT", "/hotels/1/budget/2026-12/1", `{"amount":1}`),
+    write("PUT", "/hotels/1/budget/2026-12/2", `{"amount":1}`),
+    write("DELETE", "/hotels/1/budget/2026-12/1"),
+  )
+  with_server(() => {
+    porto = laundry()
+    (status, _) = tasks.all(
+      () => request.send_as(porto.client.with_slow_body(2s)),
+      () => {
+        wait(1s)
+        expect close("2026-12").status() == 204
+      },
+    )
+
+    expect status == 409 and lines_in(porto, "2026-12") == "2026-12 1 900.00"
+  })
+}
+
+test "an edit that races a closing is either closed with its month or refused" {
+  with_server(() => {
+    porto = laundry()
+    set_peer("sql", :slow(10ms))
+    delay = each(0ms, 10ms, 30ms, 60ms, 1s)
+    (when_closed, status) = tasks.all(
+      () => {
+        wait(30ms)
+        expect close("2026-12").status() == 204
+        lines_in(porto, "2026-12")
+      },
+      () => {
+        wait(delay)
+        porto.put("/budget/2026-12/1", `{"amount":1}`).status()
+      },
+    )
+
+    expect status is 204 | 409 and lines_in(porto, "2026-12") == when_closed
+    expect when_closed == if status == 204 { "2026-12 1 1.00" } else { "2026-12 1 900.00" }
+  })
+}
+
+test "whatever fails, a closing loses no line, and can be sent again" {
+  set_time_limit(10m)
+  with_server(() => {
+    porto = laundry()
+    before = stored_budget()
+    first = simulate(() => close("2026-12"))
+    if first.end is :status(204) {
+      expect stored("select through from closed_months") == "2026-12"
+    }
+
+    expect stored_budget() == before
+    expect close("2026-12").status() == 204 and stored_budget() == before
+    expect drafted(porto, "before").starts_with("2027-01")
+  })
+}
+
 data Write { method: Text, path: Text, body: Text }
 
 fn write(method: Str, path: Str, body: Str = `{}`) -> Write { Write { method, path, body } }
@@ -1200,6 +1283,29 @@ test "the database itself keeps active rows off categories that aren't live" {
     expect database_refuses("update supplier_default set category_id = 4")
     expect database_refuses("update budget_line set category_id = 4 where category_id = 3")
     expect database_refuses("update approval_rule set category_id = 4 where category_id = 2")
+  })
+}
+
+const tampering: List<Sql> = [
+  "update budget_line set month = '2026-10' where month = '2026-12'",
+  "update closed_line set amount = 5",
+  "delete from closed_line",
+  "update closed_months set through = '2026-10'",
+  "delete from closed_months",
+]
+
+test "the database itself keeps a closed month as it is" {
+  with_server(() => {
+    _ = laundry()
+    before = test_db.read_rows()
+    for statement in tampering {
+      expect send_to_database(statement) fails error.Error { cause: :rejected, .. }
+    }
+
+    expect send_to_database(
+      "insert into budget_line values (1, '2026-10', 1, 5)"
+    ) fails error.Error { cause: :constraint(_), .. }
+    expect test_db.read_rows() == before
   })
 }
 
@@ -1343,6 +1449,33 @@ test "an old name with nothing visible goes on working, even as the chosen appro
     _ = merge([1, 2], "Energia")
     Desk { ..old_hotel(1), client: with_new_token(2) }.answer("1/approver", chosen("\u{200b}"))
     expect activate(1).status() == 200 and stored_rules() == "1 3 200.00 \u{200b}"
+  })
+}
+
+const old_laundry: Sql = """
+  insert into hotel (name, name_key) values ('Porto', 'porto');
+  insert into change (kind, status, proposed_at) values ('split', 'draft', now());
+  insert into category (name, name_key, status, made_by, replaced_by) values
+    ('Limpeza e lavandaria', 'limpeza e lavandaria', 'live', null, 1), ('Jardins', 'jardins', 'live', null, null),
+    ('Limpeza', 'limpeza', 'proposed', 1, null), ('Lavandaria', 'lavandaria', 'proposed', 1, null);
+  insert into local_code (hotel_id, code, name, category_id, is_active) values
+    (1, '6267', 'Limpeza', 1, true), (1, '6268', 'Lavandaria', 1, true);
+  insert into budget_line values
+    (1, '0227-03', 1, 10), (1, '2026-11', 1, 600), (1, '2026-12', 1, 900), (1, '2027-01', 1, 3500),
+    (1, '2027-02', 1, 0), (1, '2027-08', 1, 12000.01), (1, '2026-11', 2, 40), (1, '2027-01', 2, 40);
+  insert into share_answer values (1, 1, 3, 1), (1, 1, 4, 3)
+  """
+
+test "an old database has nothing closed, and a month before 2000 never is" {
+  with_old_rows(old_laundry, () => {
+    porto = old_hotel(1)
+    expect group().get("/closed-months").body == `{}`
+    expect drafted(porto).contains("2026-11 3 150.00; 2026-11 4 450.00")
+    expect close("2026-12").status() == 204 and activate(1).status() == 200
+    expect lines_in(porto, "2026-11") == "2026-11 1 600.00; 2026-11 2 40.00"
+    expect lines_in(porto, "0227-03") == "0227-03 3 2.50; 0227-03 4 7.50"
+    for id in [3, 4] { expect porto.delete("/budget/0227-03/{id}").status() == 204 }
+    expect lines_in(porto, "0227-03") == ""
   })
 }
 
