@@ -1,5 +1,6 @@
 // Each hotel's budget, which has a line for a category in a month.
 import error
+import format
 import json { Json }
 import sql { Row }
 import time { YearMonth }
@@ -27,20 +28,36 @@ fn all_lines(hotel: AtHotel) -> sql.Rows<Line> {
     """
 }
 
-pub data MonthTotal is Json, Row { month: YearMonth, total: Euros }
+pub data MonthTotal is Row { month: YearMonth, total: Euros }
+data MonthSummary is Json { month: YearMonth, total: Euros, is_closed: Bool }
 
-fn list_months(hotel: AtHotel, edit tx: Tx, paging: Paging) -> Page<MonthTotal> {
+fn list_months(hotel: AtHotel, edit tx: Tx, paging: Paging) -> Page<MonthSummary> {
   totals: sql.Rows<MonthTotal> =
     "select month, sum(amount) as total from {all_lines(hotel)} group by month"
-  tx.page<MonthTotal>(totals, "month", paging.page())
+  page = tx.page<MonthTotal>(totals, "month", paging.page())
+  closed = closing.load(edit tx)
+  items = page.items.map(item => {
+    MonthSummary { month: item.month, total: item.total, is_closed: closed.has(item.month) }
+  })
+
+  Page { items, next: page.next }
 }
 
-data MonthBudget is Json { total: Euros, lines: List<Line> }
+data LineView is Json { line: format.Flat<Line>, now_in: List<Int> }
+data MonthBudget is Json { total: Euros, is_closed: Bool, lines: List<LineView> }
 
 fn show_month(hotel: AtHotel, edit tx: Tx, month: YearMonth) -> MonthBudget {
   lines =
     tx.all<Line>("select * from {all_lines(hotel)} where month = {month} order by category_id")
-  MonthBudget { total: lines.sum(line => line.amount), lines }
+  now_in = categories.now_in(edit tx, lines.map(line => line.category_id))
+  MonthBudget {
+    total: lines.sum(line => line.amount),
+    is_closed: closing.load(edit tx).has(month),
+    lines: lines.map(line => LineView {
+      line: format.Flat(line),
+      now_in: now_in[line.category_id],
+    }),
+  }
 }
 
 // This bounds the lines that a change has to repair. Reading and deleting take any month, since an

@@ -62,3 +62,26 @@ pub fn check_live(edit tx: Tx, id: Int) {
     fail error.new(422, "There's no live category {id}.", code: "category_not_live")
   }
 }
+
+data Successors is Row { id: Int, now_in: List<Int> }
+
+// Returns the live categories that each of these has become, in ascending order. A live one is
+// itself. Each source of a change becomes all of its targets, so this goes from change to change.
+pub fn now_in(edit tx: Tx, ids: [Int]) -> Map<Int, List<Int>> {
+  all = access.categories()
+  rows = tx.all<Successors>("""
+    with recursive reached (first_id, change_id) as (
+      select replaced_by, replaced_by from {all} where id = any({ids}) and status = 'retired'
+      union
+      select reached.first_id, part.replaced_by from reached
+      join {all} part on part.made_by = reached.change_id and part.status = 'retired'
+    )
+    select source.id, array_agg(part.id order by part.id) as now_in from {all} source
+    join reached on reached.first_id = source.replaced_by
+    join {all} part on part.made_by = reached.change_id and part.status = 'live'
+    where source.id = any({ids}) group by source.id
+    union all
+    select id, array[id] from {all} where id = any({ids}) and status = 'live'
+    """)
+  Map.of(rows, found => (found.id, copy found.now_in))
+}

@@ -302,12 +302,14 @@ test "a month's budget is the sum of its lines" {
     faro.set_budget("2027-03", gas, "0.20")
     faro.set_budget("2027-04", gas, "1000000000")
     expect faro.get("/budget").json_at("items")
-      == `[{"month":"2027-03","total":0.30},{"month":"2027-04","total":1000000000.00}]`
+      == `[{"month":"2027-03","total":0.30,"is_closed":false},`
+        + `{"month":"2027-04","total":1000000000.00,"is_closed":false}]`
 
     expect faro.delete("/budget/2027-03/{gas}").status() == 204
     expect faro.delete("/budget/2027-03/{gas}").status() == 404
     expect faro.get("/budget/2027-03").body
-      == `{"total":0.10,"lines":[{"month":"2027-03","category_id":1,"amount":0.10}]}`
+      == `{"total":0.10,"is_closed":false,`
+        + `"lines":[{"month":"2027-03","category_id":1,"amount":0.10,"now_in":[1]}]}`
   })
 }
 
@@ -962,6 +964,43 @@ test "closing leaves the record of an earlier change as it was" {
   })
 }
 
+test "both budget reads say whether a month is closed" {
+  with_server(() => {
+    porto = laundry()
+    first = porto.get("/budget?limit=1")
+    expect first.json_at("items") == `[{"month":"2026-11","total":640.00,"is_closed":true}]`
+    expect porto.get("/budget?limit=1&after={first.text_at("next")}").json_at("items")
+      == `[{"month":"2026-12","total":900.00,"is_closed":false}]`
+    for month in ["1999-12", "2000-01", "2026-11", "2026-12"] {
+      expect porto.get("/budget/{month}").json_at("is_closed") == "{month is "2000-01" | "2026-11"}"
+    }
+  })
+}
+
+// Returns what the category of each of a month's lines has become.
+fn now_in(hotel: Desk, month: Str) -> Text {
+  shown = hotel.get("/budget/{month}")
+  List.filled_by(shown.int_at("lines.size"), at => shown.json_at("lines.{at}.now_in")).join(" ")
+}
+
+test "a closed line is now in what its category has become, through each activated change" {
+  with_server(() => {
+    porto = laundry()
+    porto.answer("1/budget", shared_by([(3, 1)]))
+    expect now_in(porto, "2026-11") == "[1] [2]"
+    expect activate(1).status() == 200 and now_in(porto, "2026-11") == "[3,4] [2]"
+
+    // The parts go different ways, and then meet again.
+    _ = split(4, ["Roupa", "Fardas"])
+    porto.answer("2/codes/6268", placed_in(5))
+    expect activate(2).status() == 200 and now_in(porto, "2026-11") == "[3,5,6] [2]"
+    meeting = merge([3, 5, 2], "Serviços").int_at("id")
+    expect now_in(porto, "2026-11") == "[3,5,6] [2]"
+    expect activate(meeting).status() == 200 and now_in(porto, "2026-11") == "[6,7] [7]"
+    expect now_in(porto, "2027-01") == "[7]"
+  })
+}
+
 // ## Races, failures and other programs
 
 // Leaves change 1, which merges 1 and 2 into 4, ready to activate.
@@ -1386,7 +1425,7 @@ test "two old categories that now have the same name go on working, and can be m
     expect refusal(group().post("/categories", named("LUZ"))) == "409 name_taken"
     expect merge([1, 2], "Luz").status() == 201 and activate(1).status() == 200
     expect old_hotel(1).get("/budget/0227-03").json_at("lines")
-      == `[{"month":"0227-03","category_id":3,"amount":20.00}]`
+      == `[{"month":"0227-03","category_id":3,"amount":20.00,"now_in":[3]}]`
     expect old_hotel(1).delete("/budget/0227-03/3").status() == 204 and stored_budget() == ""
   })
 }
@@ -1474,6 +1513,9 @@ test "an old database has nothing closed, and a month before 2000 never is" {
     expect close("2026-12").status() == 204 and activate(1).status() == 200
     expect lines_in(porto, "2026-11") == "2026-11 1 600.00; 2026-11 2 40.00"
     expect lines_in(porto, "0227-03") == "0227-03 3 2.50; 0227-03 4 7.50"
+    expect porto.get("/budget/0227-03").json_at("is_closed") == "false"
+    expect porto.get("/budget").json_at("items.0")
+      == `{"month":"0227-03","total":10.00,"is_closed":false}`
     for id in [3, 4] { expect porto.delete("/budget/0227-03/{id}").status() == 204 }
     expect lines_in(porto, "0227-03") == ""
   })
