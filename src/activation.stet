@@ -41,7 +41,7 @@ fn activate(group: GroupController, edit tx: Tx, change_id: Int) -> Change {
     repaired = repairs.repaired()
       else fail error.conflict("Hotel {hotel.id} has unanswered questions.", code: "unanswered")
     books.replace_sources(edit tx, hotel, plan, repaired)
-    drafts.record(edit tx, hotel, change_id, repairs)
+    drafts.record(edit tx, hotel, change_id, repairs.shown())
   }
 
   // The old ones go first, since a new one may have the same name.

@@ -8,7 +8,7 @@ import ./access { AtHotel, GroupController, Identity }
 import ./answers
 import ./books
 import ./changes { Status, Summary }
-import ./core/draft { Draft, Plan, Question }
+import ./core/draft { Draft, Plan, Question, Repairs }
 import ./hotels { Hotel }
 import ./paging { Paging }
 
@@ -40,7 +40,7 @@ pub fn current(edit tx: Tx, hotel: AtHotel, change_id: Int, plan: Plan) -> Draft
 }
 
 // The books lose their old lines and rules at activation, so this is the only trace of those.
-pub fn record(edit tx: Tx, hotel: AtHotel, change_id: Int, take repairs: Draft) {
+pub fn record(edit tx: Tx, hotel: AtHotel, change_id: Int, take repairs: Repairs) {
   tx.execute("""
     insert into {access.applied_repairs(hotel)} (change_id, hotel_id, repairs)
     values ({change_id}, {hotel.id}, {json.AsText(repairs)})
@@ -48,25 +48,26 @@ pub fn record(edit tx: Tx, hotel: AtHotel, change_id: Int, take repairs: Draft) 
 }
 
 // A hotel that joined after the change has no record of it, and gets 404.
-fn recorded(edit tx: Tx, hotel: AtHotel, change_id: Int) -> Draft {
+fn recorded(edit tx: Tx, hotel: AtHotel, change_id: Int) -> Repairs {
   error.found(
-    tx.one<json.AsText<Draft>>(
+    tx.one<json.AsText<Repairs>>(
       "select repairs from {access.applied_repairs(hotel)} where change_id = {change_id}"
     )
   ).value
 }
 
-data DraftView is Json { status: Status, questions: List<Question>, repairs: Draft }
+data DraftView is Json { status: Status, questions: List<Question>, repairs: Repairs }
 
 fn show_draft(hotel: AtHotel, edit tx: Tx, change_id: Int) -> DraftView {
   change = changes.find(edit tx, change_id)
   status = change.summary.value.status
-  repairs = match status {
-    :draft => current(edit tx, hotel, change_id, change.plan.value)
-    :active => recorded(edit tx, hotel, change_id)
+  match status {
+    :draft => {
+      drafted = current(edit tx, hotel, change_id, change.plan.value)
+      DraftView { status, questions: drafted.questions(), repairs: drafted.shown() }
+    }
+    :active => DraftView { status, questions: [], repairs: recorded(edit tx, hotel, change_id) }
   }
-
-  DraftView { status, questions: repairs.questions(), repairs }
 }
 
 data ChangeQuestions is Json { change_id: Int, questions: List<Question> }

@@ -474,7 +474,8 @@ test "a draft follows the books as the hotel edits them" {
 
     faro.set_code("6249", "Diversos", 1)
     expect faro.get("/changes/1").json_at("questions")
-      == `[{"about":"code","key":"6249"},{"about":"supplier","key":"PT500"},{"about":"budget"}]`
+      == `[{"about":"code","key":"6249"},{"about":"supplier","key":"PT500"},`
+        + `{"about":"budget","months":["2027-03","2027-04"]}]`
 
     _ = faro.put("/codes/6249", `{"name":"Diversos","category_id":1,"is_active":false}`)
     expect faro.get("/changes/1").json_at("questions") == "[]"
@@ -584,8 +585,10 @@ test "weights are given for one split at one hotel" {
 
     (_, _) = (split(1, ["Rede", "Solar"]), split(2, ["Trigo", "Milho"]))
     faro.answer("1/budget", shared_by([(3, 1), (4, 2)]))
-    expect faro.get("/changes/2").json_at("questions") == `[{"about":"budget"}]`
-    expect porto.get("/changes/1").json_at("questions") == `[{"about":"budget"}]`
+    expect faro.get("/changes/2").json_at("questions")
+      == `[{"about":"budget","months":["2027-03"]}]`
+    expect porto.get("/changes/1").json_at("questions")
+      == `[{"about":"budget","months":["2027-03"]}]`
 
     faro.answer("2/budget", shared_by([(5, 1), (6, 3)]))
     porto.answer("1/budget", shared_by([(4, 1)]))
@@ -998,6 +1001,27 @@ test "a closed line is now in what its category has become, through each activat
     expect now_in(porto, "2026-11") == "[3,5,6] [2]"
     expect activate(meeting).status() == 200 and now_in(porto, "2026-11") == "[6,7] [7]"
     expect now_in(porto, "2027-01") == "[7]"
+  })
+}
+
+// ## Seasons
+
+test "the budget question lists the open months that aren't zero, and closing can end it" {
+  with_server(() => {
+    porto = laundry()
+    asked = `[{"about":"budget","months":["2026-12","2027-01","2027-08"]}]`
+    expect porto.get("/changes/1").json_at("questions") == asked
+    expect porto.get("/questions").json_at("items.0.questions") == asked
+    expect group().get("/changes/1/questions").json_at("waiting_for.0.questions") == asked
+    expect porto.get("/changes/1")
+      .json_at("repairs.budget")
+      .ends_with(`12000.01}],"basis":"unanswered"}`)
+
+    for month in ["2027-01", "2027-08"] { porto.set_budget(month, 1, "0") }
+    expect porto.get("/changes/1").json_at("questions.0.months") == `["2026-12"]`
+    expect close("2026-12").status() == 204
+    expect porto.get("/changes/1").json_at("questions") == "[]"
+    expect porto.get("/changes/1").text_at("repairs.budget.basis") == "nothing_to_decide"
   })
 }
 

@@ -85,6 +85,11 @@ pub fn reallocate(lines: [Line], shares: [Share]) -> List<Line> {
   moved
 }
 
+// Returns the months whose lines don't come to zero, in ascending order.
+pub fn funded_months(lines: [Line]) -> List<YearMonth> {
+  monthly_totals(lines).filter((_, total) => total != 0).keys().sorted()
+}
+
 fn monthly_totals(lines: [Line]) -> Map<YearMonth, Euros> {
   claim every month: YearMonth { (result.get(month) else 0).units == cents_in(lines, month) }
 

@@ -62,10 +62,23 @@ pub data Draft {
   suppliers: List<Move>,
   budget: BudgetDraft,
   approval: ApprovalDraft,
+  unsettled_months: List<YearMonth>,
+}
+
+// What the hotel is shown beside its questions.
+pub data Repairs {
+  codes: List<Move>,
+  suppliers: List<Move>,
+  budget: BudgetDraft,
+  approval: ApprovalDraft,
+}
+
+pub fn Draft.shown(take self) -> Repairs {
+  Repairs { codes: @codes, suppliers: @suppliers, budget: @budget, approval: @approval }
 }
 
 // It's saved when its change is activated, as the record of what was done.
-pub Draft is Json {
+pub Repairs is Json {
   writes_null = true
   is_saved = true
 }
@@ -267,11 +280,13 @@ pub fn prepare(plan: Plan, books: Books, answers: Answers) -> Draft {
     place(plan, supplier, answers.suppliers.get(supplier.key), home, :follows_codes)
   })
 
+  (budget_draft, unsettled_months) = draft_budget(plan, books.budget, answers.shares, home)
   Draft {
     codes,
     suppliers,
-    budget: draft_budget(plan, books.budget, answers.shares, home),
+    budget: budget_draft,
     approval: draft_approval(plan, books.rules, answers.approver),
+    unsettled_months,
   }
 }
 
@@ -337,10 +352,19 @@ fn common_target(codes: [Move]) -> Int? {
   if codes.all(code => code.to == first.to) { first.to } else { none }
 }
 
-fn draft_budget(plan: Plan, lines: [Line], answer: [Share], home: Int?) -> BudgetDraft {
+// Also returns the months that have to be asked about.
+fn draft_budget(
+  plan: Plan,
+  lines: [Line],
+  answer: [Share],
+  home: Int?,
+) -> (BudgetDraft, List<YearMonth>) {
   (shares, basis) = choose_shares(plan, lines, answer, home)
-    else return BudgetDraft { before: lines, after: none, basis: :unanswered }
-  BudgetDraft { before: lines, after: budget.reallocate(lines, shares), basis }
+    else return (
+      BudgetDraft { before: lines, after: none, basis: :unanswered },
+      budget.funded_months(lines),
+    )
+  (BudgetDraft { before: lines, after: budget.reallocate(lines, shares), basis }, [])
 }
 
 fn choose_shares(plan: Plan, lines: [Line], answer: [Share], home: Int?) -> (List<Share>, Basis)? {
@@ -383,17 +407,21 @@ fn choose_approver(rules: [Rule], answer: Text?) -> (Text, Basis)? {
 pub type Topic = code | supplier | budget | approver
 pub Topic is Row
 
-// The key is that of the code or the supplier that it's about.
-pub data Question is Json { about: Topic, key: Text? = none }
+// The key is that of the code or the supplier that it's about, and the months are the budget's.
+pub data Question is Json { about: Topic, key: Text? = none, months: List<YearMonth>? = none }
 
 pub fn Draft.questions(self) -> List<Question> {
   // Each open case is asked about, and nothing else is.
   claim every question: Question {
     result.has(question) == match question.about {
-      :code => @codes.any(move => move.to is none and question.key == some(move.key))
-      :supplier => @suppliers.any(move => move.to is none and question.key == some(move.key))
-      :budget => @budget.after is none and question.key is none
-      :approver => @approval.after is none and question.key is none
+      :code => question.months is none
+        and @codes.any(move => move.to is none and question.key == some(move.key))
+      :supplier => question.months is none
+        and @suppliers.any(move => move.to is none and question.key == some(move.key))
+      :budget => @budget.after is none
+        and question.key is none
+        and question.months == some(@unsettled_months)
+      :approver => @approval.after is none and question.key is none and question.months is none
     }
   }
 
@@ -404,7 +432,10 @@ pub fn Draft.questions(self) -> List<Question> {
       and @approval.after is not none)
 
   var questions = unplaced(@codes, :code) + unplaced(@suppliers, :supplier)
-  if @budget.after is none { questions.push(Question { about: :budget }) }
+  if @budget.after is none {
+    questions.push(Question { about: :budget, months: @unsettled_months })
+  }
+
   if @approval.after is none { questions.push(Question { about: :approver }) }
   questions
 }
