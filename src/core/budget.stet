@@ -15,6 +15,9 @@ pub type Weight = Int where 1 <= it <= 100_000_000_000
 
 pub data Share is Json, Row { category_id: Int, weight: Weight }
 
+// The months that have weights of their own.
+pub type Seasons = Map<YearMonth, List<Share>>
+
 pub spec fn cents_in(lines: [Line], month: YearMonth) -> Int {
   lines.sum(line => if line.month == month { line.amount.units } else { 0 })
 }
@@ -38,48 +41,50 @@ pub spec fn are_distinct(shares: [Share]) -> Bool {
   }
 }
 
-// In every month, each share's category has its part of the old total, to within a cent.
-pub spec fn is_shared_by(shares: [Share], before: [Line], after: [Line]) -> Bool {
-  every month: YearMonth {
-    every share in shares {
-      is_fair(
-        cents_at(after, month, share.category_id),
-        cents_in(before, month),
-        share.weight,
-        total_weight(shares),
-      )
-    }
+// In this month, each share's category has its part of the old total, to within a cent.
+pub spec fn is_shared_by(shares: [Share], month: YearMonth, before: [Line], after: [Line]) -> Bool {
+  every share in shares {
+    is_fair(
+      cents_at(after, month, share.category_id),
+      cents_in(before, month),
+      share.weight,
+      total_weight(shares),
+    )
   }
 }
 
-// Pools each month's lines, and shares that total out by weight.
-pub fn reallocate(lines: [Line], shares: [Share]) -> List<Line> {
-  require not shares.is_empty()
+spec fn shares_in(month: YearMonth, shares: [Share], seasons: Seasons) -> [Share] {
+  if seasons.get(month) is some(own) { own } else { shares }
+}
+
+// Pools each month's lines, and shares that total out by its own weights, or else by `shares`.
+pub fn reallocate(lines: [Line], shares: [Share], seasons: Seasons = Map()) -> List<Line> {
+  require not shares.is_empty(), seasons.all((_, own) => not own.is_empty())
   claim every month: YearMonth { cents_in(result, month) == cents_in(lines, month) }
-  claim every line in result { shares.any(share => share.category_id == line.category_id) }
-  claim if are_distinct(shares) { is_shared_by(shares, lines, result) }
+  claim every line in result {
+    shares_in(line.month, shares, seasons).any(share => share.category_id == line.category_id)
+  }
+
+  claim every month: YearMonth {
+    if are_distinct(shares_in(month, shares, seasons)) {
+      is_shared_by(shares_in(month, shares, seasons), month, lines, result)
+    }
+  }
 
   var moved = List<Line>()
   totals = monthly_totals(lines)
   for month, total in totals {
-    invariant if are_distinct(shares) {
-      every done: YearMonth {
-        every share in shares {
-          if totals.has(done) and not _rest.has(done) {
-            is_fair(
-              cents_at(moved, done, share.category_id),
-              cents_in(lines, done),
-              share.weight,
-              total_weight(shares),
-            )
-          } else {
-            cents_at(moved, done, share.category_id) == 0
-          }
+    invariant every done: YearMonth {
+      if totals.has(done) and not _rest.has(done) {
+        if are_distinct(shares_in(done, shares, seasons)) {
+          is_shared_by(shares_in(done, shares, seasons), done, lines, moved)
         }
+      } else {
+        every id: Int { cents_at(moved, done, id) == 0 }
       }
     }
 
-    moved.append(share_out(month, total, shares))
+    moved.append(share_out(month, total, seasons.get(month) else shares))
   }
 
   moved

@@ -7,7 +7,7 @@ import sql { Row }
 import time { YearMonth }
 import ../names
 import ./approval { Rule }
-import ./budget { Euros, Line, Share }
+import ./budget { Euros, Line, Seasons, Share }
 
 pub data Category is Json, Row { id: Int, name: Text }
 
@@ -37,6 +37,7 @@ pub data Answers {
   codes: Map<Text, Placed> = Map(),
   suppliers: Map<Text, Placed> = Map(),
   shares: List<Share> = [],
+  months: Seasons = Map(),
   approver: Text? = none,
 }
 
@@ -157,8 +158,15 @@ spec fn is_right_for_supplier(
   }
 }
 
-spec fn gave_weights(plan: Plan, answers: Answers) -> Bool {
-  answers.shares.size > 0 and every share in answers.shares { is_part(plan, share.category_id) }
+spec fn are_weights(plan: Plan, shares: [Share]) -> Bool {
+  shares.size > 0 and every share in shares { is_part(plan, share.category_id) }
+}
+
+// Returns the hotel's weights for this month, or else its general ones. It's empty if there are
+// none.
+spec fn weights_for(plan: Plan, answers: Answers, month: YearMonth) -> [Share] {
+  if answers.months.get(month) is some(own) and are_weights(plan, own) { return own }
+  if are_weights(plan, answers.shares) { answers.shares } else { [] }
 }
 
 pub fn prepare(plan: Plan, books: Books, answers: Answers) -> Draft {
@@ -228,29 +236,43 @@ pub fn prepare(plan: Plan, books: Books, answers: Answers) -> Draft {
   claim are_own_answers(answers.codes, result.codes)
   claim are_own_answers(answers.suppliers, result.suppliers)
 
-  // The budget goes by the hotel's weights, and a part that has none gets nothing.
-  claim if plan.targets.size > 1 and gave_weights(plan, answers) {
-    result.budget.after is some(lines)
-      and lines.all(line => answers.shares.any(share => share.category_id == line.category_id))
-      and if budget.are_distinct(answers.shares) {
-        budget.is_shared_by(answers.shares, books.budget, lines)
-      }
+  // A month goes by the hotel's weights for it, and a part that has none gets nothing.
+  claim if plan.targets.size > 1 and result.budget.after is some(lines) {
+    every line in lines {
+      weights_for(plan, answers, line.month).size == 0
+        or weights_for(plan, answers, line.month)
+          .any(share => share.category_id == line.category_id)
+    }
   }
 
-  // With no weights, it follows the codes if they agree. If not, it's asked about unless it's zero.
-  claim if plan.targets.size > 1 and not gave_weights(plan, answers) {
-    every part in plan.targets {
-      if all_go_to(result.codes, part.id) {
-        result.budget.after is some(lines) and every line in lines { line.category_id == part.id }
+  claim if plan.targets.size > 1 and result.budget.after is some(lines) {
+    every month: YearMonth {
+      if budget.are_distinct(weights_for(plan, answers, month)) {
+        budget.is_shared_by(weights_for(plan, answers, month), month, books.budget, lines)
       }
     }
   }
 
-  claim if plan.targets.size > 1
-      and not gave_weights(plan, answers)
-      and every part in plan.targets { not all_go_to(result.codes, part.id) } {
-    (result.budget.after is none) == books.budget.any(line => line.amount != 0)
+  // With no weights, it follows the codes if they agree. If not, it's asked about unless it's zero.
+  claim if plan.targets.size > 1 and result.budget.after is some(lines) {
+    every part in plan.targets {
+      if all_go_to(result.codes, part.id) {
+        every line in lines {
+          weights_for(plan, answers, line.month).size > 0 or line.category_id == part.id
+        }
+      }
+    }
   }
+
+  claim every month: YearMonth {
+    result.unsettled_months.has(month)
+      == (plan.targets.size > 1
+        and weights_for(plan, answers, month).size == 0
+        and every part in plan.targets { not all_go_to(result.codes, part.id) }
+        and budget.cents_in(books.budget, month) != 0)
+  }
+
+  claim (result.budget.after is not none) == result.unsettled_months.is_empty()
 
   // Where the approvers differ, only the hotel's choice of one of them settles it.
   claim if books.rules.any(rule => rule.approver != books.rules[0].approver) {
@@ -280,7 +302,7 @@ pub fn prepare(plan: Plan, books: Books, answers: Answers) -> Draft {
     place(plan, supplier, answers.suppliers.get(supplier.key), home, :follows_codes)
   })
 
-  (budget_draft, unsettled_months) = draft_budget(plan, books.budget, answers.shares, home)
+  (budget_draft, unsettled_months) = draft_budget(plan, books.budget, answers, home)
   Draft {
     codes,
     suppliers,
@@ -356,27 +378,33 @@ fn common_target(codes: [Move]) -> Int? {
 fn draft_budget(
   plan: Plan,
   lines: [Line],
-  answer: [Share],
+  answers: Answers,
   home: Int?,
 ) -> (BudgetDraft, List<YearMonth>) {
-  (shares, basis) = choose_shares(plan, lines, answer, home)
-    else return (
-      BudgetDraft { before: lines, after: none, basis: :unanswered },
-      budget.funded_months(lines),
-    )
-  (BudgetDraft { before: lines, after: budget.reallocate(lines, shares), basis }, [])
-}
-
-fn choose_shares(plan: Plan, lines: [Line], answer: [Share], home: Int?) -> (List<Share>, Basis)? {
-  evenly = plan.targets.map(target => Share { category_id: target.id, weight: 1 })
-  if plan.targets.size == 1 { return (evenly, :merged) }
-  if not answer.is_empty() and answer.all(share => plan.has_target(share.category_id)) {
-    return (answer, :answered)
+  seasons = answers.months.filter((_, own) => plan.targets.size > 1 and fits(plan, own))
+  (shares, general_basis) = choose_shares(plan, answers.shares, home)
+  if general_basis == :nothing_to_decide {
+    unsettled = budget.funded_months(lines).filter(month => not seasons.has(month))
+    if not unsettled.is_empty() {
+      return (BudgetDraft { before: lines, after: none, basis: :unanswered }, unsettled)
+    }
   }
 
+  basis: Basis = if lines.any(line => seasons.has(line.month)) { :answered } else { general_basis }
+  (BudgetDraft { before: lines, after: budget.reallocate(lines, shares, seasons), basis }, [])
+}
+
+fn fits(plan: Plan, answer: [Share]) -> Bool {
+  not answer.is_empty() and answer.all(share => plan.has_target(share.category_id))
+}
+
+// Returns the shares for a month with no weights of its own. The last only do for a month of zero.
+fn choose_shares(plan: Plan, answer: [Share], home: Int?) -> (List<Share>, Basis) {
+  evenly = plan.targets.map(target => Share { category_id: target.id, weight: 1 })
+  if plan.targets.size == 1 { return (evenly, :merged) }
+  if fits(plan, answer) { return (answer, :answered) }
   if home is some(category_id) { return ([Share { category_id, weight: 1 }], :follows_codes) }
-  if lines.all(line => line.amount == 0) { return (evenly, :nothing_to_decide) }
-  none
+  (evenly, :nothing_to_decide)
 }
 
 fn draft_approval(plan: Plan, rules: [Rule], answer: Text?) -> ApprovalDraft {

@@ -99,3 +99,38 @@ test "a split doesn't ask how to share a budget of zero" {
   expect prepare(split, Books { budget: [line(1, 0)] }, Answers {}).budget.after
     == some([line(7, 0), line(8, 0)])
 }
+
+fn in_month(month: time.Month, category_id: Int, amount: Euros) -> Line {
+  Line { month: YearMonth { year: 2027, month }, category_id, amount }
+}
+
+// March goes whole to part 7.
+const march_alone = Answers {
+  months: Map.of_pairs([
+    (YearMonth { year: 2027, month: 3 }, [Share { category_id: 7, weight: 1 }]),
+  ]),
+}
+
+test "a month goes by its own weights, or the general ones, or the codes, or else is zero" {
+  books = Books { budget: [in_month(3, 1, 0), in_month(4, 1, 0)] }
+  coded = Books { ..books, codes: [mapping("a", "Água")] }
+  general = Answers { ..march_alone, shares: [Share { category_id: 7, weight: 1 }] }
+  march = in_month(3, 7, 0)
+  expect prepare(split, coded, general).budget.after == some([march, in_month(4, 7, 0)])
+  expect prepare(split, coded, march_alone).budget.after == some([march, in_month(4, 8, 0)])
+  expect prepare(split, books, march_alone).budget.after
+    == some([march, in_month(4, 7, 0), in_month(4, 8, 0)])
+  expect prepare(split, each(books, coded), march_alone).budget.basis == :answered
+}
+
+test "only the months that nothing settles are asked about, in order" {
+  lines = [in_month(9, 1, 5), in_month(3, 1, 5), in_month(4, 1, 0), in_month(1, 1, 5)]
+  expect prepare(split, Books { budget: lines }, march_alone).questions()
+    == [Question { about: :budget, months: [lines[3].month, lines[0].month] }]
+}
+
+test "a merge, or a month with no line, makes no use of a month's weights" {
+  expect prepare(merge, Books { budget: [line(1, 5)] }, march_alone).budget.basis == :merged
+  books = Books { budget: [in_month(4, 1, 0)] }
+  expect prepare(split, books, march_alone) == prepare(split, books, Answers {})
+}
