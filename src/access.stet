@@ -286,6 +286,13 @@ pub fn share_answers(hotel: AtHotel) -> sql.Writable<ShareAnswers, sql.Everyone>
   ShareAnswers.rows().restrict_to("hotel_id = {hotel.id}")
 }
 
+pub type MonthShareAnswers {}
+MonthShareAnswers is tables.Shared { name = "month_share_answer" }
+
+pub fn month_share_answers(hotel: AtHotel) -> sql.Writable<MonthShareAnswers, sql.Everyone> {
+  MonthShareAnswers.rows().restrict_to("hotel_id = {hotel.id}")
+}
+
 pub type ApproverAnswers {}
 ApproverAnswers is tables.Shared { name = "approver_answer" }
 

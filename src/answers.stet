@@ -3,22 +3,30 @@
 import error
 import json { Json }
 import sql { Row }
+import time { YearMonth }
 import server/db { Tx }
 import server/http { WithSlashes }
 import server/verbs { Verbs }
 import ./access { AtHotel, HotelController, Identity }
 import ./books
+import ./budgets
 import ./changes
+import ./closing
 import ./core/approval
-import ./core/budget { Share }
+import ./core/budget { Seasons, Share }
 import ./core/draft { Answers, Mapping, Placed, Plan, Topic }
 import ./names { AnyName }
 
 pub fn add_routes(edit router: http.Router<Identity>) {
   router.change("PUT /hotels/:hotel_id/changes/:change_id/codes/:code*", place_code)
   router.change("PUT /hotels/:hotel_id/changes/:change_id/suppliers/:supplier*", place_supplier)
-  router.change("PUT /hotels/:hotel_id/changes/:change_id/budget", share_budget)
   router.change("PUT /hotels/:hotel_id/changes/:change_id/approver", choose_approver)
+
+  // Weights for 100 parts in each of 120 months come to 600 KB, or 1.5 MB if they're indented.
+  router.with(
+    http.Options { max_body: 2 << 20 },
+    routes => routes.change("PUT /hotels/:hotel_id/changes/:change_id/budget", share_budget),
+  )
 }
 
 data Placement is Json { category_id: Int }
@@ -70,23 +78,61 @@ fn save_placement(
     """)
 }
 
-data Shares is Json { shares: List<Share> }
+data MonthShares { month: YearMonth, shares: List<Share> }
+type Months = List<MonthShares> where 1 <= it.size <= 120, "must have 1 to 120 items"
 
-fn share_budget(by: HotelController, edit tx: Tx, change_id: Int, body: Shares) {
+data BudgetAnswer is Json { shares: List<Share>?, months: Months? }
+
+fn share_budget(by: HotelController, edit tx: Tx, change_id: Int, body: BudgetAnswer) {
+  error.check(body.shares is not none or body.months is not none, "Give shares, months or both.")
   plan = changes.find_draft(edit tx, change_id)
-  ids = body.shares.map(share => share.category_id)
+  shares: [Share] = body.shares else []
+  months: [MonthShares] = body.months else []
+  if body.shares is not none { check_shares(shares) }
+  error.check(Set.of(months.map(own => own.month)).size == months.size, "A month is listed twice.")
+  for own in months {
+    budgets.check_century(own.month)
+    check_shares(own.shares)
+  }
+
+  for share in shares + months.flat_map(own => own.shares) { check_target(plan, share.category_id) }
+  closed = closing.load(edit tx)
+  for own in months { closed.check_open(own.month) }
+
+  save_shares(edit tx, by.hotel, change_id, shares)
+  save_months(edit tx, by.hotel, change_id, months)
+}
+
+fn check_shares(shares: [Share]) {
+  ids = shares.map(share => share.category_id)
   error.check(not ids.is_empty(), "At least one category needs a share.")
   error.check(Set.of(ids).size == ids.size, "A category is listed twice.")
-  for id in ids { check_target(plan, id) }
+}
 
-  rows = access.share_answers(by.hotel)
+fn save_shares(edit tx: Tx, hotel: AtHotel, change_id: Int, shares: [Share]) {
+  rows = access.share_answers(hotel)
   tx.execute("delete from {rows} where change_id = {change_id}")
-  for share in body.shares {
+  for share in shares {
     tx.execute("""
       insert into {rows} (change_id, hotel_id, category_id, weight)
-      values ({change_id}, {by.hotel.id}, {share.category_id}, {share.weight})
+      values ({change_id}, {hotel.id}, {share.category_id}, {share.weight})
       """)
   }
+}
+
+data MonthShareRow is Row { change_id: Int, hotel_id: Int, month: YearMonth, share: Share }
+
+fn save_months(edit tx: Tx, hotel: AtHotel, change_id: Int, months: [MonthShares]) {
+  rows = access.month_share_answers(hotel)
+  tx.execute("delete from {rows} where change_id = {change_id}")
+  _ = tx.insert_all(rows, months.flat_map(own => {
+    own.shares.map(share => MonthShareRow {
+      change_id,
+      hotel_id: hotel.id,
+      month: own.month,
+      share,
+    })
+  }))
 }
 
 data Choice is Json { approver: AnyName }
@@ -111,10 +157,21 @@ pub fn load(edit tx: Tx, hotel: AtHotel, change_id: Int) -> Answers {
     shares: tx.all<Share>(
       "select * from {access.share_answers(hotel)} where change_id = {change_id} order by category_id"
     ),
+    months: load_months(edit tx, hotel, change_id),
     approver: tx.one<Text>(
       "select approver from {access.approver_answers(hotel)} where change_id = {change_id}"
     ),
   }
+}
+
+// A weight stays stored once its month is closed, but that month has no line left for it to share.
+fn load_months(edit tx: Tx, hotel: AtHotel, change_id: Int) -> Seasons {
+  rows = tx.all<MonthShareRow>("""
+    select * from {access.month_share_answers(hotel)} where change_id = {change_id} order by category_id
+    """)
+  var months: Seasons = Map()
+  for row in rows { months.get_or_insert(row.month, []).push(row.share) }
+  months
 }
 
 data PlacedRow is Row { key: Text, placed: Placed }

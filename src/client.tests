@@ -71,9 +71,22 @@ pub fn placed_in(category_id: Int) -> Text {
 pub fn chosen(approver: Str) -> Text { json.object().put("approver", approver).finish() }
 
 // Each pair is a category and its weight.
-pub fn shared_by(weights: [(Int, Int)]) -> Text {
+fn shares_field(weights: [(Int, Int)]) -> Text {
   shares = weights.map(((id, weight)) => "\{\"category_id\":{id},\"weight\":{weight}}")
-  "\{\"shares\":[{shares.join(",")}]}"
+  "\"shares\":[{shares.join(",")}]"
+}
+
+pub fn shared_by(weights: [(Int, Int)]) -> Text { "\{{shares_field(weights)}}" }
+
+pub data Season { month: Text, weights: List<(Int, Int)> }
+
+pub fn season(month: Str, weights: [(Int, Int)]) -> Season { Season { month, weights } }
+
+// This leaves out `shares` if there are no general weights.
+pub fn by_season(seasons: [Season], general: [(Int, Int)] = []) -> Text {
+  entries = seasons.map(own => "\{\"month\":\"{own.month}\",{shares_field(own.weights)}}")
+  months = "\"months\":[{entries.join(",")}]"
+  if general.is_empty() { "\{{months}}" } else { "\{{shares_field(general)},{months}}" }
 }
 
 pub fn Desk.answer(self, path: Str, body: Str) {

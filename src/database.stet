@@ -225,5 +225,19 @@ pub Migrations is db.Schema {
           referencing new table as added for each statement execute function refuse_closed_months()
         """,
     ),
+    // share_answer has the general weights. An older build would use those for every month.
+    db.step(
+      "create_month_share_answer",
+      """
+        create table month_share_answer (
+          change_id bigint not null references change on delete cascade,
+          hotel_id bigint not null references hotel,
+          month text not null,
+          category_id bigint not null references category on delete cascade,
+          weight bigint not null check (weight > 0),
+          primary key (change_id, hotel_id, month, category_id));
+        create index on month_share_answer (category_id)
+        """,
+    ).block_rollback(),
   ]
 }

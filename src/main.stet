@@ -63,7 +63,8 @@ fn main() {
     fail config.invalid("ADMIN_TOKEN", "it's under 16 bytes, so it could be guessed")
   }
 
-  // The largest body is a split into 100 parts, whose long names are written as JSON escapes.
+  // Apart from a budget answer, the largest body is a split into 100 parts, whose long names are
+  // written as JSON escapes.
   http_config = http.Config { max_body: 262_144, staff_role: Int(Role.group_controller) }
 
   // Check the settings first, since a migration can't be undone.
