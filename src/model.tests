@@ -4,7 +4,8 @@ import json
 import random { Rng }
 import server/test_db
 import ./client {
-  Desk, activate, add_category, chosen, group, merge, open_hotel, placed_in, shared_by, split,
+  Desk, activate, add_category, by_season, chosen, close, group, merge, open_hotel, placed_in,
+  season, shared_by, split,
 }
 
 // Category 7 is named "c7". A split always has two parts.
@@ -20,15 +21,17 @@ data Hotel {
   suppliers: Map<Text, Supplier> = Map(),
   cents: Map<(Text, Int), Int> = Map(),  // by month and category
   rules: Map<Int, Rule> = Map(),
+  closed: Set<Text> = Set(),
   // The answers, each by its change's id.
   code_answers: Map<(Int, Text), Answer> = Map(),
   supplier_answers: Map<(Int, Text), Answer> = Map(),
   weights: Map<Int, List<(Int, Int)>> = Map(),
+  month_weights: Map<(Int, Text), List<(Int, Int)>> = Map(),
   approvers: Map<Int, Text> = Map(),
 }
 
 const keys: List<Text> = ["1", "2"]  // Codes and suppliers share these.
-const months: List<Text> = ["2026-12", "2027-01"]
+const months: List<Text> = ["2026-11", "2026-12", "2027-01"]
 const people: List<Text> = ["Ana", "Rui"]
 const other_names: List<Text> = ["Outros", "OUTROS", "Vidros"]  // No category has these.
 
@@ -61,37 +64,42 @@ fn Hotel.repair(edit self, change: Change) -> List<Text> {
     if to is some(id) { supplier.category_id = id } else { asked.push("supplier {key}") }
   }
 
-  if not @repair_budget(change, home) { asked.push("budget") }
+  unsettled = @repair_budget(change, home)
+  if not unsettled.is_empty() { asked.push("budget {json.encode(unsettled)}") }
   if not @repair_rules(change) { asked.push("approver") }
   asked
 }
 
-fn Hotel.repair_budget(edit self, change: Change, home: Int?) -> Bool {
-  var totals = Map<Text, Int>()
+// Returns the months that are asked about.
+fn Hotel.repair_budget(edit self, change: Change, home: Int?) -> List<Text> {
+  var unsettled = List<Text>()
   for month in months {
-    for id in change.sources {
-      if @cents.swap_remove((month, id)) is some(cents) { totals.get_or_insert(month, 0) += cents }
+    if @closed.has(month) { continue }
+    var amounts = List<Int>()
+    for id in change.sources { amounts.push(@cents.swap_remove((month, id)) else continue) }
+    if amounts.is_empty() { continue }
+
+    total = amounts.sum()
+    weights: List<(Int, Int)> = if @month_weights.get((change.id, month)) is some(own) {
+      own
+    } else if @weights.get(change.id) is some(given) {
+      given
+    } else if home is some(id) {
+      [(id, 1)]
+    } else if total == 0 {
+      change.targets.map(id => (id, 1))
+    } else {
+      unsettled.push(month)
+      continue
     }
-  }
 
-  weights: List<(Int, Int)> = if @weights.get(change.id) is some(given) {
-    given
-  } else if home is some(id) {
-    [(id, 1)]
-  } else if totals.all((_, cents) => cents == 0) {
-    change.targets.map(id => (id, 1))
-  } else {
-    return false
-  }
-
-  whole = weights.sum(pair => pair.1)
-  for month, total in totals {
+    whole = weights.sum(pair => pair.1)
     first = (2 * total * weights[0].1 + whole) / (2 * whole)  // Half a cent rounds up.
     @cents[(month, weights[0].0)] = first
     if weights.size == 2 { @cents[(month, weights[1].0)] = total - first }
   }
 
-  true
+  unsettled
 }
 
 fn Hotel.repair_rules(edit self, change: Change) -> Bool {
@@ -133,8 +141,9 @@ fn Hotel.edit_books(edit self, edit rng: Rng, category_id: Int, parts: [Int]) {
     }
     2 => {
       cents = pick(edit rng, [0, 1, 101, 99_999])
-      @desk.set_budget(month, category_id, euros(cents))
-      @cents[(month, category_id)] = cents
+      reply = @desk.put("/budget/{month}/{category_id}", "\{\"amount\":{euros(cents)}}")
+      expect reply.status() == if @closed.has(month) { 409 } else { 204 }
+      if not @closed.has(month) { @cents[(month, category_id)] = cents }
     }
     else => {
       rule = Rule { threshold: rng.below(4), approver: pick(edit rng, people) }
@@ -171,15 +180,55 @@ fn Hotel.answer(edit self, edit rng: Rng, change: Change) {
     }
   }
 
-  if rng.below(2) == 0 {
-    weights = change.targets.map(id => (id, rng.below(3))).filter(pair => pair.1 > 0)
-    if weights.is_empty() { return }
-    @desk.answer("{change.id}/budget", shared_by(weights.reversed()))
-    @weights[change.id] = weights
-  }
+  if rng.below(2) == 0 { @answer_budget(edit rng, change) }
 }
 
-data Group { hotels: List<Hotel>, live: List<Int>, drafts: List<Change> = [], last_id: Int }
+// They may be empty.
+fn some_weights(edit rng: Rng, change: Change) -> List<(Int, Int)> {
+  change.targets.map(id => (id, rng.below(3))).filter(pair => pair.1 > 0)
+}
+
+fn Hotel.answer_budget(edit self, edit rng: Rng, change: Change) {
+  general = if rng.below(3) > 0 { some_weights(edit rng, change) } else { [] }
+  seasons = months
+    .filter(_ => rng.below(3) == 0)
+    .map(month => season(month, some_weights(edit rng, change)))
+    .filter(own => not own.weights.is_empty())
+  if general.is_empty() and seasons.is_empty() { return }
+
+  body = if seasons.is_empty() {
+    shared_by(general.reversed())
+  } else {
+    by_season(seasons.map(own => season(own.month, own.weights.reversed())), general.reversed())
+  }
+
+  fits = seasons.all(own => not @closed.has(own.month))
+  expect @desk.put("/changes/{change.id}/budget", body).status() == if fits { 204 } else { 409 }
+  if not fits { return }
+  if general.is_empty() {
+    _ = @weights.swap_remove(change.id)
+  } else {
+    @weights[change.id] = general
+  }
+
+  @month_weights.retain((key, _) => key.0 != change.id)
+  for own in seasons { @month_weights[(change.id, own.month)] = own.weights }
+}
+
+data Group {
+  hotels: List<Hotel>,
+  live: List<Int>,
+  drafts: List<Change> = [],
+  activated: List<Change> = [],
+  last_id: Int,
+}
+
+// The last month is left open.
+fn Group.close_a_month(edit self) {
+  month = months[min(@hotels[0].closed.size, months.size - 2)]
+  expect close(month).status() == 204
+  for edit hotel in @hotels { hotel.closed.add(month) }
+}
 
 fn Group.propose(edit self, edit rng: Rng) {
   var free = @live.filter(id => not @drafts.any(change => change.sources.has(id)))
@@ -201,10 +250,12 @@ fn Group.try_to_activate(edit self, change: Change) {
   if not is_ready { return }
   for edit hotel in @hotels { _ = hotel.repair(change) }
   @live = @live.filter(id => not change.sources.has(id)) + change.targets
+  @activated.push(change)
   @drafts.retain(other => other.id != change.id)
 }
 
 fn Group.step(edit self, edit rng: Rng) {
+  if rng.below(80) == 0 { @close_a_month() }
   if @drafts.size < 3 { @propose(edit rng) }
   change = pick(edit rng, @drafts)
   at = rng.below(@hotels.size)
@@ -243,6 +294,7 @@ fn stored_rows() -> List<Text> {
     union all select concat_ws(' ', 'code', hotel_id, code, name, category_id, is_active::text) from local_code
     union all select concat_ws(' ', 'supplier', hotel_id, supplier, category_id) from supplier_default
     union all select concat_ws(' ', 'line', hotel_id, month, category_id, amount) from budget_line
+    union all select concat_ws(' ', 'line', hotel_id, month, category_id, amount) from closed_line
     union all select concat_ws(' ', 'rule', hotel_id, category_id, threshold, approver) from approval_rule
     """)
   rows.map(row => "{row[0] else "null"}").sorted()
@@ -254,9 +306,31 @@ fn asked_of(desk: Desk) -> List<List<Text>> {
   listed.at("items").items().map(item => {
     item.at("questions").items().map(question => {
       about = question.at("about").text()
+      if about == "budget" { return "budget {question.at("months").json()}" }
       if question.at("key").opt_text() is some(key) { "{about} {key}" } else { "{about}" }
     })
   })
+}
+
+fn Group.now_in(self, category_id: Int) -> List<Int> {
+  var ids: List<Int> = [category_id]
+  for change in @activated {
+    if ids.any(id => change.sources.has(id)) {
+      ids = ids.filter(id => not change.sources.has(id)) + change.targets
+    }
+  }
+
+  ids.sorted()
+}
+
+fn Group.check_month(self, hotel: Hotel, month: Str) {
+  shown = hotel.desk.get("/budget/{month}")
+  expect shown.json_at("is_closed") == "{hotel.closed.has(month)}"
+  ids = hotel.cents.keys().filter(key => key.0 == month).map(key => key.1).sorted()
+  expect shown.int_at("lines.size") == ids.size
+  for at, id in ids {
+    expect shown.json_at("lines.{at}.now_in") == json.encode(@now_in(id))
+  }
 }
 
 pub fn play(seed: Int, steps: Int) {
@@ -275,5 +349,9 @@ pub fn play(seed: Int, steps: Int) {
         expect asked_of(hotel.desk) == model.drafts.map(change => hotel.questions(change))
       }
     }
+  }
+
+  for hotel in model.hotels {
+    for month in months { model.check_month(hotel, month) }
   }
 }
