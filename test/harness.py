@@ -18,7 +18,9 @@ class Client:
         self.headers = {"authorization": f"Bearer {token}", "content-type": "application/json"}
 
     def send(self, method, path, body=None):
-        self.connection.request(method, path, body and json.dumps(body), self.headers)
+        """A body that's a string is sent as it is."""
+        encoded = body if isinstance(body, str) else body and json.dumps(body)
+        self.connection.request(method, path, encoded, self.headers)
         reply = self.connection.getresponse()
         text = reply.read()
         return reply.status, json.loads(text, parse_float=decimal.Decimal) if text else None
