@@ -53,7 +53,7 @@ pub spec fn is_shared_by(shares: [Share], month: YearMonth, before: [Line], afte
   }
 }
 
-spec fn shares_in(month: YearMonth, shares: [Share], seasons: Seasons) -> [Share] {
+pub spec fn shares_in(month: YearMonth, shares: [Share], seasons: Seasons) -> [Share] {
   if seasons.get(month) is some(own) { own } else { shares }
 }
 
@@ -61,6 +61,7 @@ spec fn shares_in(month: YearMonth, shares: [Share], seasons: Seasons) -> [Share
 pub fn reallocate(lines: [Line], shares: [Share], seasons: Seasons = Map()) -> List<Line> {
   require not shares.is_empty(), seasons.all((_, own) => not own.is_empty())
   claim every month: YearMonth { cents_in(result, month) == cents_in(lines, month) }
+  claim every line in result { lines.any(old_line => old_line.month == line.month) }
   claim every line in result {
     shares_in(line.month, shares, seasons).any(share => share.category_id == line.category_id)
   }
@@ -74,6 +75,11 @@ pub fn reallocate(lines: [Line], shares: [Share], seasons: Seasons = Map()) -> L
   var moved = List<Line>()
   totals = monthly_totals(lines)
   for month, total in totals {
+    invariant every line in moved { totals.has(line.month) }
+    invariant every done: YearMonth {
+      cents_in(moved, done) == if _rest.has(done) { 0 } else { cents_in(lines, done) }
+    }
+
     invariant every done: YearMonth {
       if totals.has(done) and not _rest.has(done) {
         if are_distinct(shares_in(done, shares, seasons)) {
@@ -92,11 +98,14 @@ pub fn reallocate(lines: [Line], shares: [Share], seasons: Seasons = Map()) -> L
 
 // Returns the months whose lines don't come to zero, in ascending order.
 pub fn funded_months(lines: [Line]) -> List<YearMonth> {
+  claim every month: YearMonth { result.has(month) == (cents_in(lines, month) != 0) }
+
   monthly_totals(lines).filter((_, total) => total != 0).keys().sorted()
 }
 
 fn monthly_totals(lines: [Line]) -> Map<YearMonth, Euros> {
   claim every month: YearMonth { (result.get(month) else 0).units == cents_in(lines, month) }
+  claim every month, _ in result { lines.any(line => line.month == month) }
 
   var totals = Map<YearMonth, Euros>()
   for line in lines { totals.get_or_insert(line.month, 0) += line.amount }
@@ -110,6 +119,7 @@ fn share_out(month: YearMonth, total: Euros, shares: [Share]) -> List<Line> {
     cents_in(result, other) == if other == month { total.units } else { 0 }
   }
 
+  claim every line in result { line.month == month }
   claim every line in result { shares.any(share => share.category_id == line.category_id) }
   claim every other: YearMonth {
     every id: Int { other == month or cents_at(result, other, id) == 0 }

@@ -188,6 +188,11 @@ pub fn prepare(plan: Plan, books: Books, answers: Answers) -> Draft {
     }
   }
 
+  // No month gets a line unless it had one, whatever weights were given for it.
+  claim if result.repaired() is some(after) {
+    every line in after.budget { books.budget.any(old_line => old_line.month == line.month) }
+  }
+
   // Each new threshold is the lowest of the old ones, whatever the answers were.
   claim if result.repaired() is some(after) {
     every new in after.rules {
@@ -381,7 +386,33 @@ fn draft_budget(
   answers: Answers,
   home: Int?,
 ) -> (BudgetDraft, List<YearMonth>) {
-  seasons = answers.months.filter((_, own) => plan.targets.size > 1 and fits(plan, own))
+  claim if plan.targets.size > 1 and result.0.after is some(after) {
+    every line in after {
+      if weights_for(plan, answers, line.month).size > 0 {
+        weights_for(plan, answers, line.month).any(share => share.category_id == line.category_id)
+      } else {
+        home is none or home == some(line.category_id)
+      }
+    }
+  }
+
+  claim if plan.targets.size > 1 and result.0.after is some(after) {
+    every month: YearMonth {
+      if budget.are_distinct(weights_for(plan, answers, month)) {
+        budget.is_shared_by(weights_for(plan, answers, month), month, lines, after)
+      }
+    }
+  }
+
+  claim every month: YearMonth {
+    result.1.has(month)
+      == (plan.targets.size > 1
+        and weights_for(plan, answers, month).size == 0
+        and home is none
+        and budget.cents_in(lines, month) != 0)
+  }
+
+  seasons = fitting_seasons(plan, answers.months)
   (shares, general_basis) = choose_shares(plan, answers.shares, home)
   if general_basis == :nothing_to_decide {
     unsettled = budget.funded_months(lines).filter(month => not seasons.has(month))
@@ -392,6 +423,20 @@ fn draft_budget(
 
   basis: Basis = if lines.any(line => seasons.has(line.month)) { :answered } else { general_basis }
   (BudgetDraft { before: lines, after: budget.reallocate(lines, shares, seasons), basis }, [])
+}
+
+// A merge has no use for any.
+fn fitting_seasons(plan: Plan, answer: Seasons) -> Seasons {
+  claim every month: YearMonth {
+    result.get(month)
+      == if plan.targets.size > 1 and answer.get(month) is some(own) and are_weights(plan, own) {
+        some(own)
+      } else {
+        none
+      }
+  }
+
+  answer.filter((_, own) => plan.targets.size > 1 and fits(plan, own))
 }
 
 fn fits(plan: Plan, answer: [Share]) -> Bool {
