@@ -75,6 +75,9 @@ pub data Repairs {
 }
 
 pub fn Draft.shown(take self) -> Repairs {
+  claim result.codes == old @codes and result.suppliers == old @suppliers
+  claim result.budget == old @budget and result.approval == old @approval
+
   Repairs { codes: @codes, suppliers: @suppliers, budget: @budget, approval: @approval }
 }
 
