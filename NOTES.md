@@ -37,10 +37,9 @@ None.
 - In a budget answer, a field that's null counts as left out. If the answer has several faults, a 400 comes before 422 `not_a_target`, and that before 409 `month_closed`. A merge checks such an answer in the same way, and then ignores it.
 - A budget line that's already stored outside 2000 to 2099 is never closed. It can be read and deleted, and a change repairs it, but its amount can't be set or its month given weights of its own. A path that names no month at all, such as `2027-13`, gets 404.
 - A merged budget line may come to more than the largest amount that can be entered.
-- A month of zero isn't asked about. It goes by its weights or the codes like any other, and only if there are neither does every part get a line of zero.
 - The choice of approver lapses if the old categories' rules no longer name that person, or all come to name the same one. No answer changes a threshold: edit the rule, before or after activation.
 - An answer that stops fitting the books is ignored, but kept. It counts again if the approver, the code, the supplier or its name comes back before activation, unless a new answer has replaced it.
 - An answer that was stored without a name is for the one that its subject had at the upgrade, and was dropped if its supplier had been deleted.
-- While an activation or a closing runs, other writes wait for it. One that has waited 30 s gets 503, saves nothing, and can be sent again. Reads go on, but most wait too once about a dozen writes are waiting at one copy of the server.
+- While an activation or a closing runs, other writes wait for it. A closing takes about 1 s for each 100,000 lines that it closes. A write that has waited 30 s gets 503, saves nothing, and can be sent again. Reads go on, but most wait too once about a dozen writes are waiting at one copy of the server.
 - An activation goes on if its caller is cut off. Sending it again is safe, and gets 409 `already_active` if the first took effect.
 - The service keeps approval rules, but doesn't take invoices or ask anyone for approval.

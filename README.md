@@ -1,6 +1,6 @@
 # Hotel Expense Code Cleanup
 
-An HTTP service on Postgres that merges and splits a hotel group's shared expense categories. For each hotel it drafts the changes to local codes, budget lines, supplier defaults and approval rules. It settles the clear cases, and asks that hotel's controller about the others. The group controller sees what's unanswered, and activates the change everywhere at once.
+An HTTP service on Postgres that merges and splits a hotel group's shared expense categories. For each hotel it drafts the changes to local codes, budget lines, supplier defaults and approval rules. It settles the clear cases, and asks that hotel's controller about the others. The group controller sees what's unanswered, and activates the change everywhere at once. They can also close finished months, which no edit or change then touches.
 
 SPEC.md is the brief. NOTES.md has the open questions and the rules.
 
@@ -39,11 +39,18 @@ This merges two categories whose approvers differ, starting from an empty databa
 |-|-|-|
 | An active local code | Moves to the new category | Goes to the one part that has its name, unless the old category had that name too. Otherwise it's asked |
 | A supplier default | Moves to the new category | Follows the hotel's codes, if those all go to one part. Otherwise it's asked |
-| The budget | Each month's lines are added up | Follows the codes in the same way. Otherwise the hotel is asked for weights |
+| An open month's budget | Its lines are added up | Follows the codes in the same way. Otherwise the hotel is asked for weights, unless it's zero, when each part gets a line of zero |
 | The threshold | The lowest applies | Each part keeps it |
 | The approver | Stays if there's only one. Otherwise it's asked | Each part keeps them |
 
 In a split, a hotel's controller can also answer a code, a supplier or the budget that was settled for them. A draft follows the books, so hotels can go on editing until activation, and an edit may open or close a question. An answer is for a code or a supplier under the name that it had then. While it has another, the answer is ignored, and the case is settled or asked as above.
+
+A month's own weights come first, then the general `shares`, and then the table. There's one budget question, whose `months` are the unsettled ones, ascending, and the budget has no `after` until there are none. Its `basis` is then `answered` if there are general `shares` or a month's own weights were used. Weights for a month with no line make no line, and count if it gets one.
+
+## Closed months
+Closing covers every month from 2000-01 through the one that's given, at every hotel, including those added later. Nothing reopens. Setting or deleting a closed month's line, or giving that month weights, gets 409 `month_closed`.
+
+A change repairs only the months that are open when it's activated, and its draft and its record have only those. So closing during a draft may end a question, and weights that were given for those months are ignored. A closed line stays in its old category, even once that's retired. Its `now_in` has the ids, ascending, of the live categories that this has become through activated changes. For a live category, that's its own id.
 
 ## Routes
 Send a token as `Authorization: Bearer …`, and bodies as JSON. `H` stands for `/hotels/:hotel_id`.
@@ -53,6 +60,7 @@ Send a token as `Authorization: Bearer …`, and bodies as JSON. `H` stands for 
 | Any controller | `GET /categories`, `GET /changes` | `?status=` is `live` (the default), `proposed` or `retired` for categories, and `draft` or `active` for changes |
 | | `GET /changes/:id` | Its `sources` and `targets` |
 | | `GET /hotels` | Those that the caller may see |
+| | `GET /closed-months` | `through`, which is left out until something is closed |
 | A group controller | `POST /categories`, `POST /hotels` | `{name}` |
 | | `GET`, `POST /accounts` | `{name, role, hotel_id}`. The role is `hotel_controller`, or `group_controller` with no hotel |
 | | `POST`, `DELETE /accounts/:id/token` | Replaces or revokes its token. For account 1, `admin`, both get 409 `admin_token`: it signs in by ADMIN_TOKEN alone, so change that setting |
@@ -61,15 +69,16 @@ Send a token as `Authorization: Bearer …`, and bodies as JSON. `H` stands for 
 | | `GET /changes/:id/questions` | `is_ready`, and each hotel that it's `waiting_for`, with its questions |
 | | `POST /changes/:id/activate` | 409 `unanswered` while there are questions |
 | | `DELETE /changes/:id` | Cancels a draft |
+| | `PUT /closed-months` | `{through: month}`, from 2000-01 to 2099-12. 422 `month_not_ended` unless it has ended in UTC, and 409 `already_closed` if a later one is closed |
 | The hotel's controller or the group's | `GET H/codes`, `PUT H/codes/:code` | `{name, category_id}`, and `is_active` if it's false |
 | | `GET H/suppliers`, `PUT`, `DELETE H/suppliers/:supplier` | `{name, category_id}` |
-| | `GET H/budget`, `GET H/budget/:month` | Each month's total, or one month's lines |
+| | `GET H/budget`, `GET H/budget/:month` | Each month's total, or one month's lines with their `now_in`. Both give `is_closed` |
 | | `PUT`, `DELETE H/budget/:month/:category_id` | `{amount}`. `PUT` gets 400 unless the month is from 2000-01 to 2099-12 |
 | | `GET H/approval-rules`, `PUT`, `DELETE H/approval-rules/:category_id` | `{threshold, approver}` |
 | | `GET H/questions` | Each draft, and what it asks of this hotel |
 | | `GET H/changes/:id` | The hotel's `questions` and `repairs`, each with the `basis` that settled it. After activation, it's the record of what was done |
 | The hotel's controller | `PUT H/changes/:id/codes/:code`, `PUT H/changes/:id/suppliers/:supplier` | `{category_id}` |
-| | `PUT H/changes/:id/budget` | `{shares: [{category_id, weight}]}`. Leave out a part that gets nothing |
+| | `PUT H/changes/:id/budget` | `{shares, months: [{month, shares}]}`, with either field or both, which replaces the whole of the last answer. Each `shares` is `[{category_id, weight}]`, and leaves out a part that gets nothing. `months` has 1 to 120 different open months, from 2000 to 2099 |
 | | `PUT H/changes/:id/approver` | `{approver}`, who is one of the old ones |
 
 A list has `items`, up to 500 of them, and a `next` to pass as `?after=`. An error has an `error` to read, and often a `code`. Amounts are euros, in whole cents, from 0 to 1,000,000,000. A weight is a whole number from 1 to 100,000,000,000. A change merges or makes 2 to 100 categories. A name has up to 200 characters, and a code or a supplier's number up to 60, with any slash written as `%2F`.
@@ -79,10 +88,10 @@ Names are kept as typed, and one with nothing visible, or with a space at either
 ## How sure it is
 **Proved,** of the calculation in src/core that turns one hotel's books and answers into its repaired books:
 - Each code and supplier default that it's given comes out once, in one of the change's new categories.
-- Each month's budget total is the same to the cent, and all of it is in the new categories.
+- Each month's budget total is the same to the cent, and all of it is in the new categories. A month that it's given no line for gets none.
 - If any old category had an approval rule, every new one has, with the lowest of the old thresholds and one of the old approvers. No answer can change that.
-- A split puts a code or a supplier in the part that the hotel chose for it under the same name, and no answer places one that has a different name. With no such answer, it settles the clear cases in the table above, and asks about all the others. The same goes for the budget, except that one of zero isn't asked about.
-- If the hotel's weights name each part at most once, each part's budget in each month is within a cent of its weight's share. A part with no weight gets nothing.
+- A split puts a code or a supplier in the part that the hotel chose for it under the same name, and no answer places one that has a different name. With no such answer, it settles the clear cases in the table above, and asks about all the others. The same goes for each month of the budget, and the question lists exactly the months that have no weights, can't follow the codes and aren't zero.
+- In a split, a month goes by its own weights, or else by the general ones. If those name each part at most once, each part's amount is within a cent of its weight's share. A part with no weight gets nothing.
 - Where the approvers differ, only the hotel's choice of one of them settles it, and that person gets the new rule. If they're the same, no approver is asked for, and a merge asks nothing at all.
 - The questions are exactly the open cases. It gives repaired books exactly when there are none, and they're the ones that the draft shows.
 - The draft shows the old budget lines and rules, and each code's and supplier's old category, just as it was given them.
@@ -94,18 +103,21 @@ Names are kept as typed, and one with nothing visible, or with a space at either
 The proofs stop at the SQL, since they can't see what a statement reads or writes. They also take for granted which two names count as the same.
 
 **Checked at run time:**
-- The database's keys give each local code one category, and refuse an active code, a budget line, a supplier default or a rule whose category isn't live. They also allow a part only one weight.
-- Each activation adds up every hotel's stored months before and after, in the change's categories, and is rolled back if any differs.
+- The database's keys give each local code one category, and refuse an active code, an open month's budget line, a supplier default or a rule whose category isn't live. They also allow a part only one general weight, and one for each month.
+- Closed lines are in a table of their own, which only closing may add to. The database refuses to change or delete one, to give a closed month a line in the open table, or to reopen a month.
+- Each activation adds up every hotel's open months before and after, in the change's categories, and is rolled back if any differs.
 - It reads the stored thresholds before and after too, and is rolled back unless each new category has the lowest of the old ones, or has no rule where there was none.
 
 **Only tested:**
-- Listing the hotels, reading a hotel's rows for that calculation, and saving its result. Besides examples, random edits, answers and changes are compared with a plain version of the service, in src/model.tests.
+- Listing the hotels, reading a hotel's rows for that calculation, and saving its result. Besides examples, random edits, answers, closings and changes are compared with a plain version of the service, in src/model.tests.
 - That a stored answer stays with its own hotel, draft and subject, and has the name that its subject had when it was given.
 - Which names count as the same, and that no new category, hotel or account gets one that's in use, even beside rows that an older build wrote.
+- That closing takes exactly its months' lines out of every change and edit, and loses none, through faults and races with edits and activations. Also `is_closed` and `now_in`.
+- That each part gets a line in a month of zero that nothing else settles, and the order of a question's `months`.
 - Which part gets an odd cent, and the `basis` and the `threshold` that a draft shows beside its repairs.
 - That the activation of a merge or a split is all or nothing and happens once, through crashes, lost replies and races, and that no edit or new weights sent meanwhile are lost. The tests try a sample of the possible faults.
 - Who may see and do what, on every route, and that no reply to one hotel depends on another's books or answers.
 - That the lock makes all writes take turns, so that a long activation finishes while others keep writing.
 - That a budget line is set only for 2000 to 2099, and that an older one outside those years is still repaired.
 - That no token works once it has been revoked or replaced, and that a write is refused if that happens while it's under way.
-- Size: a 100-way split at 40 hotels, with three years of budgets, and the merge back, while a hotel goes on editing. The split takes about 5 s to activate. At one hotel that has all 1,200 months, such a split takes about 3 s, and the hotel can read its record, and that of the merge back.
+- Size: a 100-way split at 40 hotels, with three years of budgets, and the merge back, while a hotel goes on editing. The split takes about 5 s to activate. At one hotel that has all 1,200 months, such a split takes about 3 s, and the hotel can read its record, and that of the merge back. Another such split goes by the largest budget answer, with 100 parts in each of 120 months, and 25 years of it are then closed.
