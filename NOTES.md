@@ -1,7 +1,7 @@
 # Notes
 
 ## Open questions about the spec
-None.
+- Should a copy of a closed month follow its categories through later merges and splits? The ticket doesn't mention closed months, whose lines stay in their old categories, and rule 12 keeps an open month out of a retired one. So for now a month that has a line in a retired category, even of zero, can't be copied: that gets 422 `category_not_live`, as typing the line would. This affects every closed month that used a category which has since been replaced. Merged lines could be added up in their new category instead, but a split would need weights from the hotel.
 
 ## Rules that must always hold
 1. Every active local code maps to exactly one live group category.
@@ -17,6 +17,9 @@ None.
 11. Once closing has succeeded, no line of a closed month is ever added, removed, moved or changed, even by a request that had already begun. Nothing reopens.
 12. Every line of an open month is in a live category.
 13. In a split, each part's amount in an open month is within a cent of its share by the weights that apply to that month.
+14. When a copy of a month's budget succeeds, the month's total is that of the month that was copied, to the cent.
+15. A copy is all or nothing, and one that's refused changes nothing.
+16. A copy changes no other month, and nothing at another hotel.
 
 ## Other rules
 - Budgets, supplier defaults and approval rules each name a group category, and not a local code. A hotel has one budget line for a category in a month, and one approval rule for a category.
@@ -35,7 +38,8 @@ None.
 - A local code is never deleted, only made inactive. A change leaves inactive codes alone, so one needs a live category to become active again.
 - The cents that rounding leaves over go to the parts that lost most by it, or else to the first of the change's parts, in whatever order the weights were sent.
 - In a budget answer, a field that's null counts as left out. If the answer has several faults, a 400 comes before 422 `not_a_target`, and that before 409 `month_closed`. A merge checks such an answer in the same way, and then ignores it.
-- A budget line that's already stored outside 2000 to 2099 is never closed. It can be read and deleted, and a change repairs it, but its amount can't be set or its month given weights of its own. A path that names no month at all, such as `2027-13`, gets 404.
+- A copy into a closed month gets 409 `month_closed`, by rule 11. If a copy has several faults, a 400 comes first, then 422 `nothing_to_copy`, then that 409, and then 422 `category_not_live`.
+- A budget line that's already stored outside 2000 to 2099 is never closed. It can be read and deleted, and a change repairs it, but its amount can't be set, and its month can't be copied, copied into or given weights of its own. A path that names no month at all, such as `2027-13`, gets 404.
 - A merged budget line may come to more than the largest amount that can be entered.
 - The choice of approver lapses if the old categories' rules no longer name that person, or all come to name the same one. No answer changes a threshold: edit the rule, before or after activation.
 - An answer that stops fitting the books is ignored, but kept. It counts again if the approver, the code, the supplier or its name comes back before activation, unless a new answer has replaced it.
