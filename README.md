@@ -47,6 +47,9 @@ In a split, a hotel's controller can also answer a code, a supplier or the budge
 
 A month's own weights come first, then the general `shares`, and then the table. There's one budget question, whose `months` are the unsettled ones, ascending, and the budget has no `after` until there are none. Its `basis` is then `answered` if there are general `shares` or a month's own weights were used. Weights for a month with no line make no line, and count if it gets one.
 
+## Copying a month
+A month can start from any other of the same hotel's, earlier or later. It gets every line, including those of zero and merged ones that are more than can be entered. The two months aren't linked afterwards, and a draft treats the copied lines like typed ones. Weights stay with the month that they were given for.
+
 ## Closed months
 Closing covers every month from 2000-01 through the one that's given, at every hotel, including those added later. Nothing reopens. Setting or deleting a closed month's line, or giving that month weights, gets 409 `month_closed`.
 
@@ -73,6 +76,7 @@ Send a token as `Authorization: Bearer …`, and bodies as JSON. `H` stands for 
 | The hotel's controller or the group's | `GET H/codes`, `PUT H/codes/:code` | `{name, category_id}`, and `is_active` if it's false |
 | | `GET H/suppliers`, `PUT`, `DELETE H/suppliers/:supplier` | `{name, category_id}` |
 | | `GET H/budget`, `GET H/budget/:month` | Each month's total, or one month's lines with their `now_in`. Both give `is_closed` |
+| | `PUT H/budget/:month` | `{copy_of: month}`, whose lines replace all of this month's. 400 unless they're different months from 2000-01 to 2099-12, and 422 `nothing_to_copy` if the hotel has no line in `copy_of` |
 | | `PUT`, `DELETE H/budget/:month/:category_id` | `{amount}`. `PUT` gets 400 unless the month is from 2000-01 to 2099-12 |
 | | `GET H/approval-rules`, `PUT`, `DELETE H/approval-rules/:category_id` | `{threshold, approver}` |
 | | `GET H/questions` | Each draft, and what it asks of this hotel |

@@ -16,6 +16,7 @@ import ./paging { Paging }
 pub fn add_routes(edit router: http.Router<Identity>) {
   router.query("GET /hotels/:hotel_id/budget", list_months)
   router.query("GET /hotels/:hotel_id/budget/:month", show_month)
+  router.change("PUT /hotels/:hotel_id/budget/:month", copy_month)
   router.change("PUT /hotels/:hotel_id/budget/:month/:category_id", set_line)
   router.change("DELETE /hotels/:hotel_id/budget/:month/:category_id", delete_line)
 }
@@ -83,5 +84,24 @@ fn delete_line(hotel: AtHotel, edit tx: Tx, month: YearMonth, category_id: Int) 
   closing.load(edit tx).check_open(month)
   tx.must_change("""
     delete from {access.budget_lines(hotel)} where month = {month} and category_id = {category_id}
+    """)
+}
+
+data CopyBody is Json { copy_of: YearMonth }
+
+fn copy_month(hotel: AtHotel, edit tx: Tx, month: YearMonth, body: CopyBody) {
+  check_century(month)
+  check_century(body.copy_of)
+  error.check(body.copy_of != month, "A month can't be copied to itself.")
+  source = all_lines(hotel).where("month = {body.copy_of}")
+  if tx.one<Int>("select category_id from {source} limit 1") is none {
+    fail error.new(422, "The month to copy has no lines.", code: "nothing_to_copy")
+  }
+
+  rows = access.budget_lines(hotel)
+  tx.execute("delete from {rows} where month = {month}")
+  tx.execute("""
+    insert into {rows} (hotel_id, month, category_id, amount)
+    select {hotel.id}, {month}, category_id, amount from {source}
     """)
 }

@@ -43,6 +43,10 @@ pub fn Desk.set_budget(self, month: Str, category_id: Int, amount: Str) {
   expect @put("/budget/{month}/{category_id}", "\{\"amount\":{amount}}").status() == 204
 }
 
+pub fn copy_of(month: Str) -> Text { json.object().put("copy_of", month).finish() }
+
+pub fn Desk.copy_budget(self, from: Str, to: Str) -> Reply { @put("/budget/{to}", copy_of(from)) }
+
 pub fn Desk.set_supplier(self, supplier: Str, name: Str, category_id: Int) {
   expect @put("/suppliers/{supplier}", mapped(name, category_id)).status() == 204
 }

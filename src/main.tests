@@ -12,8 +12,9 @@ import server/scenarios { Reply, TestClient, anonymous, move_clock, set_peer, wa
 import server/test_db
 import server/two_worlds
 import ./client {
-  Desk, activate, add_category, admin_token, approved_by, by_season, chosen, close, group, mapped,
-  merge, named, open_hotel, placed_in, refusal, season, shared_by, split, through, with_token,
+  Desk, activate, add_category, admin_token, approved_by, by_season, chosen, close, copy_of, group,
+  mapped, merge, named, open_hotel, placed_in, refusal, season, shared_by, split, through,
+  with_token,
 }
 import ./core/budget { Line }
 import ./model
@@ -1149,6 +1150,130 @@ test "a refused budget answer leaves the last one standing" {
   })
 }
 
+// ## Copying a month
+
+// Returns Porto and Faro. The categories are 1 (Luz), 2 (Gás) and 3 (Limpeza).
+fn budgeted_hotels() -> (Desk, Desk) {
+  (porto, faro) = (open_hotel("Porto"), open_hotel("Faro"))
+  for name in ["Luz", "Gás", "Limpeza"] { _ = add_category(name) }
+  porto.set_budget("2027-03", 1, "1200.50")
+  porto.set_budget("2027-03", 2, "0.00")
+  porto.set_budget("2028-03", 1, "5.00")
+  porto.set_budget("2028-03", 3, "80.00")
+  faro.set_budget("2027-03", 1, "700.00")
+  (porto, faro)
+}
+
+// What `budgeted_hotels` becomes when Porto copies 2027-03 to 2028-03.
+const copied_budget: Str =
+  "1 2027-03 1 1200.50; 1 2027-03 2 0.00; 1 2028-03 1 1200.50; 1 2028-03 2 0.00; 2 2027-03 1 700.00"
+
+test "a copy replaces all of a month's lines, and can be sent again" {
+  with_server(() => {
+    (porto, _) = budgeted_hotels()
+    for _ in 0..2 {
+      expect porto.copy_budget(from: "2027-03", to: "2028-03").status() == 204
+      expect stored_budget() == copied_budget
+      expect porto.get("/budget/2028-03").json_at("total") == "1200.50"
+    }
+  })
+}
+
+test "editing a month leaves its copy alone, and the other way around" {
+  with_server(() => {
+    (porto, _) = budgeted_hotels()
+    expect porto.copy_budget(from: "2027-03", to: "2028-03").status() == 204
+    porto.set_budget("2027-03", 1, "1300.00")
+    expect porto.delete("/budget/2028-03/2").status() == 204
+    expect lines_in(porto, "2028-03") == "2028-03 1 1200.50"
+    expect lines_in(porto, "2027-03") == "2027-03 1 1300.00; 2027-03 2 0.00"
+  })
+}
+
+test "whoever may set a hotel's lines may copy them, and no other hotel's are read or replaced" {
+  with_server(() => {
+    (porto, faro) = budgeted_hotels()
+    faro_by_group = Desk { ..copy faro, client: group() }
+    expect faro_by_group.copy_budget(from: "2027-03", to: "2027-02").status() == 204
+    expect faro.get("/budget").json_at("items")
+      == `[{"month":"2027-02","total":700.00,"is_closed":false},`
+        + `{"month":"2027-03","total":700.00,"is_closed":false}]`
+
+    before = stored_budget()
+    porto_by_faro = Desk { ..copy porto, client: faro.client }
+    refused = porto_by_faro.copy_budget(from: "2027-03", to: "2028-03")
+    expect refused.status() == 404
+    expect refused.body == porto_by_faro.put("/budget/2028-03/1", `{"amount":1}`).body
+    expect refusal(faro.copy_budget(from: "2028-03", to: "2027-03")) == "422 nothing_to_copy"
+    expect stored_budget() == before
+
+    expect faro.copy_budget(from: "2027-03", to: "2028-03").status() == 204
+    expect stored_budget() == "{before}; 2 2028-03 1 700.00"
+  })
+}
+
+test "a copy needs two different months of this century, and a line to copy" {
+  with_server(() => {
+    (porto, _) = budgeted_hotels()
+    before = test_db.read_rows()
+    for body in [`{}`, `{"copy_of":null}`, `{"copy_of":202703}`] {
+      expect porto.put("/budget/2028-03", body).status() == 400
+    }
+
+    for from in ["2028-03", "2027-13", "2027-03-01", "1999-12", "2100-01"] {
+      expect porto.copy_budget(from, to: "2028-03").status() == 400
+    }
+
+    for to in ["1999-12", "2100-01"] { expect porto.copy_budget("2027-03", to).status() == 400 }
+    expect porto.copy_budget(from: "2027-03", to: "2028-13").status() == 404
+    expect porto.copy_budget(from: "2027-05", to: "2027-05").status() == 400
+    expect refusal(porto.copy_budget(from: "2027-05", to: "2028-03")) == "422 nothing_to_copy"
+    expect test_db.read_rows() == before
+  })
+}
+
+test "a month that has only a line of zero can be copied, to either end of the century" {
+  with_server(() => {
+    (porto, _) = budgeted_hotels()
+    expect porto.delete("/budget/2027-03/1").status() == 204
+    for (from, to) in [("2027-03", "2000-01"), ("2000-01", "2099-12"), ("2099-12", "2028-03")] {
+      expect porto.copy_budget(from, to).status() == 204 and lines_in(porto, to) == "{to} 2 0.00"
+    }
+  })
+}
+
+test "a draft treats copied lines like typed ones, and each month keeps its own weights" {
+  with_server(() => {
+    (porto, faro) = budgeted_hotels()
+    _ = split(1, ["Iluminação", "Climatização"])
+    porto.answer("1/budget", by_season([
+      season("2027-03", [(4, 1), (5, 1)]),
+      season("2028-03", [(4, 1), (5, 4)]),
+    ]))
+    expect porto.get("/changes/1").json_at("questions") == "[]"
+    for to in ["2028-03", "2029-03"] { expect porto.copy_budget("2027-03", to).status() == 204 }
+    expect porto.get("/changes/1").json_at("questions")
+      == `[{"about":"budget","months":["2029-03"]}]`
+
+    expect porto.delete("/budget/2029-03/1").status() == 204
+    faro.answer("1/budget", shared_by([(4, 1), (5, 1)]))
+    expect activate(1).status() == 200
+    expect lines_in(porto, "2027-03") == "2027-03 2 0.00; 2027-03 4 600.25; 2027-03 5 600.25"
+    expect lines_in(porto, "2028-03") == "2028-03 2 0.00; 2028-03 4 240.10; 2028-03 5 960.40"
+  })
+}
+
+test "a merged line is copied even if it's more than can be entered" {
+  with_server(() => {
+    (porto, _) = budgeted_hotels()
+    for id in [1, 2] { porto.set_budget("2027-06", id, "1000000000.00") }
+    _ = merge([1, 2], "Energia")
+    expect activate(1).status() == 200
+    expect porto.copy_budget(from: "2027-06", to: "2027-07").status() == 204
+    expect lines_in(porto, "2027-07") == "2027-07 4 2000000000.00"
+  })
+}
+
 // ## Races, failures and other programs
 
 // Leaves change 1, which merges 1 and 2 into 4, ready to activate.
@@ -1358,6 +1483,7 @@ fn porto_edits() -> List<Write> {
     write("PUT", "/hotels/2/suppliers/PT600", mapped("Limpa", 3)),
     write("DELETE", "/hotels/2/suppliers/PT600"),
     write("PUT", "/hotels/2/budget/2027-05/1", `{"amount":9.99}`),
+    write("PUT", "/hotels/2/budget/2027-06", copy_of("2027-05")),
     write("DELETE", "/hotels/2/budget/2027-05/1"),
     write("PUT", "/hotels/2/approval-rules/3", approved_by("Rui", 10)),
     write("DELETE", "/hotels/2/approval-rules/3"),
@@ -1771,6 +1897,7 @@ fn set_up_hotel(name: Str) -> Customer {
   _ = group().post("/accounts", "\{\"name\":\"Chefe {hotel.id}\",\"role\":\"group_controller\"}")
   _ = hotel.get("/changes/{id}")
   _ = hotel.get("/budget/2027-03")
+  expect hotel.copy_budget(from: "2027-03", to: "2027-04").status() == 204
   _ = hotel.delete("/budget/2027-03/{gas}")
   _ = hotel.delete("/suppliers/{name}-supplier{gas}")
   _ = hotel.delete("/approval-rules/{gas}")
@@ -1822,6 +1949,15 @@ test "a hotel can't tell what another has in its books, or how it has answered" 
       outsiders: [faro.client],
       () => fill_and_answer(porto, "Porto", 3),
     )
+
+    // Only Porto has lines for 2027-04, and Faro copies from that month and then to it.
+    _ = worlds.secretly(
+      owner: porto.client,
+      outsiders: [faro.client],
+      () => porto.copy_budget(from: "2027-03", to: "2027-04"),
+    )
+    _ = faro.copy_budget(from: "2027-04", to: "2027-03")
+    _ = faro.copy_budget(from: "2027-03", to: "2027-04")
   }, except: group_writes)
 }
 
