@@ -50,8 +50,10 @@ A month's own weights come first, then the general `shares`, and then the table.
 ## Copying a month
 A month can start from any other of the same hotel's, earlier or later. It gets every line, including those of zero and merged ones that are more than can be entered. The two months aren't linked afterwards, and a draft treats the copied lines like typed ones. Weights stay with the month that they were given for.
 
+A closed month can be copied, unless it has a line, even of zero, in a category that has since been retired. That gets 422 `category_not_live`, so copy a month that the change repaired, or type the lines.
+
 ## Closed months
-Closing covers every month from 2000-01 through the one that's given, at every hotel, including those added later. Nothing reopens. Setting or deleting a closed month's line, or giving that month weights, gets 409 `month_closed`.
+Closing covers every month from 2000-01 through the one that's given, at every hotel, including those added later. Nothing reopens. Setting or deleting a closed month's line, copying into that month, or giving it weights, gets 409 `month_closed`.
 
 A change repairs only the months that are open when it's activated, and its draft and its record have only those. So closing during a draft may end a question, and weights that were given for those months are ignored. A closed line stays in its old category, even once that's retired. Its `now_in` has the ids, ascending, of the live categories that this has become through activated changes. For a live category, that's its own id.
 

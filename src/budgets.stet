@@ -98,6 +98,15 @@ fn copy_month(hotel: AtHotel, edit tx: Tx, month: YearMonth, body: CopyBody) {
     fail error.new(422, "The month to copy has no lines.", code: "nothing_to_copy")
   }
 
+  closing.load(edit tx).check_open(month)
+
+  // A closed line stays in its category once that's retired, but an open one needs a live category.
+  retired = tx.one<Int>("""
+    select id from {access.categories()}
+    where status <> 'live' and id in (select category_id from {source}) order by id limit 1
+    """)
+  if retired is some(id) { fail categories.not_live(id) }
+
   rows = access.budget_lines(hotel)
   tx.execute("delete from {rows} where month = {month}")
   tx.execute("""

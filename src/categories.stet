@@ -58,9 +58,11 @@ pub fn status_of(edit tx: Tx, id: Int) -> Status? {
 
 // The database would refuse the row too, but without a reason that a client could act on.
 pub fn check_live(edit tx: Tx, id: Int) {
-  if status_of(edit tx, id) != :live {
-    fail error.new(422, "There's no live category {id}.", code: "category_not_live")
-  }
+  if status_of(edit tx, id) != :live { fail not_live(id) }
+}
+
+pub fn not_live(id: Int) -> error.Error {
+  error.new(422, "There's no live category {id}.", code: "category_not_live")
 }
 
 data Successors is Row { id: Int, now_in: List<Int> }

@@ -1274,6 +1274,62 @@ test "a merged line is copied even if it's more than can be entered" {
   })
 }
 
+test "nobody copies into a closed month, even an empty one" {
+  with_server(() => {
+    porto = laundry()
+    before = test_db.read_rows()
+    for desk in [copy porto, Desk { ..copy porto, client: group() }] {
+      for to in ["2026-11", "2026-10", "2000-01"] {
+        expect refusal(desk.copy_budget("2027-01", to)) == "409 month_closed"
+      }
+    }
+
+    expect porto.copy_budget(from: "2026-11", to: "2026-11").status() == 400
+    expect refusal(porto.copy_budget(from: "2026-10", to: "2026-11")) == "422 nothing_to_copy"
+    expect test_db.read_rows() == before
+  })
+}
+
+test "a closed month can be copied until one of its categories is retired" {
+  with_server(() => {
+    porto = laundry()
+    expect porto.copy_budget(from: "2026-11", to: "2026-12").status() == 204
+    expect lines_in(porto, "2026-12") == "2026-12 1 600.00; 2026-12 2 40.00"
+    porto.answer("1/budget", shared_by(evenly))
+    expect activate(1).status() == 200
+    expect lines_in(porto, "2026-12") == "2026-12 2 40.00; 2026-12 3 300.00; 2026-12 4 300.00"
+    expect lines_in(porto, "2026-11") == "2026-11 1 600.00; 2026-11 2 40.00"
+
+    before = test_db.read_rows()
+    expect refusal(porto.copy_budget(from: "2026-11", to: "2027-01")) == "422 category_not_live"
+    expect refusal(porto.copy_budget(from: "2026-11", to: "2026-10")) == "409 month_closed"
+    expect test_db.read_rows() == before
+
+    // Neither another month's retired category is in the way, nor another hotel's.
+    braga = open_hotel("Braga")
+    braga.set_budget("2026-12", 3, "9")
+    expect close("2026-12").status() == 204
+    expect porto.copy_budget(from: "2026-12", to: "2027-01").status() == 204
+    expect lines_in(porto, "2027-01") == "2027-01 2 40.00; 2027-01 3 300.00; 2027-01 4 300.00"
+    _ = merge([2, 4], "Serviços externos")
+    expect activate(2).status() == 200
+    expect refusal(porto.copy_budget(from: "2026-12", to: "2027-01")) == "422 category_not_live"
+    expect braga.copy_budget(from: "2026-12", to: "2027-01").status() == 204
+  })
+}
+
+test "a retired category stops a copy even if its line is zero, and its name is in use again" {
+  with_server(() => {
+    (porto, _) = budgeted_hotels()
+    set_clock("2027-04-01T09:00:00Z")
+    _ = split(2, ["Gás", "Butano"])
+    expect close("2027-03").status() == 204 and activate(1).status() == 200
+    refused = porto.copy_budget(from: "2027-03", to: "2028-03")
+    expect refusal(refused) == "422 category_not_live" and refused.contains("category 2")
+    expect lines_in(porto, "2028-03") == "2028-03 1 5.00; 2028-03 3 80.00"
+  })
+}
+
 // ## Races, failures and other programs
 
 // Leaves change 1, which merges 1 and 2 into 4, ready to activate.
@@ -1416,6 +1472,7 @@ test "an edit that had begun is refused once its month is closed" {
     write("PUT", "/hotels/1/budget/2026-12/1", `{"amount":1}`),
     write("PUT", "/hotels/1/budget/2026-12/2", `{"amount":1}`),
     write("DELETE", "/hotels/1/budget/2026-12/1"),
+    write("PUT", "/hotels/1/budget/2026-12", copy_of("2027-01")),
   )
   with_server(() => {
     porto = laundry()
