@@ -1526,6 +1526,78 @@ test "whatever fails, a closing loses no line, and can be sent again" {
   })
 }
 
+test "of two copies into a month at once, one replaces the whole of the other" {
+  with_server(() => {
+    (porto, _) = budgeted_hotels()
+    set_peer("sql", :slow(10ms))
+    sources = ["2027-03", "2028-03"]
+    statuses = tasks.map_index(2, at => porto.copy_budget(sources[at], to: "2029-03").status())
+    expect statuses == [204, 204]
+    expect lines_in(porto, "2029-03") is "2029-03 1 1200.50; 2029-03 2 0.00"
+      | "2029-03 1 5.00; 2029-03 3 80.00"
+  })
+}
+
+test "a copy that races the deletion of the last line to copy never empties its month" {
+  with_server(() => {
+    (_, faro) = budgeted_hotels()
+    faro.set_budget("2027-04", 2, "1")
+    set_peer("sql", :slow(10ms))
+    delay = each(0ms, 30ms, 60ms, 90ms, 1s)
+    (status, _) = tasks.all(
+      () => {
+        wait(30ms)
+        faro.copy_budget(from: "2027-03", to: "2027-04").status()
+      },
+      () => {
+        wait(delay)
+        expect faro.delete("/budget/2027-03/1").status() == 204
+      },
+    )
+
+    expect (status, lines_in(faro, "2027-04")) is (204, "2027-04 1 700.00")
+      | (422, "2027-04 2 1.00")
+  })
+}
+
+test "a copy of a closed month that races an activation is either repaired or refused" {
+  with_server(() => {
+    porto = laundry()
+    porto.answer("1/budget", shared_by(evenly))
+    set_peer("sql", :slow(10ms))
+    delay = each(0ms, 30ms, 60ms, 120ms, 1s)
+    (_, status) = tasks.all(
+      () => {
+        wait(30ms)
+        expect activate(1).status() == 200
+      },
+      () => {
+        wait(delay)
+        porto.copy_budget(from: "2026-11", to: "2026-12").status()
+      },
+    )
+
+    expect (status, lines_in(porto, "2026-12")) is (
+      204,
+      "2026-12 2 40.00; 2026-12 3 300.00; 2026-12 4 300.00",
+    ) | (422, "2026-12 3 450.00; 2026-12 4 450.00")
+  })
+}
+
+test "whatever fails, a copy is all or nothing, and can be sent again" {
+  set_time_limit(10m)
+  with_server(() => {
+    (porto, _) = budgeted_hotels()
+    before = stored_budget()
+    first = simulate(() => porto.copy_budget(from: "2027-03", to: "2028-03"))
+    left = stored_budget()
+    expect left == copied_budget or (left == before and first.end is not :status(204))
+
+    expect porto.copy_budget(from: "2027-03", to: "2028-03").status() == 204
+    expect stored_budget() == copied_budget
+  })
+}
+
 data Write { method: Text, path: Text, body: Text }
 
 fn write(method: Str, path: Str, body: Str = `{}`) -> Write { Write { method, path, body } }
