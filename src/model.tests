@@ -5,7 +5,7 @@ import random { Rng }
 import server/test_db
 import ./client {
   Desk, activate, add_category, by_season, chosen, close, group, merge, open_hotel, placed_in,
-  season, shared_by, split,
+  refusal, season, shared_by, split,
 }
 
 // Category 7 is named "c7". A split always has two parts.
@@ -153,6 +153,25 @@ fn Hotel.edit_books(edit self, edit rng: Rng, category_id: Int, parts: [Int]) {
   }
 }
 
+fn Hotel.copy_a_month(edit self, edit rng: Rng, live: [Int]) {
+  (from, to) = (pick(edit rng, months), pick(edit rng, months))
+  ids = @cents.keys().filter(key => key.0 == from).map(key => key.1)
+  reply = @desk.copy_budget(from, to)
+  if from == to {
+    expect reply.status() == 400
+  } else if ids.is_empty() {
+    expect refusal(reply) == "422 nothing_to_copy"
+  } else if @closed.has(to) {
+    expect refusal(reply) == "409 month_closed"
+  } else if not ids.all(id => live.has(id)) {
+    expect refusal(reply) == "422 category_not_live"
+  } else {
+    expect reply.status() == 204
+    @cents.retain((key, _) => key.0 != to)
+    for id in ids { @cents[(to, id)] = @cents[(from, id)] }
+  }
+}
+
 // Sends some answers, whether or not they were asked for, and keeps those that should be accepted.
 fn Hotel.answer(edit self, edit rng: Rng, change: Change) {
   path = "/changes/{change.id}"
@@ -259,6 +278,7 @@ fn Group.step(edit self, edit rng: Rng) {
   if @drafts.size < 3 { @propose(edit rng) }
   change = pick(edit rng, @drafts)
   at = rng.below(@hotels.size)
+  if rng.below(8) == 0 { @hotels[at].copy_a_month(edit rng, @live) }
   match rng.below(30) {
     0..=13 => @hotels[at].edit_books(edit rng, pick(edit rng, change.sources), change.targets)
     14..=15 => @hotels[at].edit_books(edit rng, pick(edit rng, @live), [])
