@@ -115,10 +115,11 @@ The proofs stop at the SQL, since they can't see what a statement reads or write
 - It reads the stored thresholds before and after too, and is rolled back unless each new category has the lowest of the old ones, or has no rule where there was none.
 
 **Only tested:**
-- Listing the hotels, reading a hotel's rows for that calculation, and saving its result. Besides examples, random edits, answers, closings and changes are compared with a plain version of the service, in src/model.tests.
+- Listing the hotels, reading a hotel's rows for that calculation, and saving its result. Besides examples, random edits, copies, answers, closings and changes are compared with a plain version of the service, in src/model.tests.
 - That a stored answer stays with its own hotel, draft and subject, and has the name that its subject had when it was given.
 - Which names count as the same, and that no new category, hotel or account gets one that's in use, even beside rows that an older build wrote.
 - That closing takes exactly its months' lines out of every change and edit, and loses none, through faults and races with edits and activations. Also `is_closed` and `now_in`.
+- That a copy gives its month exactly the other's lines, and so its total, changes no other month or hotel, and is all or nothing through faults and races. Also which copies are refused, and that those change nothing.
 - That each part gets a line in a month of zero that nothing else settles, and the order of a question's `months`.
 - Which part gets an odd cent, and the `basis` and the `threshold` that a draft shows beside its repairs.
 - That the activation of a merge or a split is all or nothing and happens once, through crashes, lost replies and races, and that no edit or new weights sent meanwhile are lost. The tests try a sample of the possible faults.
@@ -126,4 +127,4 @@ The proofs stop at the SQL, since they can't see what a statement reads or write
 - That the lock makes all writes take turns, so that a long activation finishes while others keep writing.
 - That a budget line is set only for 2000 to 2099, and that an older one outside those years is still repaired.
 - That no token works once it has been revoked or replaced, and that a write is refused if that happens while it's under way.
-- Size: a 100-way split at 40 hotels, with three years of budgets, and the merge back, while a hotel goes on editing. The split takes about 5 s to activate. At one hotel that has all 1,200 months, such a split takes about 3 s, and the hotel can read its record, and that of the merge back. Another such split goes by the largest budget answer, with 100 parts in each of 120 months, and 25 years of it are then closed.
+- Size: a 100-way split at 40 hotels, with three years of budgets, and the merge back, while a hotel goes on editing. The split takes about 5 s to activate. At one hotel that has all 1,200 months, such a split takes about 3 s, and the hotel can read its record, and that of the merge back. Another such split goes by the largest budget answer, with 100 parts in each of 120 months, and 25 years of it are then closed. A month of 5,000 lines is copied in about 0.1 s.
