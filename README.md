@@ -92,21 +92,22 @@ A list has `items`, up to 500 of them, and a `next` to pass as `?after=`. An err
 Names are kept as typed, and one with nothing visible, or with a space at either end, gets 400. Comparing them ignores case, invisible characters (Unicode's default ignorable ones) and spaces at either end, and counts any run of spaces, of any kind, as one. Accents count. Look-alike letters from other alphabets stay different, so "Água" with a Cyrillic "а" is another name. Codes, suppliers' numbers and approvers are compared exactly.
 
 ## How sure it is
-**Proved,** of the calculation in src/core that turns one hotel's books and answers into its repaired books:
-- Each code and supplier default that it's given comes out once, in one of the change's new categories.
-- Each month's budget total is the same to the cent, and all of it is in the new categories. A month that it's given no line for gets none.
-- If any old category had an approval rule, every new one has, with the lowest of the old thresholds and one of the old approvers. No answer can change that.
-- A split puts a code or a supplier in the part that the hotel chose for it under the same name, and no answer places one that has a different name. With no such answer, it settles the clear cases in the table above, and asks about all the others. The same goes for each month of the budget, and the question lists exactly the months that have no weights, can't follow the codes and aren't zero.
-- In a split, a month goes by its own weights, or else by the general ones. If those name each part at most once, each part's amount is within a cent of its weight's share. A part with no weight gets nothing.
-- Where the approvers differ, only the hotel's choice of one of them settles it, and that person gets the new rule. If they're the same, no approver is asked for, and a merge asks nothing at all.
-- The questions are exactly the open cases. It gives repaired books exactly when there are none, and they're the ones that the draft shows.
-- The draft shows the old budget lines and rules, and each code's and supplier's old category, just as it was given them.
+**Proved,** of the calculation in src/core that works out one hotel's draft from the books and answers that it's given:
+- Each code and supplier default comes out once, in one of the change's new categories.
+- Each month's budget total stays the same to the cent, and all of it is in the new categories. A month that had no line gets none.
+- If any old category had an approval rule, every new one gets a rule, with the lowest of the old thresholds and one of the old approvers. No answer can change that.
+- If the old approvers differ, the hotel has to choose one of them, and that person gets the new rule. Otherwise no approver is asked for, and a merge asks nothing at all.
+- A split puts a code or a supplier in the part that the hotel chose, as long as its name is the same as when it was chosen. Otherwise it settles the clear cases in the table above, and asks about all the others.
+- A split shares a month out by that month's weights, or else by the general ones. A part with no weight gets nothing. Each other part is within a cent of its share, as long as no part is listed twice.
+- A month with no weights follows the hotel's codes, if those all go to one part. If they don't, the budget question lists exactly the months that have no weights and aren't zero.
+- The draft asks about each unsettled case, and nothing else. It has books to save exactly when no question is left, and those match its repairs.
+- The draft keeps the old budget lines and rules, and each code's and supplier's old category, unchanged.
 
-**Proved,** of an activation: if it succeeds, it has called the saving code for every hotel that it listed. What it passed was that calculation's result, with no question open, on the books and answers that it loaded for that hotel and that change.
+**Proved,** of an activation that succeeds: for each hotel that it listed, it worked out that hotel's draft of this change, found no question left, and passed the repaired books to the code that saves them.
 
 **Proved,** of every route: it writes nothing until it has taken a lock, and has run the code that checks its caller's token again, in the same transaction.
 
-The proofs stop at the SQL, since they can't see what a statement reads or writes. They also take for granted which two names count as the same.
+The proofs don't cover what the SQL reads or writes, what a route puts in its reply, or which two names count as the same. So they say that a draft is worked out correctly. That it's loaded, shown and saved correctly rests on the checks and tests below.
 
 **Checked at run time:**
 - The database's keys give each local code one category, and refuse an active code, an open month's budget line, a supplier default or a rule whose category isn't live. They also allow a part only one general weight, and one for each month.
@@ -116,6 +117,8 @@ The proofs stop at the SQL, since they can't see what a statement reads or write
 
 **Only tested:**
 - Listing the hotels, reading a hotel's rows for that calculation, and saving its result. Besides examples, random edits, copies, answers, closings and changes are compared with a plain version of the service, in src/model.tests.
+- That the routes show a draft's questions and repairs, and `is_ready`, as they were worked out. That an activation keeps each hotel's record, retires the old categories and makes the new ones live.
+- That a budget answer is refused if it lists a part twice, or a category that isn't a part.
 - That a stored answer stays with its own hotel, draft and subject, and has the name that its subject had when it was given.
 - Which names count as the same, and that no new category, hotel or account gets one that's in use, even beside rows that an older build wrote.
 - That closing takes exactly its months' lines out of every change and edit, and loses none, through faults and races with edits and activations. Also `is_closed` and `now_in`.
