@@ -2,13 +2,18 @@
 import error
 import json
 import keys { FakeKeys }
+import net
+import random
 import sim
 import sql
 import tasks
 import time { YearMonth }
 import server/access_test { Customer }
 import server/db { Schema }
-import server/scenarios { Reply, TestClient, anonymous, move_clock, set_peer, wait }
+import server/scenarios {
+  HostProcess, Reply, TestClient, anonymous, becomes_true, move_clock, set_peer, start_command,
+  wait,
+}
 import server/test_db
 import server/two_worlds
 import ./client {
@@ -1775,6 +1780,87 @@ test "an activation is rolled back if it stores a wrong threshold or total" {
 
     send_to_database("drop function slip cascade")
     expect activate(1).status() == 200 and all_books() == merged_books
+  })
+}
+
+// ## The order of writes
+
+// The ports of two copies of the server.
+const here = 8090
+const there = 9000
+
+fn start_second_copy() -> HostProcess {
+  process = start_command("PORT={there}")
+  expect becomes_true(10s, () => anonymous().with_port(there).get("/healthz").end is :status(200))
+  process
+}
+
+fn hold_up_records(time: Duration) {
+  var patient = test_db.of_scene()
+  patient.idle_transaction_timeout = none
+  with db.Pool = db.new_pool(), db.Db = patient {
+    db.transaction_no_retry(tx => {
+      _ = tx.execute_and_count(db.unchecked("lock table applied_repair"))
+      wait(time)
+    })
+  }
+}
+
+// Activates change 1, and keeps that from ending for `time`, as large books would. `meanwhile`
+// starts once it has begun.
+fn behind_an_activation<R: Owned>(time: Duration, meanwhile: fn() -> R) -> R {
+  (_, status, result) = tasks.all(
+    () => hold_up_records(time),
+    () => {
+      wait(50ms)
+      activate(1).status()
+    },
+    () => {
+      wait(200ms)
+      meanwhile()
+    },
+  )
+
+  expect status == 200
+  result
+}
+
+// Just over the 0.1 s within which writes may be saved in either order.
+const apart = 101ms
+
+// Sends a write to each port in turn, without waiting for the replies, and returns their statuses.
+// Each adds a category that's named by its position.
+fn add_in_turn(ports: [net.Port]) -> List<Int> {
+  tasks.map_index(ports.size, max_tasks: ports.size, at => {
+    wait(apart * at)
+    group().with_port(ports[at]).post("/categories", named("{at}")).status()
+  })
+}
+
+// Returns those positions, in the order that they were saved.
+fn order_saved() -> List<Int> {
+  rows = test_db.rows("select name from category order by id")
+  rows.filter_map(row => row[0]?.to_int())
+}
+
+type Crowd = Int where 0 <= it <= 100
+type Seconds = Int where 1 <= it <= 12
+
+test "writes are saved in the order that they came, however many wait and wherever" (
+  count: Crowd,
+  seconds: Seconds,
+  seed: Seed,
+) {
+  set_time_limit(10m)
+  var rng = random.new(seed)
+  var ports: List<net.Port> = List.filled(50, here) + List.filled(50, there)
+  if seed % 4 > 0 { rng.shuffle(edit ports) }
+  with_server(() => {
+    _ = start_second_copy()
+    _ = ready_merge()
+    statuses = behind_an_activation(1s * seconds, () => add_in_turn(ports[..count]))
+    expect statuses == List.filled(count, 201)
+    expect order_saved() == List.filled_by(count, at => at)
   })
 }
 
