@@ -12,7 +12,7 @@
 6. A hotel's controller sees and changes only that hotel's books. Only a group controller proposes, cancels or activates a change, or closes months.
 7. An answer counts only for the hotel, the draft and the subject that it was given for. It never places a code or a supplier that has a different name from the one it was given for. A split follows each answer that fits, and settles nothing else unless it's clear.
 8. When revoking or replacing an account's token succeeds, no earlier token of that account works. Nor can one save anything by a request that had already begun.
-9. Writes take turns, in the order that they came, so other writes can't hold off an activation.
+9. Writes take turns. Of two that come over 0.1 s apart, at one copy of the server or at two, the earlier is never saved after the later. So other writes can't hold off an activation.
 10. No new category, hotel or account gets a name that counts as the same as one that stays in use.
 11. Once closing has succeeded, no line of a closed month is ever added, removed, moved or changed, even by a request that had already begun. Nothing reopens.
 12. Every line of an open month is in a live category.
@@ -44,6 +44,6 @@
 - The choice of approver lapses if the old categories' rules no longer name that person, or all come to name the same one. No answer changes a threshold: edit the rule, before or after activation.
 - An answer that stops fitting the books is ignored, but kept. It counts again if the approver, the code, the supplier or its name comes back before activation, unless a new answer has replaced it.
 - An answer that was stored without a name is for the one that its subject had at the upgrade, and was dropped if its supplier had been deleted.
-- While an activation or a closing runs, other writes wait for it. A closing takes about 1 s for each 100,000 lines that it closes. A write that has waited 30 s gets 503, saves nothing, and can be sent again. Reads go on, but most wait too once about a dozen writes are waiting at one copy of the server.
+- While an activation or a closing runs, other writes wait for it. A closing takes about 1 s for each 100,000 lines that it closes. Reads go on meanwhile.
 - An activation goes on if its caller is cut off. Sending it again is safe, and gets 409 `already_active` if the first took effect.
 - The service keeps approval rules, but doesn't take invoices or ask anyone for approval.

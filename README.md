@@ -57,6 +57,16 @@ Closing covers every month from 2000-01 through the one that's given, at every h
 
 A change repairs only the months that are open when it's activated, and its draft and its record have only those. So closing during a draft may end a question, and weights that were given for those months are ignored. A closed line stays in its old category, even once that's retired. Its `now_in` has the ids, ascending, of the live categories that this has become through activated changes. For a live category, that's its own id.
 
+## The order of writes
+Writes take effect one at a time, in the order that they came, at one copy of the server or several. Two that come within 0.1 s of each other may go in either order. A write has come once all of its body has, so a stalled upload holds nobody up. It takes a number from the database then, so one whose copy is frozen, or can't reach the database, has its place only from when that ends.
+
+A write gets 503, saves nothing, and can be sent again, if:
+- It has waited 30 s, or 5 minutes for an activation or a closing.
+- Its copy already has 200 writes waiting or under way.
+- Its turn came, and its copy left that unused for 3 s while a later write waited.
+
+When a copy has died, its places are dropped after about 0.1 s. One that's frozen or cut off, with its connections still open, can hold the others up once, usually for no more than 9 s.
+
 ## Routes
 Send a token as `Authorization: Bearer …`, and bodies as JSON. `H` stands for `/hotels/:hotel_id`.
 
@@ -105,7 +115,7 @@ Names are kept as typed, and one with nothing visible, or with a space at either
 
 **Proved,** of an activation that succeeds: for each hotel that it listed, it worked out that hotel's draft of this change, found no question left, and passed the repaired books to the code that saves them.
 
-**Proved,** of every route: it writes nothing until it has taken a lock, and has run the code that checks its caller's token again, in the same transaction.
+**Proved,** of every route: apart from the queue of writes itself, it writes nothing until it has taken a lock, and has run the code that checks its turn and the code that checks its caller's token again, all in the same transaction.
 
 The proofs don't cover what the SQL reads or writes, what a route puts in its reply, or which two names count as the same. So they say that a draft is worked out correctly. That it's loaded, shown and saved correctly rests on the checks and tests below.
 
@@ -127,7 +137,7 @@ The proofs don't cover what the SQL reads or writes, what a route puts in its re
 - Which part gets an odd cent, and the `basis` and the `threshold` that a draft shows beside its repairs.
 - That the activation of a merge or a split is all or nothing and happens once, through crashes, lost replies and races, and that no edit or new weights sent meanwhile are lost. The tests try a sample of the possible faults.
 - Who may see and do what, on every route, and that no reply to one hotel depends on another's books or answers.
-- That the lock makes all writes take turns, so that a long activation finishes while others keep writing.
+- That writes are saved in the order that they came, with up to fifty waiting at each of two copies, or 199 at one, and that a long activation finishes while others keep writing. Also the limits on waiting, and what a stalled upload, slow reads and a dead or frozen copy do to the rest.
 - That a budget line is set only for 2000 to 2099, and that an older one outside those years is still repaired.
 - That no token works once it has been revoked or replaced, and that a write is refused if that happens while it's under way.
 - Size: a 100-way split at 40 hotels, with three years of budgets, and the merge back, while a hotel goes on editing. The split takes about 5 s to activate. At one hotel that has all 1,200 months, such a split takes about 3 s, and the hotel can read its record, and that of the merge back. Another such split goes by the largest budget answer, with 100 parts in each of 120 months, and 25 years of it are then closed. A month of 5,000 lines is copied in about 0.1 s.

@@ -10,3 +10,7 @@ limits src/main.stet
   only src/main may use src/access.refresh_name_keys
   only src/closing may use src/access.all_open_lines, src/access.all_closed_lines
   nobody may use db.unchecked
+
+  // Every write takes its turn.
+  only src/queue may use src/access.own_place, src/access.all_places
+  nobody may use verbs.Verbs.change

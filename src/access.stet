@@ -57,16 +57,16 @@ fn find_token(hash: [u8; 32]) -> auth.LookupResult<Identity> {
 type Group {}
 Group is auth.TenantKind { name = "group" }
 
-fn take_turn(edit tx: Tx) { tx.lock(owned.any_tenant<Group>("group")) }
+pub fn take_lock(edit tx: Tx) { tx.lock(owned.any_tenant<Group>("group")) }
 
 // Each caller below, which is the only way to a table that can be written, starts its transaction
-// with this. A write waits here for its turn, behind those that came first at any copy of the
-// server, and keeps it until the commit. A read doesn't wait.
+// with this. A write takes the lock here, and keeps it until the commit, so that no other runs
+// beside it at any copy of the server. A read doesn't wait.
 fn let_in(edit tx: Tx, caller: SignedIn<Identity>) {
   // The token is checked after the wait, which may be as long as an activation.
   claim before Tx.one { Tx.lock returned _ }
 
-  take_turn(edit tx)
+  take_lock(edit tx)
 
   // `sign_in` ran as the request's headers arrived, and its token may have been revoked since.
   hash = caller.id.token_hash else return
@@ -176,6 +176,21 @@ pub fn closed_months_to_edit(_: GroupController) -> sql.Writable<ClosedMonths, s
   ClosedMonths.rows()
 }
 
+pub type Queue {}
+Queue is tables.Shared { name = "queued_write" }
+
+pub fn queue() -> sql.Rows<Queue> { Queue.rows().read_only() }
+
+pub fn own_place(id: Int) -> sql.Writable<Queue, sql.Everyone> { Queue.rows().where("id = {id}") }
+
+// A write takes its place before its caller is let in, and gives it up if they aren't.
+pub fn all_places() -> sql.Writable<Queue, sql.Everyone> { Queue.rows() }
+
+// All that a statement may name by itself. The queue asks this whether a connection is still open.
+pub const plain = tables.views_and_functions(["pg_stat_get_activity"])
+
+pub fn allow_plain() { tables.any_views_and_functions() }
+
 // ## At startup
 
 // Brings the stored keys into line with `names.key`, which Postgres can't work out. This has no
@@ -187,7 +202,7 @@ pub fn refresh_name_keys() {
 }
 
 // There's no token to check, but other copies of the server may be writing.
-fn let_in_at_startup(edit tx: Tx) { take_turn(edit tx) }
+fn let_in_at_startup(edit tx: Tx) { take_lock(edit tx) }
 
 data Keyed is Row { id: Int, name: Text, name_key: Text }
 

@@ -10,12 +10,13 @@ import ./access { GroupController, Identity, Role }
 import ./hotels { Hotel }
 import ./names { Name }
 import ./paging { Paging }
+import ./writes
 
 pub fn add_routes(edit router: http.Router<Identity>) {
   router.read("GET /accounts", list_accounts)
-  router.change("POST /accounts", add_account)
-  router.change("POST /accounts/:id/token", replace_token)
-  router.change("DELETE /accounts/:id/token", revoke_token)
+  writes.add(edit router, "POST /accounts", add_account)
+  writes.add(edit router, "POST /accounts/:id/token", replace_token)
+  writes.add(edit router, "DELETE /accounts/:id/token", revoke_token)
 }
 
 data Account is Json, Row { id: Int, name: Text, role: Role, hotel_id: Int? }

@@ -2,18 +2,15 @@
 import error
 import server/db { Tx }
 import server/http
-import server/verbs { Verbs }
 import ./access { GroupController, Identity }
 import ./books
 import ./changes { Change }
 import ./drafts
 import ./hotels { Hotel }
+import ./writes
 
 pub fn add_routes(edit router: http.Router<Identity>) {
-  router.with(
-    drafts.group_wide,
-    routes => routes.change("POST /changes/:change_id/activate", activate),
-  )
+  writes.add(edit router, "POST /changes/:change_id/activate", activate, drafts.group_wide)
 }
 
 spec fn are_repaired(listed: [Hotel]) -> Bool {

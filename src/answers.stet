@@ -6,7 +6,6 @@ import sql { Row }
 import time { YearMonth }
 import server/db { Tx }
 import server/http { WithSlashes }
-import server/verbs { Verbs }
 import ./access { AtHotel, HotelController, Identity }
 import ./books
 import ./budgets
@@ -16,17 +15,20 @@ import ./core/approval
 import ./core/budget { Seasons, Share }
 import ./core/draft { Answers, Mapping, Placed, Plan, Topic }
 import ./names { AnyName }
+import ./writes
 
 pub fn add_routes(edit router: http.Router<Identity>) {
-  router.change("PUT /hotels/:hotel_id/changes/:change_id/codes/:code*", place_code)
-  router.change("PUT /hotels/:hotel_id/changes/:change_id/suppliers/:supplier*", place_supplier)
-  router.change("PUT /hotels/:hotel_id/changes/:change_id/approver", choose_approver)
+  writes.add(edit router, "PUT /hotels/:hotel_id/changes/:change_id/codes/:code*", place_code)
+  writes.add(
+    edit router,
+    "PUT /hotels/:hotel_id/changes/:change_id/suppliers/:supplier*",
+    place_supplier,
+  )
+  writes.add(edit router, "PUT /hotels/:hotel_id/changes/:change_id/approver", choose_approver)
 
   // Weights for 100 parts in each of 120 months come to 600 KB, or 1.5 MB if they're indented.
-  router.with(
-    http.Options { max_body: 2 << 20 },
-    routes => routes.change("PUT /hotels/:hotel_id/changes/:change_id/budget", share_budget),
-  )
+  large = http.Options { max_body: 2 << 20 }
+  writes.add(edit router, "PUT /hotels/:hotel_id/changes/:change_id/budget", share_budget, large)
 }
 
 data Placement is Json { category_id: Int }

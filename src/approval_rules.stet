@@ -9,11 +9,12 @@ import ./core/approval { Rule }
 import ./core/budget { Amount }
 import ./names { Name }
 import ./paging { Paging }
+import ./writes
 
 pub fn add_routes(edit router: http.Router<Identity>) {
   router.query("GET /hotels/:hotel_id/approval-rules", list_rules)
-  router.change("PUT /hotels/:hotel_id/approval-rules/:category_id", set_rule)
-  router.change("DELETE /hotels/:hotel_id/approval-rules/:category_id", delete_rule)
+  writes.add(edit router, "PUT /hotels/:hotel_id/approval-rules/:category_id", set_rule)
+  writes.add(edit router, "DELETE /hotels/:hotel_id/approval-rules/:category_id", delete_rule)
 }
 
 fn list_rules(hotel: AtHotel, edit tx: Tx, paging: Paging) -> Page<Rule> {

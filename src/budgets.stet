@@ -12,13 +12,14 @@ import ./categories
 import ./closing
 import ./core/budget { Amount, Euros, Line }
 import ./paging { Paging }
+import ./writes
 
 pub fn add_routes(edit router: http.Router<Identity>) {
   router.query("GET /hotels/:hotel_id/budget", list_months)
   router.query("GET /hotels/:hotel_id/budget/:month", show_month)
-  router.change("PUT /hotels/:hotel_id/budget/:month", copy_month)
-  router.change("PUT /hotels/:hotel_id/budget/:month/:category_id", set_line)
-  router.change("DELETE /hotels/:hotel_id/budget/:month/:category_id", delete_line)
+  writes.add(edit router, "PUT /hotels/:hotel_id/budget/:month", copy_month)
+  writes.add(edit router, "PUT /hotels/:hotel_id/budget/:month/:category_id", set_line)
+  writes.add(edit router, "DELETE /hotels/:hotel_id/budget/:month/:category_id", delete_line)
 }
 
 // The lines of open and closed months alike.

@@ -9,10 +9,11 @@ import server/verbs { Verbs }
 import ./access { GroupController, Identity }
 import ./names { Name }
 import ./paging { Paging }
+import ./writes
 
 pub fn add_routes(edit router: http.Router<Identity>) {
   router.read("GET /categories", list_categories)
-  router.change("POST /categories", add_category)
+  writes.add(edit router, "POST /categories", add_category)
 }
 
 // A category is proposed while the change that makes it is a draft, and retired once a change has

@@ -13,13 +13,14 @@ import ./categories
 import ./core/draft { Category, Plan }
 import ./names { Name }
 import ./paging { Paging }
+import ./writes
 
 pub fn add_routes(edit router: http.Router<Identity>) {
-  router.change("POST /merges", propose_merge)
-  router.change("POST /splits", propose_split)
+  writes.add(edit router, "POST /merges", propose_merge)
+  writes.add(edit router, "POST /splits", propose_split)
   router.query("GET /changes", list_changes)
   router.query("GET /changes/:change_id", show_change)
-  router.change("DELETE /changes/:change_id", cancel)
+  writes.add(edit router, "DELETE /changes/:change_id", cancel)
 }
 
 pub type Kind = merge | split

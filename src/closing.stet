@@ -9,10 +9,11 @@ import server/verbs { Verbs }
 import ./access { GroupController, Identity }
 import ./budgets
 import ./drafts
+import ./writes
 
 pub fn add_routes(edit router: http.Router<Identity>) {
   router.query("GET /closed-months", show_closed)
-  router.with(drafts.group_wide, routes => routes.change("PUT /closed-months", close))
+  writes.add(edit router, "PUT /closed-months", close, drafts.group_wide)
 }
 
 // An older build stored some lines before this, and those stay open.

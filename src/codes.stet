@@ -8,10 +8,11 @@ import ./access { AtHotel, Identity }
 import ./categories
 import ./names { Name }
 import ./paging { Paging }
+import ./writes
 
 pub fn add_routes(edit router: http.Router<Identity>) {
   router.query("GET /hotels/:hotel_id/codes", list_codes)
-  router.change("PUT /hotels/:hotel_id/codes/:code*", set_code)
+  writes.add(edit router, "PUT /hotels/:hotel_id/codes/:code*", set_code)
 }
 
 data LocalCode is Json, Row { code: Text, name: Text, category_id: Int, is_active: Bool }

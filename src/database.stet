@@ -1,12 +1,14 @@
 // The tables, and the constraints that keep the rules whichever route or program writes to them.
 import server/db
 import server/db_rules
+import ./access
 
 pub type Migrations {}
 
 // At startup the server runs any of these that it hasn't run before. To change a table, add a step
 // at the end, and never edit one that has run.
 pub Migrations is db.Schema {
+  plain = access.plain
   steps = [
     db.app_id("cf3fe3cd8a48747d"),
     // A foreign key to live_id can only name a live category, and stops that one being retired.
@@ -237,6 +239,18 @@ pub Migrations is db.Schema {
           weight bigint not null check (weight > 0),
           primary key (change_id, hotel_id, month, category_id));
         create index on month_share_answer (category_id)
+        """,
+    ).block_rollback(),
+    // The writes that are waiting or under way. Nothing here is of use after a crash, so it isn't
+    // synced. An older build's writes would go ahead of these.
+    db.step(
+      "create_queued_write",
+      """
+        create unlogged table queued_write (
+          id bigint primary key,
+          number bigserial unique,
+          copy_id bigint not null,
+          backend_pid integer not null default pg_backend_pid())
         """,
     ).block_rollback(),
   ]

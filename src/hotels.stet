@@ -8,10 +8,11 @@ import server/verbs { Verbs }
 import ./access { GroupController, Identity }
 import ./names { Name }
 import ./paging { Paging }
+import ./writes
 
 pub fn add_routes(edit router: http.Router<Identity>) {
   router.read("GET /hotels", list_hotels)
-  router.change("POST /hotels", add_hotel)
+  writes.add(edit router, "POST /hotels", add_hotel)
 }
 
 pub data Hotel is Json, Row { id: Int, name: Text }

@@ -21,18 +21,27 @@ import ./codes
 import ./database
 import ./drafts
 import ./hotels
+import ./queue
 import ./suppliers
 
 // No statement writes until its caller has been let in, in the same transaction.
-claim before Db.write inside db.change, db.transaction {
-  access.let_in returned _ or access.let_in_at_startup returned _
+claim before Db.write inside db.change, db.transaction, queue.take_number, queue.give_up {
+  access.let_in returned _ or access.let_in_at_startup returned _ or access.all_places returned _
 }
 
-// The only writes that have no caller are those to the names' keys, at startup.
+// The only writes that have no caller are those to the names' keys, at startup, and to the queue.
 claim before access.let_in_at_startup inside access.refresh_name_keys { true }
+claim before access.all_places inside queue.take_number, queue.give_up, queue.drop_copy { true }
 
-// Writes take turns, so none can make another start again.
-claim before Db.write inside db.change, db.transaction { Tx.lock returned _ }
+// Writes run one at a time, so none can make another start again.
+claim before Db.write inside db.change, db.transaction, queue.take_number, queue.give_up {
+  Tx.lock returned _ or access.all_places returned _
+}
+
+// A request saves nothing until it has been found to be first in the queue.
+claim before Db.write inside db.change, db.transaction, queue.take_number, queue.give_up {
+  queue.check_turn returned _ or access.let_in_at_startup returned _ or access.all_places returned _
+}
 
 fn add_routes(edit router: http.Router<Identity>) {
   // Every write is safe to send again: it either sets a value, or is refused the second time.
@@ -70,25 +79,29 @@ fn main() {
   // Check the settings first, since a migration can't be undone.
   http_config.validate(host)
 
-  // Writes take turns (`access.let_in`), so what a handler has checked is still true when it
+  // Writes take turns (`queue.in_turn`), so what a handler has checked is still true when it
   // commits. Each has to see what the one before it saved, which a serializable one wouldn't.
-  var opened = db.open_from_settings(db.all_read_committed())
+  var opened =
+    db.open_from_settings(db.all_read_committed(), plain: db.plain_of<database.Migrations>)
+  access.allow_plain()
   opened.migrate<database.Migrations>()
   with Db = opened { access.refresh_name_keys() }
 
   // Up to four cores serve requests. They share what's created above, and the database's
   // connections. Each has its own copy of anything that's created inside this call
   // (`stet doc SERVICE.cores`).
-  cores.each(config.core_count(port), _ => {
-    with Db = opened {
-      http.serve(
-        host,
-        port,
-        http_config,
-        request => access.sign_in(request, admin_token),
-        http.json_errors,
-        add_routes,
-      )
-    }
-  })
+  with queue.Here = queue.Numbers.new() {
+    cores.each(config.core_count(port), _ => {
+      with Db = opened {
+        http.serve(
+          host,
+          port,
+          http_config,
+          request => access.sign_in(request, admin_token),
+          http.json_errors,
+          add_routes,
+        )
+      }
+    })
+  }
 }

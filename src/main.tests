@@ -8,6 +8,7 @@ import sim
 import sql
 import tasks
 import time { YearMonth }
+import unix
 import server/access_test { Customer }
 import server/db { Schema }
 import server/scenarios {
@@ -1861,6 +1862,141 @@ test "writes are saved in the order that they came, however many wait and wherev
     statuses = behind_an_activation(1s * seconds, () => add_in_turn(ports[..count]))
     expect statuses == List.filled(count, 201)
     expect order_saved() == List.filled_by(count, at => at)
+  })
+}
+
+fn queue_size() -> Int { test_db.rows("select id from queued_write").size }
+
+test "fifty writes wait for most of 30 s at each of two copies, and reads go on" {
+  set_time_limit(5m)
+  ports: List<net.Port> = List.filled_by(100, at => if at % 2 == 0 { here } else { there })
+  with_server(() => {
+    _ = start_second_copy()
+    (faro, _) = ready_merge()
+    (statuses, _) = behind_an_activation(
+      25s,
+      () => tasks.all(
+        () => add_in_turn(ports),
+        () => {
+          wait(15s)
+          expect faro.client.with_timeout(1s).get("/hotels/1/codes").status() == 200
+        },
+      ),
+    )
+
+    expect statuses == List.filled(100, 201) and order_saved() == List.filled_by(100, at => at)
+    expect queue_size() == 0
+  })
+}
+
+test "a write gets 503 and saves nothing if its copy has 200 already" {
+  set_time_limit(5m)
+  with_server(() => {
+    _ = ready_merge()
+    statuses = behind_an_activation(25s, () => add_in_turn(List.filled(201, here)))
+    expect statuses == List.filled(199, 201) + [503, 503]
+    expect order_saved() == List.filled_by(199, at => at) and queue_size() == 0
+  })
+}
+
+test "a write that has waited 30 s gets 503 and saves nothing, and those behind it go on" {
+  with_server(() => {
+    _ = ready_merge()
+    statuses = behind_an_activation(
+      32s,
+      () => tasks.all(
+        () => add_in_turn([here, here, here]),
+        () => {
+          wait(5s)
+          group().post("/categories", named("3")).status()
+        },
+      ),
+    )
+
+    expect statuses == ([503, 503, 503], 201) and order_saved() == [3] and queue_size() == 0
+  })
+}
+
+test "a write keeps its place while slow reads have all of its copy's connections" {
+  with_server(() => {
+    _ = start_second_copy()
+    _ = ready_merge()
+    expect activate(1).status() == 200
+    (_, _, statuses) = tasks.all(
+      () => hold_up_records(2s),
+      () => {
+        wait(50ms)
+        tasks.each_index(20, max_tasks: 20, _ => {
+          expect group().get("/hotels/1/changes/1").status() == 200
+        })
+      },
+      () => {
+        wait(200ms)
+        add_in_turn([here, there, here, there])
+      },
+    )
+
+    expect statuses == List.filled(4, 201) and order_saved() == [0, 1, 2, 3]
+  })
+}
+
+test "a stalled upload holds nobody up, however large it is" {
+  padding = " ".repeat(each(0, 300_000))
+  with_server(() => {
+    (_, porto) = ready_split()
+    slow = Desk { ..porto, client: porto.client.with_slow_body(10s) }
+    _ = tasks.all(
+      () => slow.answer("1/budget", shared_by([(4, 1)]) + padding),
+      () => {
+        wait(1s)
+        expect group().with_timeout(100ms).post("/categories", named("Água")).status() == 201
+      },
+    )
+  })
+}
+
+// Ten writes wait at the other copy, which is sent `signal` before their turn. Returns how long a
+// later write at this one has to wait, after the activation.
+fn delay_after(other: HostProcess, signal: unix.SignalKind) -> Duration {
+  _ = ready_merge()
+  (_, activated_at, saved_at) = behind_an_activation(
+    3s,
+    () => tasks.all(
+      () => tasks.each_index(10, max_tasks: 10, at => {
+        wait(20ms * at)
+        _ = group().with_port(there).with_timeout(15s).post("/categories", named("{at}"))
+      }),
+      () => {
+        while group().get("/changes/1").text_at("status") == "draft" { wait(20ms) }
+        Clock.monotonic()
+      },
+      () => {
+        wait(1s)
+        expect queue_size() == 11
+        other.signal(signal)
+        expect group().post("/categories", named("10")).status() == 201
+        Clock.monotonic()
+      },
+    ),
+  )
+
+  saved_at - activated_at
+}
+
+test "the writes at a copy that has died hold nobody up" {
+  with_server(() => {
+    expect delay_after(start_second_copy(), :kill) < 500ms
+    expect order_saved() == [10] and queue_size() == 0
+  })
+}
+
+test "the writes at a copy that has frozen lose their places, and aren't saved when it wakes" {
+  with_server(() => {
+    other = start_second_copy()
+    expect delay_after(other, :stop) < 10s
+    other.signal(:cont)
+    expect group().with_port(there).post("/categories", named("11")).status() == 201
+    expect order_saved() == [10, 11] and queue_size() == 0
   })
 }
 

@@ -8,11 +8,12 @@ import ./access { AtHotel, Identity }
 import ./categories
 import ./names { Name }
 import ./paging { Paging }
+import ./writes
 
 pub fn add_routes(edit router: http.Router<Identity>) {
   router.query("GET /hotels/:hotel_id/suppliers", list_defaults)
-  router.change("PUT /hotels/:hotel_id/suppliers/:supplier*", set_default)
-  router.change("DELETE /hotels/:hotel_id/suppliers/:supplier*", delete_default)
+  writes.add(edit router, "PUT /hotels/:hotel_id/suppliers/:supplier*", set_default)
+  writes.add(edit router, "DELETE /hotels/:hotel_id/suppliers/:supplier*", delete_default)
 }
 
 data SupplierDefault is Json, Row { supplier: Text, name: Text, category_id: Int }

@@ -1,0 +1,54 @@
+// The steps of every request that saves, up to its handler.
+import error
+import json
+import type_parts
+import server/db { Tx }
+import server/http { Input, Reply }
+import server/marks
+import server/verbs { Caller }
+import ./access { Identity }
+import ./queue
+
+// With a time limit, writes have request slots of their own, so reads can't keep them from the
+// queue.
+const own_slots = http.Options { time_limit: 30s }
+
+// Adds a route whose handler is one transaction, which begins when it's this write's turn. That's
+// counted from when its whole body has arrived.
+pub inline fn add<W: Caller<Identity>, A: record of Input, R: Reply>(
+  edit router: http.Router<Identity>,
+  route: Route<W, A>,
+  handler: pure fn(W, edit Tx, ..A) -> R fails error.Error | json.Error allowing marks.InTx,
+  options: http.Options = http.Options {},
+) {
+  from handler
+
+  router.with(own_slots, outer => outer.with(options, inner => inner.writes(route.planned, call => {
+    queue.in_turn(tx => {
+      given = call.inputs<W.Given>()
+      caller = W.Tx.within(edit tx, same => W.admit(call.verified(), given, edit same))
+      handler(caller, edit tx, ..call.inputs<A>()).respond()
+    })
+  })))
+}
+
+// A method and a path, as in "PUT /hotels/:hotel_id". It doesn't compile unless each `:name` is
+// read.
+pub type Route<W: Caller<Identity>, A> { planned: read http.Planned<http.Writes, W.By> }
+
+pub Route<W: Caller<Identity>, A: record of Input> is FromLiteral<()> {
+  fn plan(pieces: [Str], _known: [type_parts.Nothing?]) -> http.Planned<http.Writes, W.By>
+      fails type_parts.Refused {
+    http.plan<http.Writes, Identity, W.By>(
+      pieces[0],
+      W.checks,
+      http.taken_by<A>,
+      http.taken_by<W.Given>,
+      W.role,
+    )
+  }
+
+  fn fill(plan: http.Planned<http.Writes, W.By>, .._holes: ()) -> Route<W, A> {
+    Route { planned: plan }
+  }
+}
