@@ -24,8 +24,8 @@ pub inline fn add<W: Caller<Identity>, A: record of Input, R: Reply>(
   from handler
 
   router.with(own_slots, outer => outer.with(options, inner => inner.writes(route.planned, call => {
+    given = call.inputs<W.Given>()
     queue.in_turn(tx => {
-      given = call.inputs<W.Given>()
       caller = W.Tx.within(edit tx, same => W.admit(call.verified(), given, edit same))
       handler(caller, edit tx, ..call.inputs<A>()).respond()
     })
