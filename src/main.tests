@@ -382,6 +382,31 @@ test "a category has one approval rule at each hotel" {
   })
 }
 
+// Sets both an amount and a threshold that were 80.00 to what's `written`. They have to be `saved`
+// as that, or else refused and left as they were.
+fn expect_read_as(porto: Desk, written: Str, saved: Str?) {
+  porto.set_budget("2027-03", 1, "80.00")
+  porto.set_rule(1, 80, "Ana")
+  status = if saved is none { 400 } else { 204 }
+  expect porto.put("/budget/2027-03/1", "\{\"amount\":{written}}").status() == status
+  expect porto.put("/approval-rules/1", "\{\"threshold\":{written},\"approver\":\"Ana\"}").status()
+    == status
+  expect stored_budget() == "1 2027-03 1 {saved else "80.00"}"
+  expect stored_rules() == "1 1 {saved else "80.00"} Ana"
+}
+
+test "an amount or a threshold can't have three digits after the point, even if they're zeros" {
+  with_server(() => {
+    (porto, _) = (open_hotel("Porto"), add_category("Luz"))
+    for written in ["12.500", "1.000", "0.000", "12.5000", `"12.500"`, "1.205"] {
+      expect_read_as(porto, written, none)
+    }
+
+    for written in ["12.5", "12.50", `"12.50"`] { expect_read_as(porto, written, "12.50") }
+    expect_read_as(porto, "12500", "12500.00")
+  })
+}
+
 // ## Proposing a change
 
 test "a proposed category can't be used yet, and the old ones still can" {
