@@ -97,7 +97,7 @@ Send a token as `Authorization: Bearer …`, and bodies as JSON. `H` stands for 
 | | `PUT H/changes/:id/budget` | `{shares, months: [{month, shares}]}`, with either field or both, which replaces the whole of the last answer. Each `shares` is `[{category_id, weight}]`, and leaves out a part that gets nothing. `months` has 1 to 120 different open months, from 2000 to 2099 |
 | | `PUT H/changes/:id/approver` | `{approver}`, who is one of the old ones |
 
-A list has `items`, up to 500 of them, and a `next` to pass as `?after=`. An error has an `error` to read, and often a `code`. Amounts are euros, in whole cents, from 0 to 1,000,000,000. A weight is a whole number from 1 to 100,000,000,000. A change merges or makes 2 to 100 categories. A name has up to 200 characters, and a code or a supplier's number up to 60, with any slash written as `%2F`.
+A list has `items`, up to 500 of them, and a `next` to pass as `?after=`. An error has an `error` to read, and often a `code`. Amounts and thresholds are euros, in whole cents, from 0 to 1,000,000,000. One that's written with more than two digits after the point gets 400, even `12.500` or `"12.500"`. A weight is a whole number from 1 to 100,000,000,000. A change merges or makes 2 to 100 categories. A name has up to 200 characters, and a code or a supplier's number up to 60, with any slash written as `%2F`.
 
 Names are kept as typed, and one with nothing visible, or with a space at either end, gets 400. Comparing them ignores case, invisible characters (Unicode's default ignorable ones) and spaces at either end, and counts any run of spaces, of any kind, as one. Accents count. Look-alike letters from other alphabets stay different, so "Água" with a Cyrillic "а" is another name. Codes, suppliers' numbers and approvers are compared exactly.
 
@@ -138,6 +138,7 @@ The proofs don't cover what the SQL reads or writes, what a route puts in its re
 - That the activation of a merge or a split is all or nothing and happens once, through crashes, lost replies and races, and that no edit or new weights sent meanwhile are lost. The tests try a sample of the possible faults.
 - Who may see and do what, on every route, and that no reply to one hotel depends on another's books or answers.
 - That writes are saved in the order that they came, with up to fifty waiting at each of two copies, or 199 at one, and that a long activation finishes while others keep writing. Also the limits on waiting, and what a stalled upload, slow reads and a dead or frozen copy do to the rest.
+- That an amount or a threshold with more than two digits after the point is refused.
 - That a budget line is set only for 2000 to 2099, and that an older one outside those years is still repaired.
 - That no token works once it has been revoked or replaced, and that a write is refused if that happens while it's under way.
 - Size: a 100-way split at 40 hotels, with three years of budgets, and the merge back, while a hotel goes on editing. The split takes about 5 s to activate. At one hotel that has all 1,200 months, such a split takes about 3 s, and the hotel can read its record, and that of the merge back. Another such split goes by the largest budget answer, with 100 parts in each of 120 months, and 25 years of it are then closed. A month of 5,000 lines is copied in about 0.1 s.

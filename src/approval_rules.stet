@@ -4,9 +4,9 @@ import server/db { Page, Tx }
 import server/http
 import server/verbs { Verbs }
 import ./access { AtHotel, Identity }
+import ./amounts { Amount }
 import ./categories
 import ./core/approval { Rule }
-import ./core/budget { Amount }
 import ./names { Name }
 import ./paging { Paging }
 import ./writes
@@ -27,7 +27,7 @@ fn set_rule(hotel: AtHotel, edit tx: Tx, category_id: Int, body: RuleBody) {
   categories.check_live(edit tx, category_id)
   tx.execute("""
     insert into {access.approval_rules(hotel)} (hotel_id, category_id, threshold, approver)
-    values ({hotel.id}, {category_id}, {body.threshold}, {body.approver})
+    values ({hotel.id}, {category_id}, {body.threshold.euros}, {body.approver})
     on conflict (hotel_id, category_id) do update
     set threshold = excluded.threshold, approver = excluded.approver
     """)

@@ -8,9 +8,10 @@ import server/db { Page, Tx }
 import server/http
 import server/verbs { Verbs }
 import ./access { AtHotel, Identity }
+import ./amounts { Amount }
 import ./categories
 import ./closing
-import ./core/budget { Amount, Euros, Line }
+import ./core/budget { Euros, Line }
 import ./paging { Paging }
 import ./writes
 
@@ -76,7 +77,7 @@ fn set_line(hotel: AtHotel, edit tx: Tx, month: YearMonth, category_id: Int, bod
   categories.check_live(edit tx, category_id)
   tx.execute("""
     insert into {access.budget_lines(hotel)} (hotel_id, month, category_id, amount)
-    values ({hotel.id}, {month}, {category_id}, {body.amount})
+    values ({hotel.id}, {month}, {category_id}, {body.amount.euros})
     on conflict (hotel_id, month, category_id) do update set amount = excluded.amount
     """)
 }

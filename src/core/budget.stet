@@ -5,9 +5,6 @@ import time { YearMonth }
 
 pub type Euros = Decimal(2)
 
-// What a controller may enter. A merged line may come to more.
-pub type Amount = Euros where 0 <= it <= 1_000_000_000
-
 pub data Line is Json, Row { month: YearMonth, category_id: Int, amount: Euros }
 
 // Large enough that a weight can be an amount in cents.
