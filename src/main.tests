@@ -1859,6 +1859,27 @@ test "an activation is rolled back if it stores a wrong threshold or total" {
   })
 }
 
+// ## Options that a write doesn't know
+
+test "a dry run isn't taken for the real thing" {
+  plain_body = each("", `{}`)
+  with_server(() => {
+    (faro, _) = ready_merge()
+    before = test_db.read_rows()
+    for (method, path) in [("POST", "/changes/1/activate"), ("DELETE", "/changes/1")] {
+      expect group().call(method, "{path}?dry_run=true", "").status() == 400
+      expect group().call(method, path, `{"dry_run": true}`).status() == 400
+    }
+
+    expect group().put("/closed-months?hotel_id=1", through("2026-03")).status() == 400
+    expect faro.put("/budget/2027-05/1?dry_run=true", `{"amount":1}`).status() == 400
+    expect test_db.read_rows() == before and group().get("/changes/1").text_at("status") == "draft"
+
+    expect group().get("/hotels?x=1").status() == 200
+    expect group().post("/changes/1/activate", plain_body).status() == 200
+  })
+}
+
 // ## The order of writes
 
 // The ports of two copies of the server.
