@@ -1880,6 +1880,37 @@ test "a dry run isn't taken for the real thing" {
   })
 }
 
+// Returns this request with each kind of thing that its route has no use for.
+fn Write.with_extras(self) -> List<Write> {
+  queries = ["dry_run=true", "hotel_id=2", "limit=1", "x", "x=", "=1", "%00"]
+  bodies: List<Text> = if @body == `{}` {
+    [`{"dry_run":true}`, `{"":null}`, `{}{}`, "[]", "null", "0", `""`, "dry_run=true", " "]
+  } else {
+    [`{"dry_run":true,` + @body[1..]]
+  }
+
+  queries.map(query => write(@method, "{@path}?{query}", @body))
+    + bodies.map(body => write(@method, @path, body))
+}
+
+test "no write saves anything if it has a query, or a body that its route doesn't know" {
+  writes =
+    each(porto_edits(), porto_answers(), group_chores() + [write("POST", "/changes/1/activate")])
+  with_server(() => {
+    (_, porto) = ready_split()
+    writer = if writes[0].path.starts_with("/hotels/2/") { porto.client } else { group() }
+    for request in writes {
+      before = test_db.read_rows()
+      for odd in request.with_extras() { expect odd.send_as(writer) == 400 }
+      expect test_db.read_rows() == before
+
+      // Neither a bare ? nor white space is an option.
+      expect write(request.method, "{request.path}?", " {request.body.replace("}", " }")}\n")
+        .send_as(writer) is 200 | 201 | 204
+    }
+  })
+}
+
 // ## The order of writes
 
 // The ports of two copies of the server.
