@@ -20,7 +20,7 @@
 14. When a copy of a month's budget succeeds, the month's total is that of the month that was copied, to the cent.
 15. A copy is all or nothing, and one that's refused changes nothing.
 16. A copy changes no other month, and nothing at another hotel.
-17. A write with an amount or a threshold that has more than two digits after the point saves nothing.
+17. A write saves nothing if it has an option that its route doesn't know, or an amount or a threshold with more than two digits after the point.
 
 ## Other rules
 - Budgets, supplier defaults and approval rules each name a group category, and not a local code. A hotel has one budget line for a category in a month, and one approval rule for a category.
@@ -41,6 +41,7 @@
 - In a budget answer, a field that's null counts as left out. If the answer has several faults, a 400 comes before 422 `not_a_target`, and that before 409 `month_closed`. A merge checks such an answer in the same way, and then ignores it.
 - A copy into a closed month gets 409 `month_closed`, by rule 11. If a copy has several faults, a 400 comes first, then 422 `nothing_to_copy`, then that 409, and then 422 `category_not_live`.
 - A budget line that's already stored outside 2000 to 2099 is never closed. It can be read and deleted, and a change repairs it, but its amount can't be set, and its month can't be copied, copied into or given weights of its own. A path that names no month at all, such as `2027-13`, gets 404.
+- A write's query, or a body where it takes none, gets its 400 at once, ahead of any 404, 409 or 422. A `?` with nothing after it isn't a query.
 - The digits after an amount's point are counted as they're written, so `1.250e1` gets 400, and `12500e-3` is 12.50.
 - A merged budget line may come to more than the largest amount that can be entered.
 - The choice of approver lapses if the old categories' rules no longer name that person, or all come to name the same one. No answer changes a threshold: edit the rule, before or after activation.

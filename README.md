@@ -68,7 +68,7 @@ A write gets 503, saves nothing, and can be sent again, if:
 When a copy has died, its places are dropped after about 0.1 s. One that's frozen or cut off, with its connections still open, can hold the others up once, usually for no more than 9 s.
 
 ## Routes
-Send a token as `Authorization: Bearer …`, and bodies as JSON. `H` stands for `/hotels/:hotel_id`.
+Send a token as `Authorization: Bearer …`, and bodies as JSON. `H` stands for `/hotels/:hotel_id`. A write gets 400, and saves nothing, if it has any query parameter, a field that its route doesn't know, or a body other than `{}` where its route takes none. A read ignores parameters that it doesn't know.
 
 | Who | Route | Body or reply |
 |-|-|-|
@@ -138,7 +138,7 @@ The proofs don't cover what the SQL reads or writes, what a route puts in its re
 - That the activation of a merge or a split is all or nothing and happens once, through crashes, lost replies and races, and that no edit or new weights sent meanwhile are lost. The tests try a sample of the possible faults.
 - Who may see and do what, on every route, and that no reply to one hotel depends on another's books or answers.
 - That writes are saved in the order that they came, with up to fifty waiting at each of two copies, or 199 at one, and that a long activation finishes while others keep writing. Also the limits on waiting, and what a stalled upload, slow reads and a dead or frozen copy do to the rest.
-- That an amount or a threshold with more than two digits after the point is refused.
+- That a write with a query or an unknown body is refused, on every route, and so is an amount or a threshold with more than two digits after the point.
 - That a budget line is set only for 2000 to 2099, and that an older one outside those years is still repaired.
 - That no token works once it has been revoked or replaced, and that a write is refused if that happens while it's under way.
 - Size: a 100-way split at 40 hotels, with three years of budgets, and the merge back, while a hotel goes on editing. The split takes about 5 s to activate. At one hotel that has all 1,200 months, such a split takes about 3 s, and the hotel can read its record, and that of the merge back. Another such split goes by the largest budget answer, with 100 parts in each of 120 months, and 25 years of it are then closed. A month of 5,000 lines is copied in about 0.1 s.

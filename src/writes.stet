@@ -1,6 +1,6 @@
 // The steps of every request that saves, up to its handler.
 import error
-import json
+import json { Json }
 import type_parts
 import server/db { Tx }
 import server/http { Input, Reply }
@@ -24,12 +24,29 @@ pub inline fn add<W: Caller<Identity>, A: record of Input, R: Reply>(
   from handler
 
   router.with(own_slots, outer => outer.with(options, inner => inner.writes(route.planned, call => {
+    refuse_options(call.sent(), takes_body<A>)
     given = call.inputs<W.Given>()
     queue.in_turn(tx => {
       caller = W.Tx.within(edit tx, same => W.admit(call.verified(), given, edit same))
       handler(caller, edit tx, ..call.inputs<A>()).respond()
     })
   })))
+}
+
+const takes_body<A: record of Input>: Bool = {
+  var found = false
+  for part<F> in A { found = found or F.source is :body }
+  found
+}
+
+data NoFields is Json {}
+
+// A write that ignored an option, such as `dry_run`, would do what its caller hadn't asked for. A
+// body that the handler takes is checked for unknown fields as it's read.
+fn refuse_options(sent: http.Sent, has_own_body: Bool) {
+  (_, query) = sent.request.target().cut('?')
+  error.check((query else "").is_empty(), "A write takes no query parameters.")
+  if not has_own_body and not sent.body().is_empty() { _ = sent.json_strict<NoFields>() }
 }
 
 // A method and a path, as in "PUT /hotels/:hotel_id". It doesn't compile unless each `:name` is
