@@ -1411,6 +1411,64 @@ test "a retired category stops a copy even if its line is zero, and its name is 
   })
 }
 
+// Closes Porto's 2026-03 and 2026-04, and then merges 1 (Luz) and 2 (Gás) into 4. 3 is Limpeza.
+fn merged_after_closing() -> Desk {
+  porto = open_hotel("Porto")
+  for name in ["Luz", "Gás", "Limpeza"] { _ = add_category(name) }
+  porto.set_budget("2026-03", 3, "80.00")
+  porto.set_budget("2026-03", 2, "0.00")
+  porto.set_budget("2026-04", 1, "1200.50")
+  porto.set_budget("2026-04", 2, "300.25")
+  porto.set_budget("2026-04", 3, "80.00")
+  expect close("2026-04").status() == 204
+  expect activate(merge([1, 2], "Energia").int_at("id")).status() == 200
+  porto
+}
+
+// Returns the lines that a copy leaves.
+fn copied(hotel: Desk, from: Str, to: Str) -> Text {
+  expect hotel.copy_budget(from, to).status() == 204
+  lines_in(hotel, to)
+}
+
+test "a copy of a closed month follows a merge, and leaves that month as it is" {
+  with_server(() => {
+    porto = merged_after_closing()
+    expect copied(porto, "2026-03", "2027-03") == "2027-03 3 80.00; 2027-03 4 0.00"
+    expect copied(porto, "2026-04", "2027-04") == "2027-04 3 80.00; 2027-04 4 1500.75"
+    expect lines_in(porto, "2026-04") == "2026-04 1 1200.50; 2026-04 2 300.25; 2026-04 3 80.00"
+  })
+}
+
+test "a copy follows a split only with a line of zero, or once the parts have met again" {
+  with_server(() => {
+    porto = merged_after_closing()
+    for month in ["03", "04"] { _ = copied(porto, "2026-{month}", "2027-{month}") }
+    _ = split(4, ["Calor", "Frio"])
+    porto.answer("2/budget", shared_by([(5, 1), (6, 1)]))
+    expect activate(2).status() == 200
+    three_lines = "2028-03 3 80.00; 2028-03 5 0.00; 2028-03 6 0.00"
+    expect copied(porto, "2026-03", "2028-03") == three_lines
+    expect refusal(porto.copy_budget("2026-04", "2028-03")) == "422 category_not_live"
+
+    _ = merge([5, 6, 3], "Geral")
+    expect refusal(porto.copy_budget("2026-04", "2028-03")) == "422 category_not_live"
+    expect lines_in(porto, "2028-03") == three_lines
+    expect activate(3).status() == 200
+    expect copied(porto, "2026-04", "2028-03") == "2028-03 7 1580.75"
+  })
+}
+
+test "copied lines that meet are added up, even to more than can be entered" {
+  with_server(() => {
+    (porto, _) = budgeted_hotels()
+    for id in [1, 2] { porto.set_budget("2026-06", id, "1000000000.00") }
+    _ = merge([1, 2], "Energia")
+    expect close("2026-06").status() == 204 and activate(1).status() == 200
+    expect copied(porto, "2026-06", "2027-06") == "2027-06 4 2000000000.00"
+  })
+}
+
 // ## Races, failures and other programs
 
 // Leaves change 1, which merges 1 and 2 into 4, ready to activate.
