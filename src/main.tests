@@ -1469,6 +1469,13 @@ test "copied lines that meet are added up, even to more than can be entered" {
   })
 }
 
+test "a copy agrees with a plain version, whatever changes came after its month was closed" (
+  seed: Seed,
+) {
+  set_time_limit(10m)
+  with_server(() => model.copy_through_changes(seed, changes: 8))
+}
+
 // ## Races, failures and other programs
 
 // Leaves change 1, which merges 1 and 2 into 4, ready to activate.

@@ -153,8 +153,19 @@ fn Hotel.edit_books(edit self, edit rng: Rng, category_id: Int, parts: [Int]) {
   }
 }
 
-fn Hotel.copy_a_month(edit self, edit rng: Rng, live: [Int]) {
-  (from, to) = (pick(edit rng, months), pick(edit rng, months))
+// Returns the live categories that this one has become through these changes.
+fn now_in(activated: [Change], category_id: Int) -> List<Int> {
+  var ids: List<Int> = [category_id]
+  for change in activated {
+    if ids.any(id => change.sources.has(id)) {
+      ids = ids.filter(id => not change.sources.has(id)) + change.targets
+    }
+  }
+
+  ids.sorted()
+}
+
+fn Hotel.copy_month(edit self, from: Str, to: Str, activated: [Change]) {
   ids = @cents.keys().filter(key => key.0 == from).map(key => key.1)
   reply = @desk.copy_budget(from, to)
   if from == to {
@@ -163,12 +174,15 @@ fn Hotel.copy_a_month(edit self, edit rng: Rng, live: [Int]) {
     expect refusal(reply) == "422 nothing_to_copy"
   } else if @closed.has(to) {
     expect refusal(reply) == "409 month_closed"
-  } else if not ids.all(id => live.has(id)) {
+  } else if ids.any(id => @cents[(copy from, id)] > 0 and now_in(activated, id).size > 1) {
     expect refusal(reply) == "422 category_not_live"
   } else {
     expect reply.status() == 204
     @cents.retain((key, _) => key.0 != to)
-    for id in ids { @cents[(to, id)] = @cents[(from, id)] }
+    for id in ids {
+      cents = @cents[(copy from, id)]
+      for heir in now_in(activated, id) { @cents.get_or_insert((copy to, heir), 0) += cents }
+    }
   }
 }
 
@@ -278,7 +292,10 @@ fn Group.step(edit self, edit rng: Rng) {
   if @drafts.size < 3 { @propose(edit rng) }
   change = pick(edit rng, @drafts)
   at = rng.below(@hotels.size)
-  if rng.below(8) == 0 { @hotels[at].copy_a_month(edit rng, @live) }
+  if rng.below(8) == 0 {
+    @hotels[at].copy_month(pick(edit rng, months), pick(edit rng, months), @activated)
+  }
+
   match rng.below(30) {
     0..=13 => @hotels[at].edit_books(edit rng, pick(edit rng, change.sources), change.targets)
     14..=15 => @hotels[at].edit_books(edit rng, pick(edit rng, @live), [])
@@ -332,35 +349,26 @@ fn asked_of(desk: Desk) -> List<List<Text>> {
   })
 }
 
-fn Group.now_in(self, category_id: Int) -> List<Int> {
-  var ids: List<Int> = [category_id]
-  for change in @activated {
-    if ids.any(id => change.sources.has(id)) {
-      ids = ids.filter(id => not change.sources.has(id)) + change.targets
-    }
-  }
-
-  ids.sorted()
-}
-
 fn Group.check_month(self, hotel: Hotel, month: Str) {
   shown = hotel.desk.get("/budget/{month}")
   expect shown.json_at("is_closed") == "{hotel.closed.has(month)}"
   ids = hotel.cents.keys().filter(key => key.0 == month).map(key => key.1).sorted()
   expect shown.int_at("lines.size") == ids.size
   for at, id in ids {
-    expect shown.json_at("lines.{at}.now_in") == json.encode(@now_in(id))
+    expect shown.json_at("lines.{at}.now_in") == json.encode(now_in(@activated, id))
   }
 }
 
-pub fn play(seed: Int, steps: Int) {
-  var rng = random.new(seed)
-  var model = Group {
+fn Group.new() -> Group {
+  Group {
     hotels: [Hotel { desk: open_hotel("Faro") }, Hotel { desk: open_hotel("Porto") }],
     live: List.filled_by(4, at => add_category("c{at + 1}")),
     last_id: 4,
   }
+}
 
+pub fn play(seed: Int, steps: Int) {
+  var rng = random.new(seed), model = Group.new()
   for done in 1..=steps {
     model.step(edit rng)
     expect stored_rows() == model.rows()
@@ -373,5 +381,36 @@ pub fn play(seed: Int, steps: Int) {
 
   for hotel in model.hotels {
     for month in months { model.check_month(hotel, month) }
+  }
+}
+
+// `play` seldom gets far from a closed month's categories. This closes two months at the start, and
+// copies them again before each change.
+pub fn copy_through_changes(seed: Int, changes: Int) {
+  var rng = random.new(seed), model = Group.new()
+  for month in months[..2] {
+    for edit hotel in model.hotels {
+      for id in model.live {
+        cents = pick(edit rng, [none, some(0), some(0), some(1), some(99_999)]) else continue
+        hotel.desk.set_budget(month, id, euros(cents))
+        hotel.cents[(month, id)] = cents
+      }
+    }
+
+    model.close_a_month()
+  }
+
+  for _ in 0..changes {
+    model.propose(edit rng)
+    change = copy model.drafts[0]
+    for edit hotel in model.hotels {
+      for month in months[..2] { hotel.copy_month(month, months[2], model.activated) }
+      weights = change.targets.map(id => (id, 1))
+      hotel.desk.answer("{change.id}/budget", shared_by(weights))
+      hotel.weights[change.id] = weights
+    }
+
+    expect stored_rows() == model.rows()
+    model.try_to_activate(change)
   }
 }
