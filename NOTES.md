@@ -1,7 +1,7 @@
 # Notes
 
 ## Open questions about the spec
-- Should a copy of a closed month follow its categories through later merges and splits? The ticket doesn't mention closed months, whose lines stay in their old categories, and rule 12 keeps an open month out of a retired one. So for now a month that has a line in a retired category, even of zero, can't be copied: that gets 422 `category_not_live`, as typing the line would. This affects every closed month that used a category which has since been replaced. Merged lines could be added up in their new category instead, but a split would need weights from the hotel.
+None.
 
 ## Rules that must always hold
 1. Every active local code maps to exactly one live group category.
@@ -17,7 +17,7 @@
 11. Once closing has succeeded, no line of a closed month is ever added, removed, moved or changed, even by a request that had already begun. Nothing reopens.
 12. Every line of an open month is in a live category.
 13. In a split, each part's amount in an open month is within a cent of its share by the weights that apply to that month.
-14. When a copy of a month's budget succeeds, the month's total is that of the month that was copied, to the cent.
+14. When a copy of a month's budget succeeds, the month's total is that of the month that was copied, to the cent, and all of it is in live categories.
 15. A copy is all or nothing, and one that's refused changes nothing.
 16. A copy changes no other month, and nothing at another hotel.
 17. A write saves nothing if it has an option that its route doesn't know, or an amount or a threshold with more than two digits after the point.

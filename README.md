@@ -50,7 +50,11 @@ A month's own weights come first, then the general `shares`, and then the table.
 ## Copying a month
 A month can start from any other of the same hotel's, earlier or later. It gets every line, including those of zero and merged ones that are more than can be entered. The two months aren't linked afterwards, and a draft treats the copied lines like typed ones. Weights stay with the month that they were given for.
 
-A closed month can be copied, unless it has a line, even of zero, in a category that has since been retired. That gets 422 `category_not_live`, so copy a month that the change repaired, or type the lines.
+A copy of a closed month follows the changes that were activated since, and the closed month stays as it is:
+- A line whose `now_in` has one category goes there.
+- A line of zero gives each category of its `now_in` a line of zero.
+- Lines that meet are added up, even to more than can be entered.
+- Any other line would need weights, so the whole copy gets 422 `category_not_live`. Copy a month that the split repaired, or type the lines.
 
 ## Closed months
 Closing covers every month from 2000-01 through the one that's given, at every hotel, including those added later. Nothing reopens. Setting or deleting a closed month's line, copying into that month, or giving it weights, gets 409 `month_closed`.
@@ -113,6 +117,8 @@ Names are kept as typed, and one with nothing visible, or with a space at either
 - The draft asks about each unsettled case, and nothing else. It has books to save exactly when no question is left, and those match its repairs.
 - The draft keeps the old budget lines and rules, and each code's and supplier's old category, unchanged.
 
+**Proved,** of the calculation that takes a month's lines and each one's `now_in`, and works out their copy: it's refused exactly when a line that isn't zero has other than one category there. Otherwise the total is the same to the cent, just the categories in a `now_in` get a line, and each has the sum of the lines that reach it.
+
 **Proved,** of an activation that succeeds: for each hotel that it listed, it worked out that hotel's draft of this change, found no question left, and passed the repaired books to the code that saves them.
 
 **Proved,** of every route: apart from the queue of writes itself, it writes nothing until it has taken a lock, and has run the code that checks its turn and the code that checks its caller's token again, all in the same transaction.
@@ -132,7 +138,7 @@ The proofs don't cover what the SQL reads or writes, what a route puts in its re
 - That a stored answer stays with its own hotel, draft and subject, and has the name that its subject had when it was given.
 - Which names count as the same, and that no new category, hotel or account gets one that's in use, even beside rows that an older build wrote.
 - That closing takes exactly its months' lines out of every change and edit, and loses none, through faults and races with edits and activations. Also `is_closed` and `now_in`.
-- That a copy gives its month exactly the other's lines, and so its total, changes no other month or hotel, and is all or nothing through faults and races. Also which copies are refused, and that those change nothing.
+- That a copy reads the right lines, saves what was worked out from them, changes no other month or hotel, and is all or nothing through faults and races. Also which copies are refused, and that those change nothing.
 - That each part gets a line in a month of zero that nothing else settles, and the order of a question's `months`.
 - Which part gets an odd cent, and the `basis` and the `threshold` that a draft shows beside its repairs.
 - That the activation of a merge or a split is all or nothing and happens once, through crashes, lost replies and races, and that no edit or new weights sent meanwhile are lost. The tests try a sample of the possible faults.

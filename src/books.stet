@@ -3,7 +3,7 @@
 import sql { Row }
 import server/db { Tx }
 import ./access { AtHotel }
-import ./budgets { MonthTotal }
+import ./budgets { LineRow, MonthTotal }
 import ./core/approval { Rule }
 import ./core/budget { Euros, Line }
 import ./core/draft { Books, Mapping, Plan }
@@ -68,8 +68,6 @@ pub fn replace_sources(edit tx: Tx, hotel: AtHotel, plan: Plan, repaired: Books)
   replace_budget_lines(edit tx, hotel, plan, repaired.budget)
   replace_rules(edit tx, hotel, plan, repaired.rules)
 }
-
-data LineRow is Row { hotel_id: Int, line: Line }
 
 fn replace_budget_lines(edit tx: Tx, hotel: AtHotel, plan: Plan, lines: [Line]) {
   before = month_totals(edit tx, hotel, plan)

@@ -31,6 +31,11 @@ fn all_lines(hotel: AtHotel) -> sql.Rows<Line> {
     """
 }
 
+fn lines_in(edit tx: Tx, hotel: AtHotel, month: YearMonth) -> List<Line> {
+  tx.all<Line>("select * from {all_lines(hotel)} where month = {month} order by category_id")
+}
+
+pub data LineRow is Row { hotel_id: Int, line: Line }
 pub data MonthTotal is Row { month: YearMonth, total: Euros }
 data MonthSummary is Json { month: YearMonth, total: Euros, is_closed: Bool }
 
@@ -50,8 +55,7 @@ data LineView is Json { line: format.Flat<Line>, now_in: List<Int> }
 data MonthBudget is Json { total: Euros, is_closed: Bool, lines: List<LineView> }
 
 fn show_month(hotel: AtHotel, edit tx: Tx, month: YearMonth) -> MonthBudget {
-  lines =
-    tx.all<Line>("select * from {all_lines(hotel)} where month = {month} order by category_id")
+  lines = lines_in(edit tx, hotel, month)
   now_in = categories.now_in(edit tx, lines.map(line => line.category_id))
   MonthBudget {
     total: lines.sum(line => line.amount),
@@ -95,24 +99,23 @@ fn copy_month(hotel: AtHotel, edit tx: Tx, month: YearMonth, body: CopyBody) {
   check_century(month)
   check_century(body.copy_of)
   error.check(body.copy_of != month, "A month can't be copied to itself.")
-  source = all_lines(hotel).where("month = {body.copy_of}")
-  if tx.one<Int>("select category_id from {source} limit 1") is none {
+  lines = lines_in(edit tx, hotel, body.copy_of)
+  if lines.is_empty() {
     fail error.new(422, "The month to copy has no lines.", code: "nothing_to_copy")
   }
 
   closing.load(edit tx).check_open(month)
 
   // A closed line stays in its category once that's retired, but an open one needs a live category.
-  retired = tx.one<Int>("""
-    select id from {access.categories()}
-    where status <> 'live' and id in (select category_id from {source}) order by id limit 1
-    """)
-  if retired is some(id) { fail categories.not_live(id) }
+  now_in = categories.now_in(edit tx, lines.map(line => line.category_id))
+  amounts = budget.follow_changes(lines, now_in) catch unclear {
+    fail categories.not_live(unclear.category_id)
+  }
 
   rows = access.budget_lines(hotel)
   tx.execute("delete from {rows} where month = {month}")
-  tx.execute("""
-    insert into {rows} (hotel_id, month, category_id, amount)
-    select {hotel.id}, {month}, category_id, amount from {source}
-    """)
+  _ = tx.insert_all(rows, amounts.map((category_id, amount) => LineRow {
+    hotel_id: hotel.id,
+    line: Line { month, category_id, amount },
+  }))
 }

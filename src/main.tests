@@ -1371,7 +1371,7 @@ test "nobody copies into a closed month, even an empty one" {
   })
 }
 
-test "a closed month can be copied until one of its categories is retired" {
+test "a closed month can be copied until one of its amounts would have to be shared out" {
   with_server(() => {
     porto = laundry()
     expect porto.copy_budget(from: "2026-11", to: "2026-12").status() == 204
@@ -1394,20 +1394,23 @@ test "a closed month can be copied until one of its categories is retired" {
     expect lines_in(porto, "2027-01") == "2027-01 2 40.00; 2027-01 3 300.00; 2027-01 4 300.00"
     _ = merge([2, 4], "Serviços externos")
     expect activate(2).status() == 200
-    expect refusal(porto.copy_budget(from: "2026-12", to: "2027-01")) == "422 category_not_live"
+    expect copied(porto, "2026-12", "2027-01") == "2027-01 3 300.00; 2027-01 5 340.00"
     expect braga.copy_budget(from: "2026-12", to: "2027-01").status() == 204
   })
 }
 
-test "a retired category stops a copy even if its line is zero, and its name is in use again" {
+test "a split category stops a copy unless its line is zero, even if a part has its name" {
   with_server(() => {
     (porto, _) = budgeted_hotels()
     set_clock("2027-04-01T09:00:00Z")
+    porto.set_budget("2027-02", 2, "0.01")
     _ = split(2, ["Gás", "Butano"])
     expect close("2027-03").status() == 204 and activate(1).status() == 200
-    refused = porto.copy_budget(from: "2027-03", to: "2028-03")
+    refused = porto.copy_budget(from: "2027-02", to: "2028-03")
     expect refusal(refused) == "422 category_not_live" and refused.contains("category 2")
     expect lines_in(porto, "2028-03") == "2028-03 1 5.00; 2028-03 3 80.00"
+    expect copied(porto, "2027-03", "2028-03")
+      == "2028-03 1 1200.50; 2028-03 4 0.00; 2028-03 5 0.00"
   })
 }
 

@@ -1,6 +1,6 @@
 #!/usr/bin/env python3
 """Nothing limits a month's lines, so this copies one that has far more than any hotel's would: to
-empty months, over a full one, and again once it's closed."""
+empty months, over a full one, again once it's closed, and once its categories have been merged."""
 import time
 
 from harness import Client, server
@@ -17,7 +17,7 @@ def lines_of(hotel, path, month):
 def copy_first_month(hotel, path, month, lines):
     started = time.monotonic()
     hotel.call("PUT", f"{path}/budget/{month}", {"copy_of": "2000-01"})
-    print(f"{month}: {time.monotonic() - started:.2f} s to copy {len(lines)} lines")
+    print(f"{month}: {time.monotonic() - started:.2f} s to make {len(lines)} lines")
     assert lines_of(hotel, path, month) == lines
 
 
@@ -25,6 +25,7 @@ with server() as port:
     group = Client(port)
     path, token = group.open_hotel("Porto")
     hotel = Client(port, token)
+    families = []
     for n in range(CATEGORIES):
         category = group.call("POST", "/categories", {"name": f"Tudo {n}"})["id"]
         hotel.call("PUT", f"{path}/budget/2000-01/{category}", {"amount": 1_000_000_000})
@@ -33,6 +34,7 @@ with server() as port:
         shares = [{"category_id": part["id"], "weight": part["id"]} for part in split["targets"]]
         hotel.call("PUT", f"{path}/changes/{split['id']}/budget", {"shares": shares})
         group.call("POST", f"/changes/{split['id']}/activate")
+        families.append([part["id"] for part in split["targets"]])
 
     lines = lines_of(hotel, path, "2000-01")
     assert len(lines) == CATEGORIES * PARTS
@@ -40,6 +42,13 @@ with server() as port:
         copy_first_month(hotel, path, month, lines)
     group.call("PUT", "/closed-months", {"through": "2000-02"})
     copy_first_month(hotel, path, "2000-03", lines)
+
+    merged = []
+    for n, parts in enumerate(families):
+        merge = group.call("POST", "/merges", {"category_ids": parts, "into": f"Tudo {n}"})
+        group.call("POST", f"/changes/{merge['id']}/activate")
+        merged.append((merge["targets"][0]["id"], 1_000_000_000))
+    copy_first_month(hotel, path, "2000-03", merged)
 
     totals = [(row["month"], row["total"]) for row in hotel.items(f"{path}/budget")]
     months = ("2000-01", "2000-02", "2000-03", "2099-12")

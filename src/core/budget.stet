@@ -1,5 +1,6 @@
 // Moving budget lines to other categories, without changing any month's total.
 import json { Json }
+import maps
 import sql { Row }
 import time { YearMonth }
 
@@ -138,4 +139,87 @@ fn share_out(month: YearMonth, total: Euros, shares: [Share]) -> List<Line> {
   List.filled_by(shares.size, at => {
     Line { month, category_id: shares[at].category_id, amount: amounts[at] }
   })
+}
+
+// ## Copying a month
+
+// The live categories that each category has become.
+pub type Successors = Map<Int, List<Int>>
+
+pub data NeedsWeights { category_id: Int }
+
+spec fn is_clear(line: Line, now_in: Successors) -> Bool {
+  line.amount.units == 0 or now_in[line.category_id].size == 1
+}
+
+spec fn cents_now_in(lines: [Line], now_in: Successors, id: Int) -> Int {
+  lines.sum(line => if now_in[line.category_id].has(id) { line.amount.units } else { 0 })
+}
+
+// Returns what each live category gets of these lines. It fails if money would have to be shared
+// out.
+pub fn follow_changes(lines: [Line], now_in: Successors) -> Map<Int, Euros> {
+  require lines.all(line => now_in.has(line.category_id))
+  claim succeeds == every line in lines { is_clear(line, now_in) }
+  claim if succeeds {
+    maps.sum(result, amount => amount.units) == lines.sum(line => line.amount.units)
+  }
+
+  claim if succeeds {
+    every id: Int {
+      result.has(id) == lines.any(line => now_in[line.category_id].has(id))
+    }
+  }
+
+  claim if succeeds {
+    every id: Int {
+      (result.get(id) else 0).units == cents_now_in(lines, now_in, id)
+    }
+  }
+
+  var amounts = Map<Int, Euros>()
+  for at, line in lines {
+    invariant every id: Int {
+      (amounts.get(id) else 0).units == cents_now_in(lines[..at], now_in, id)
+    }
+
+    invariant maps.sum(amounts, amount => amount.units)
+      == lines[..at].sum(done => done.amount.units)
+    invariant every id: Int {
+      amounts.has(id) == lines[..at].any(done => now_in[done.category_id].has(id))
+    }
+
+    add_line(edit amounts, line, now_in[line.category_id])
+  }
+
+  amounts
+}
+
+fn add_line(edit amounts: Map<Int, Euros>, line: Line, ids: [Int]) {
+  claim succeeds == (line.amount.units == 0 or ids.size == 1)
+  claim if succeeds {
+    maps.sum(amounts, amount => amount.units)
+      == maps.sum(old amounts, amount => amount.units) + line.amount.units
+  }
+
+  claim if succeeds {
+    every id: Int { amounts.has(id) == ((old amounts).has(id) or ids.has(id)) }
+  }
+
+  claim if succeeds {
+    every id: Int {
+      (amounts.get(id) else 0).units
+        == ((old amounts).get(id) else 0).units + if ids.has(id) { line.amount.units } else { 0 }
+    }
+  }
+
+  if ids is [only] {
+    amounts.get_or_insert(only, 0) += line.amount
+  } else if line.amount == 0 {
+    for id in ids {
+      if not amounts.has(id) { amounts[id] = 0 }
+    }
+  } else {
+    fail NeedsWeights { category_id: line.category_id }
+  }
 }
