@@ -13,6 +13,7 @@ import ./core/draft { Books, Mapping, Plan }
 pub fn load(edit tx: Tx, hotel: AtHotel, plan: Plan) -> Books {
   Books {
     codes: codes(edit tx, hotel, plan),
+    inactive_names: inactive_names(edit tx, hotel, plan),
     suppliers: suppliers(edit tx, hotel, plan),
     budget: budget_lines(edit tx, hotel, plan),
     rules: rules(edit tx, hotel, plan),
@@ -23,6 +24,12 @@ pub fn codes(edit tx: Tx, hotel: AtHotel, plan: Plan) -> List<Mapping> {
   tx.all<Mapping>("""
     select code as key, name, category_id from {access.codes(hotel)}
     where is_active and category_id = any({plan.source_ids()}) order by code
+    """)
+}
+
+fn inactive_names(edit tx: Tx, hotel: AtHotel, plan: Plan) -> List<Text> {
+  tx.all<Text>("""
+    select name from {access.codes(hotel)} where not is_active and category_id = any({plan.source_ids()})
     """)
 }
 

@@ -56,6 +56,17 @@ fn Hotel.repair(edit self, change: Change) -> List<Text> {
     if to is some(id) { code.category_id = id } else { asked.push("code {key}") }
   }
 
+  // An inactive code that's named after a part counts as going there, if there are active ones.
+  for _, code in @codes {
+    if code.is_active or destinations.is_empty() or not change.sources.has(code.category_id) {
+      continue
+    }
+
+    for id in change.targets {
+      if code.name == "C{id}" { destinations.push(id) }
+    }
+  }
+
   home = only_target else if Set.of(destinations).size == 1 { destinations[0] } else { none }
   for key in keys {
     edit supplier = @suppliers.get(key) else continue

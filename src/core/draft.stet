@@ -21,9 +21,11 @@ pub fn Plan.has_target(self, id: Int) -> Bool { @targets.any(target => target.id
 // An active local code or a supplier's default. The key is the code or the supplier's number.
 pub data Mapping is Row { key: Text, name: Text, category_id: Int }
 
-// The part of one hotel's books that's in a plan's sources.
+// The part of one hotel's books that's in a plan's sources. A change never moves an inactive code,
+// so only the names of those are here.
 pub data Books {
   codes: List<Mapping> = [],
+  inactive_names: List<Text> = [],
   suppliers: List<Mapping> = [],
   budget: List<Line> = [],
   rules: List<Rule> = [],
@@ -132,9 +134,18 @@ spec fn is_named_after(plan: Plan, code: Mapping, part: Category) -> Bool {
     and every source in plan.sources { names.key(source.name) != names.key(code.name) }
 }
 
-// The hotel has codes in the old category, and every one of them goes to this part.
-spec fn all_go_to(codes: [Move], id: Int) -> Bool {
-  codes.size > 0 and every code in codes { code.to == some(id) }
+// Some other part than this one has the name, and no old category had it.
+spec fn names_other_part(plan: Plan, name: Str, id: Int) -> Bool {
+  any part in plan.targets { part.id != id and names.key(part.name) == names.key(name) }
+    and every source in plan.sources { names.key(source.name) != names.key(name) }
+}
+
+// The hotel has active codes in the old category, and every one of them goes to this part. None of
+// its inactive ones is a sign that it has spent on another.
+spec fn all_point_to(plan: Plan, books: Books, codes: [Move], id: Int) -> Bool {
+  codes.size > 0
+    and every code in codes { code.to == some(id) }
+    and every name in books.inactive_names { not names_other_part(plan, name, id) }
 }
 
 // Where a split puts a code. It's none, and so asked about, exactly when the case isn't clear.
@@ -149,6 +160,7 @@ spec fn is_right_for_code(plan: Plan, answers: Answers, code: Mapping, to: Int?)
 // The same for a supplier, given where the hotel's codes go.
 spec fn is_right_for_supplier(
   plan: Plan,
+  books: Books,
   answers: Answers,
   codes: [Move],
   supplier: Mapping,
@@ -156,8 +168,8 @@ spec fn is_right_for_supplier(
 ) -> Bool {
   if chosen_part(plan, answers.suppliers, supplier) is some(id) { return to == some(id) }
   match to {
-    some(id) => all_go_to(codes, id)
-    none => every part in plan.targets { not all_go_to(codes, part.id) }
+    some(id) => all_point_to(plan, books, codes, id)
+    none => every part in plan.targets { not all_point_to(plan, books, codes, part.id) }
   }
 }
 
@@ -232,6 +244,7 @@ pub fn prepare(plan: Plan, books: Books, answers: Answers) -> Draft {
       and if plan.targets.size > 1 {
         is_right_for_supplier(
           plan,
+          books,
           answers,
           result.codes,
           books.suppliers[at],
@@ -264,7 +277,7 @@ pub fn prepare(plan: Plan, books: Books, answers: Answers) -> Draft {
   // With no weights, it follows the codes if they agree. If not, it's asked about unless it's zero.
   claim if plan.targets.size > 1 and result.budget.after is some(lines) {
     every part in plan.targets {
-      if all_go_to(result.codes, part.id) {
+      if all_point_to(plan, books, result.codes, part.id) {
         every line in lines {
           weights_for(plan, answers, line.month).size > 0 or line.category_id == part.id
         }
@@ -276,7 +289,7 @@ pub fn prepare(plan: Plan, books: Books, answers: Answers) -> Draft {
     result.unsettled_months.has(month)
       == (plan.targets.size > 1
         and weights_for(plan, answers, month).size == 0
-        and every part in plan.targets { not all_go_to(result.codes, part.id) }
+        and every part in plan.targets { not all_point_to(plan, books, result.codes, part.id) }
         and budget.cents_in(books.budget, month) != 0)
   }
 
