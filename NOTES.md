@@ -36,7 +36,7 @@ None.
 - An approver is a name, and needn't have an account.
 - A change always makes new categories, with new ids, even if one keeps an old name. A category is in one draft at most.
 - Canceling a draft deletes it, with its answers. An activated change can't be undone, except by another change.
-- A local code is never deleted, only made inactive. A change leaves inactive codes alone, so one needs a live category to become active again.
+- A local code is never deleted, only made inactive. A change neither moves an inactive code nor asks about it, so one needs a live category to become active again.
 - The cents that rounding leaves over go to the parts that lost most by it, or else to the first of the change's parts, in whatever order the weights were sent.
 - In a budget answer, a field that's null counts as left out. If the answer has several faults, a 400 comes before 422 `not_a_target`, and that before 409 `month_closed`. A merge checks such an answer in the same way, and then ignores it.
 - A copy into a closed month gets 409 `month_closed`, by rule 11. If a copy has several faults, a 400 comes first, then 422 `nothing_to_copy`, then that 409, and then 422 `category_not_live`.

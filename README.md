@@ -38,7 +38,7 @@ This merges two categories whose approvers differ, starting from an empty databa
 | | In a merge | In a split |
 |-|-|-|
 | An active local code | Moves to the new category | Goes to the one part that has its name, unless the old category had that name too. Otherwise it's asked |
-| A supplier default | Moves to the new category | Follows the hotel's codes, if those all go to one part. Otherwise it's asked |
+| A supplier default | Moves to the new category | Follows the hotel's active codes, if those all go to one part, and no inactive code in the category has another part's name, unless the old category had that name too. Otherwise it's asked |
 | An open month's budget | Its lines are added up | Follows the codes in the same way. Otherwise the hotel is asked for weights, unless it's zero, when each part gets a line of zero |
 | The threshold | The lowest applies | Each part keeps it |
 | The approver | Stays if there's only one. Otherwise it's asked | Each part keeps them |
@@ -113,7 +113,7 @@ Names are kept as typed, and one with nothing visible, or with a space at either
 - If the old approvers differ, the hotel has to choose one of them, and that person gets the new rule. Otherwise no approver is asked for, and a merge asks nothing at all.
 - A split puts a code or a supplier in the part that the hotel chose, as long as its name is the same as when it was chosen. Otherwise it settles the clear cases in the table above, and asks about all the others.
 - A split shares a month out by that month's weights, or else by the general ones. A part with no weight gets nothing. Each other part is within a cent of its share, as long as no part is listed twice.
-- A month with no weights follows the hotel's codes, if those all go to one part. If they don't, the budget question lists exactly the months that have no weights and aren't zero.
+- A month with no weights follows the hotel's codes, if those settle it as the table says. If they don't, the budget question lists exactly the months that have no weights and aren't zero.
 - The draft asks about each unsettled case, and nothing else. It has books to save exactly when no question is left, and those match its repairs.
 - The draft keeps the old budget lines and rules, and each code's and supplier's old category, unchanged.
 

@@ -318,10 +318,14 @@ pub fn prepare(plan: Plan, books: Books, answers: Answers) -> Draft {
     place(plan, code, answers.codes.get(code.key), namesake, :same_name)
   })
 
-  home = common_target(codes)
+  home = home_part(plan, books, codes)
   suppliers = books.suppliers.map(supplier => {
     place(plan, supplier, answers.suppliers.get(supplier.key), home, :follows_codes)
   })
+
+  prove if plan.targets.size == 1 {
+    codes.all(move => move.to is not none) and suppliers.all(move => move.to is not none)
+  }
 
   (budget_draft, unsettled_months) = draft_budget(plan, books.budget, answers, home)
   Draft {
@@ -389,6 +393,24 @@ fn telling_names(plan: Plan) -> Map<Text, Int> {
   by_name
 }
 
+// Returns the part that suppliers and the budget follow the codes to, if there is one.
+fn home_part(plan: Plan, books: Books, codes: [Move]) -> Int? {
+  claim every id: Int { (result == some(id)) == all_point_to(plan, books, codes, id) }
+
+  home = try common_target(codes)
+  if books.inactive_names.is_empty() { return home }
+
+  old_names = Set.of(plan.sources.map(source => names.key(source.name)))
+  other_parts =
+    Set.of(plan.targets.filter(part => part.id != home).map(part => names.key(part.name)))
+  for name in books.inactive_names {
+    key = names.key(name)
+    if other_parts.has(key) and not old_names.has(key) { return none }
+  }
+
+  home
+}
+
 // Returns the target that all of the codes go to, if there are some and they agree.
 fn common_target(codes: [Move]) -> Int? {
   first = try codes.first()
@@ -427,6 +449,8 @@ fn draft_budget(
         and home is none
         and budget.cents_in(lines, month) != 0)
   }
+
+  claim if plan.targets.size == 1 { result.0.after is not none }
 
   seasons = fitting_seasons(plan, answers.months)
   (shares, general_basis) = choose_shares(plan, answers.shares, home)

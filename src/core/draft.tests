@@ -75,6 +75,22 @@ test "the budget and the suppliers follow the codes only if those all go one way
   expect together.suppliers[0].to == 8 and together.budget.after == some([line(8, 90)])
 }
 
+test "an inactive code of another part counts against answered codes too, and settles nothing" {
+  books = Books {
+    codes: [mapping("a", "Outros")],
+    inactive_names: ["á\u{ad}gua"],
+    suppliers: [mapping("s", "EPAL")],
+    budget: [line(1, 90)],
+  }
+
+  elsewhere = Answers { codes: placed("a", "Outros", 7) }
+  expect topics(prepare(split, books, elsewhere)) == [:supplier, :budget]
+  expect prepare(split, Books { ..copy books, budget: [line(1, 0)] }, elsewhere).budget.after
+    == some([line(7, 0), line(8, 0)])
+  expect topics(prepare(split, books, Answers { codes: placed("a", "Outros", 8) })) == []
+  expect topics(prepare(split, Books { ..books, codes: [] }, elsewhere)) == [:supplier, :budget]
+}
+
 test "an answer overrules what was inferred" {
   books = Books {
     codes: [mapping("a", "Água")],
