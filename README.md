@@ -103,7 +103,9 @@ Send a token as `Authorization: Bearer …`, and bodies as JSON. `H` stands for 
 
 A list has `items`, up to 500 of them, and a `next` to pass as `?after=`. An error has an `error` to read, and often a `code`. Amounts and thresholds are euros, in whole cents, from 0 to 1,000,000,000. One that's written with more than two digits after the point gets 400, even `12.500` or `"12.500"`. A weight is a whole number from 1 to 100,000,000,000. A change merges or makes 2 to 100 categories. A name has up to 200 characters, and a code or a supplier's number up to 60, with any slash written as `%2F`.
 
-Names are kept as typed, and one with nothing visible, or with a space at either end, gets 400. Comparing them ignores case, invisible characters (Unicode's default ignorable ones) and spaces at either end, and counts any run of spaces, of any kind, as one. Accents count. Look-alike letters from other alphabets stay different, so "Água" with a Cyrillic "а" is another name. Codes, suppliers' numbers and approvers are compared exactly.
+Revoking a group controller's token leaves the tokens that they issued working, so replace those too if that person has to be shut out.
+
+Names are kept as typed, and one with nothing visible, or with a space at either end, gets 400. Comparing them ignores case, invisible characters (Unicode's default ignorable ones) and spaces at either end, and counts any run of spaces, of any kind, as one. Accents count. Look-alike letters from other alphabets stay different, so "Água" with a Cyrillic "а" is another name. So are names with different kinds of apostrophe, hyphen or other symbol, such as "d'Ouro" and "d’Ouro". Codes, suppliers' numbers and approvers are compared exactly.
 
 ## How sure it is
 **Proved,** of the calculation in src/core that works out one hotel's draft from the books and answers that it's given:
