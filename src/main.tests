@@ -2198,6 +2198,33 @@ test "a stalled upload holds nobody up, however large it is" {
   })
 }
 
+test "a write that panics leaves its number behind, and costs no other write its place" {
+  sim.allow_panics(1)
+  with_server(() => {
+    _ = ready_merge()
+    send_to_database(
+      "create function slip() returns trigger language plpgsql as 'begin return null; end'"
+    )
+    send_to_database(
+      "create trigger slip before insert on budget_line for each row when (new.hotel_id = 2) execute function slip()"
+    )
+    (_, status, statuses) = tasks.all(
+      () => hold_up_records(1s),
+      () => {
+        wait(50ms)
+        activate(1).status()
+      },
+      () => {
+        wait(200ms)
+        add_in_turn([here, here, here])
+      },
+    )
+
+    expect status == 500 and statuses == [201, 201, 201]
+    expect order_saved() == [0, 1, 2] and queue_size() == 0
+  })
+}
+
 // Ten writes wait at the other copy, which is sent `signal` before their turn. Returns how long a
 // later write at this one has to wait, after the activation.
 fn delay_after(other: HostProcess, signal: unix.SignalKind) -> Duration {

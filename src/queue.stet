@@ -2,6 +2,7 @@
 // comes, and is saved once no lower one is left. It holds no connection until it's near the front,
 // so the size of the pool has no say in the order.
 import error
+import sql { Row }
 import tasks
 import server/db { Tx }
 import server/marks
@@ -14,7 +15,7 @@ import ./access
 // has the last word on the order, and this only keeps those at the back from asking it.
 pub type Numbers { copy_id: Int, by_id: Map<Int, Int> = Map() }
 
-pub locked port Here = Numbers { copy_id, add, remove, is_near_front }
+pub locked port Here = Numbers { copy_id, add, remove, front }
 
 const moved_up = tasks.Notify.new()
 
@@ -27,7 +28,6 @@ fn Numbers.add(edit self, id: Int, number: Int) { @by_id[id] = number }
 
 // The second waits for the lock while the first has it, so that no time is lost between them.
 fn Numbers.front(self) -> List<Int> { @by_id.values().sorted().first_items(2) }
-fn Numbers.is_near_front(self, number: Int) -> Bool { @front().has(number) }
 
 fn Numbers.remove(edit self, id: Int) {
   _ = @by_id.swap_remove(id)
@@ -56,12 +56,12 @@ pub fn in_turn<R: Owned, E>(save: marks.Change<Tx, R, E>) -> R {
 fn wait_and_save<R: Owned, E>(id: Int, save: marks.Change<Tx, R, E>) -> R {
   number = db.beside_the_request(() => take_number(id))
   Here.add(id, number)
-  if not moved_up.derive(number).wait_until(() => Here.is_near_front(number)) { fail too_late() }
+  if not moved_up.derive(number).wait_until(() => Here.front().has(number)) { fail too_late() }
 
-  var watch = Watch { number }
+  var watch = Watch {}
   loop {
     return db.transaction(tx => {
-      check_turn(edit tx, number)
+      check_turn(edit tx, id)
       result = save(edit tx)
       tx.execute("delete from {access.own_place(id)}")
       result
@@ -84,17 +84,19 @@ fn give_up(id: Int) {
 
 type Behind { first: Int }
 
-// Fails with `Behind` unless this number is the lowest. It stays so for as long as the lock is
-// held.
-fn check_turn(edit tx: Tx, number: Int) {
+data First is Row { id: Int, number: Int }
+
+// Fails with `Behind` unless this write has the lowest number. Nobody can drop that while the lock
+// is held.
+fn check_turn(edit tx: Tx, id: Int) {
   access.take_lock(edit tx)
-  first = tx.one<Int>("""
-    select number from {access.queue()}
-    where exists (select 1 from {access.queue()} own where own.number = {number})
+  first = tx.one<First>("""
+    select id, number from {access.queue()}
+    where exists (select 1 from {access.queue()} own where own.id = {id})
     order by number limit 1
     """)
     else fail lost_place()
-  if first != number { fail Behind { first } }
+  if first.id != id { fail Behind { first: first.number } }
 }
 
 fn too_late() -> error.Error { error.new(503, "The write's turn didn't come in time.") }
@@ -108,8 +110,8 @@ const patience = 3s
 // The same, if the connection that took the number has closed, as it does when its process ends.
 const patience_once_closed = 100ms
 
-// What the write with this `number` has seen of the `first` one.
-type Watch { number: Int, first: Int? = none, unused_for: Duration = 0s }
+// What a write has seen of the number that's first.
+type Watch { first: Int? = none, unused_for: Duration = 0s }
 
 // Only the pauses here are counted, since a wait for the lock may have been for that write's work.
 fn Watch.wait_for(edit self, first: Int) {
@@ -123,7 +125,7 @@ fn Watch.wait_for(edit self, first: Int) {
   if tasks.sleep(pause) is not :woke { fail too_late() }
   @unused_for += pause
   if @unused_for >= patience or (@unused_for >= patience_once_closed and not is_connected(first)) {
-    db.beside_the_request(() => drop_copy(first, @number))
+    db.beside_the_request(() => drop_copy(first))
   }
 }
 
@@ -136,15 +138,15 @@ fn is_connected(number: Int) -> Bool {
 }
 
 // Drops the number that's `stuck`, and the rest of its copy's, so that nobody waits for each in
-// turn. If it's this copy that failed to give one up, those from `own` on are still in use.
-fn drop_copy(stuck: Int, own: Int) {
-  here = Here.copy_id()
+// turn. If it's this copy that failed to give one up, it keeps those that are still in use.
+fn drop_copy(stuck: Int) {
+  (here, first_in_use) = (Here.copy_id(), Here.front()[0])
   db.transaction(tx => {
     access.take_lock(edit tx)
     tx.execute("""
       delete from {access.all_places()}
       where copy_id in (select place.copy_id from {access.queue()} place where place.number = {stuck})
-        and (copy_id <> {here} or number < {own})
+        and (copy_id <> {here} or number < {first_in_use})
       """)
   })
 }
