@@ -16,12 +16,13 @@ import ./paging { Paging }
 pub const group_wide = http.Options { cpu: 2s, time_limit: 5m }
 
 pub fn add_routes(edit router: http.Router<Identity>) {
-  // A draft or a record may have 120,000 budget lines: 100 parts in each of 1,200 months.
-  router.with(
-    http.Options { cpu: 2s },
-    routes => routes.query("GET /hotels/:hotel_id/changes/:change_id", show_draft),
-  )
-  router.query("GET /hotels/:hotel_id/questions", list_questions)
+  // A draft or a record may have 120,000 budget lines: 100 parts in each of 1,200 months. And
+  // working one out compares the name of every code in its categories, active or not.
+  router.with(http.Options { cpu: 2s }, routes => {
+    routes.query("GET /hotels/:hotel_id/changes/:change_id", show_draft)
+    routes.query("GET /hotels/:hotel_id/questions", list_questions)
+  })
+
   router.with(
     group_wide,
     routes => routes.query("GET /changes/:change_id/questions", show_progress),
