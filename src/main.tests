@@ -1,7 +1,6 @@
 // These tests run the real server beside an empty database, on a simulated network and clock.
 import error
 import json
-import keys { FakeKeys }
 import net
 import random
 import sim
@@ -12,26 +11,35 @@ import unix
 import server/access_test { Customer }
 import server/db { Schema }
 import server/scenarios {
-  HostProcess, Reply, TestClient, anonymous, becomes_true, move_clock, set_peer, start_command,
-  wait,
+  HostProcess, Reply, TestClient, anonymous, becomes_true, set_peer, start_command, wait,
 }
 import server/test_db
 import server/two_worlds
-import ./client {
-  Desk, activate, add_category, admin_token, approved_by, by_season, chosen, close, copy_of, group,
-  mapped, merge, named, open_hotel, placed_in, refusal, season, shared_by, split, through,
-  with_token,
-}
-import ./core/budget { Line }
 import ./model
+import ./scenes/helpers/client {
+  Desk, account_named, activate, add_category, approved_by, by_season, chosen, close, copy_of,
+  expect_taken, group, mapped, merge, named, open_hotel, placed_in, refusal, season, shared_by,
+  split, through, with_new_token, with_token,
+}
+import ./scenes/helpers/every_write { Write, group_chores, porto_answers, porto_edits, write }
+import ./scenes/helpers/fixtures {
+  Seed, answered_laundry, evenly, laundries, laundry, merged_books, ready_merge, ready_split,
+  set_clock, split_books, stocked_hotels,
+}
+import ./scenes/helpers/postgres {
+  all_books, live_ids, send_to_database, stored, stored_budget, stored_codes, stored_rules,
+  stored_suppliers,
+}
+import ./scenes/helpers/shown { drafted, lines_in, now_in, placement }
 
-with scenarios
+with main
 
-// The test database accepts any client, so its password is empty.
-with Keys, KeyChecks =
-  FakeKeys.with_keys([("DATABASE_URL", "".bytes), ("ADMIN_TOKEN", admin_token.bytes)])
+pub fn with_server(scene: fn()) { test_db.run(main, database.Migrations.steps, scene) }
 
-fn with_server(scene: fn()) { test_db.run(main, database.Migrations.steps, scene) }
+// Starts the server on a database that has only the first release's migrations, and these rows.
+pub fn with_old_rows(rows: Sql, scene: fn()) {
+  test_db.run(main, database.Migrations.steps[..10], inserts: [rows], scene)
+}
 
 // ## The group's lists
 
@@ -169,23 +177,6 @@ const look_alikes: List<Text> = [
   "\u{feff} Sol e mar \u{2060}",
   "S\u{ad}ol e\u{fe0f} mar\u{e0001}",
 ]
-
-fn account_named(name: Str) -> Text {
-  json.object().put("name", name).put("role", "group_controller").finish()
-}
-
-// Tries each route that gives a name to a category, a hotel or an account. 1 and 2 have to be free.
-fn expect_taken(name: Str) {
-  for reply in [
-    group().post("/categories", named(name)),
-    merge([1, 2], name),
-    split(1, ["Outra", name]),
-    group().post("/hotels", named(name)),
-    group().post("/accounts", account_named(name)),
-  ] {
-    expect refusal(reply) == "409 name_taken"
-  }
-}
 
 test "no route gives out a name that looks like one in use" {
   first = each(look_alikes)
@@ -507,29 +498,6 @@ test "canceling a draft frees its categories and its names" {
 
 // ## Drafts and answers
 
-// Two hotels that use the categories 1 (Luz) and 2 (Gás), and 3 (Limpeza), which no test changes.
-// Faro has one approver and one code for Luz, and Porto has two of each.
-fn stocked_hotels() -> (Desk, Desk) {
-  (faro, porto) = (open_hotel("Faro"), open_hotel("Porto"))
-  for name in ["Luz", "Gás", "Limpeza"] { _ = add_category(name) }
-  for hotel in [copy faro, copy porto] {
-    hotel.set_code("6241", "Rede", 1)
-    hotel.set_code("6242", "Gás", 2)
-    hotel.set_code("6267", "Limpeza", 3)
-    hotel.set_supplier("PT500", "EDP", 1)
-    hotel.set_budget("2027-03", 1, "100.00")
-    hotel.set_budget("2027-03", 2, "50.01")
-    hotel.set_budget("2027-03", 3, "7.00")
-    hotel.set_budget("2027-04", 1, "0.01")
-    hotel.set_rule(1, 500, "Ana")
-  }
-
-  faro.set_rule(2, 900, "Ana")
-  porto.set_rule(2, 200, "Rui")
-  porto.set_code("6243", "Outros", 1)
-  (faro, porto)
-}
-
 test "a merge asks only the hotel whose approvers differ" {
   with_server(() => {
     (faro, porto) = stocked_hotels()
@@ -633,11 +601,6 @@ test "a choice of approver gives way if the rules agree on another, and returns 
 }
 
 // ## Inactive codes
-
-fn Desk.set_inactive_code(self, code: Str, name: Str, category_id: Int) {
-  body = json.object().put("name", name).put("category_id", category_id).put("is_active", false)
-  expect @put("/codes/{code}", body.finish()).status() == 204
-}
 
 // Change 1 splits 1 (Energia) into 2 (Luz) and 3, where Porto's one active code is named Luz.
 fn energy_split(inactive_name: Str, second_part: Str = "Gás") -> Desk {
@@ -770,25 +733,6 @@ test "a code that moves between two splits has its own answer in each" {
   })
 }
 
-// Change 1 splits category 1 into 2 (Limpeza) and 3 (Lavandaria), and Porto has answered it all.
-fn answered_laundry() -> Desk {
-  (porto, both) = (open_hotel("Porto"), add_category("Limpeza e lavandaria"))
-  porto.set_code("6267", "Detergentes", both)
-  porto.set_code("6268", "Roupa", both)
-  porto.set_supplier("F17", "Lavandaria Sol", both)
-  _ = split(both, ["Limpeza", "Lavandaria"])
-  porto.answer("1/codes/6267", placed_in(2))
-  porto.answer("1/codes/6268", placed_in(3))
-  porto.answer("1/suppliers/F17", placed_in(3))
-  porto
-}
-
-// Returns where change 1 puts a code or a supplier, such as "codes.0", and why.
-fn placement(hotel: Desk, subject: Str) -> Text {
-  shown = hotel.get("/changes/1")
-  "{shown.json_at("repairs.{subject}.to")} {shown.text_at("repairs.{subject}.basis")}"
-}
-
 test "a supplier's number that's reused is asked about, until the old name comes back" {
   with_server(() => {
     porto = answered_laundry()
@@ -829,50 +773,6 @@ test "an answer under a code's new name replaces the one under its old name" {
 
 // ## Activation
 
-// Returns a query's one column, with "; " between its rows.
-fn stored(query: Sql) -> Text {
-  test_db.rows(query).map(row => row[0] else "null").join("; ")
-}
-
-fn stored_codes() -> Text {
-  stored("select concat_ws(' ', hotel_id, code, category_id) from local_code order by 1")
-}
-
-fn stored_suppliers() -> Text {
-  stored("select concat_ws(' ', hotel_id, supplier, category_id) from supplier_default order by 1")
-}
-
-fn stored_budget() -> Text {
-  stored("""
-    select concat_ws(' ', hotel_id, month, category_id, amount)
-    from (select * from budget_line union all select * from closed_line) line order by 1
-    """)
-}
-
-fn stored_rules() -> Text {
-  stored(
-    "select concat_ws(' ', hotel_id, category_id, threshold, approver) from approval_rule order by 1"
-  )
-}
-
-fn live_ids() -> Text {
-  stored("select id from category where status = 'live' order by id")
-}
-
-fn all_books() -> List<Text> {
-  [live_ids(), stored_codes(), stored_suppliers(), stored_budget(), stored_rules()]
-}
-
-// What `stocked_hotels` becomes when 1 and 2 are merged into 4, and Porto chooses Ana.
-const merged_books: List<Text> = [
-  "3; 4",
-  "1 6241 4; 1 6242 4; 1 6267 3; 2 6241 4; 2 6242 4; 2 6243 4; 2 6267 3",
-  "1 PT500 4; 2 PT500 4",
-  "1 2027-03 3 7.00; 1 2027-03 4 150.01; 1 2027-04 4 0.01; "
-    + "2 2027-03 3 7.00; 2 2027-03 4 150.01; 2 2027-04 4 0.01",
-  "1 4 500.00 Ana; 2 4 200.00 Ana",
-]
-
 test "a merge waits for the last answer, and then reaches every hotel, once" {
   with_server(() => {
     (_, porto) = stocked_hotels()
@@ -894,28 +794,6 @@ test "a merge waits for the last answer, and then reaches every hotel, once" {
     expect stored_rules() == "1 4 500.00 Ana; 2 4 800.00 Ana"
   })
 }
-
-// Leaves change 1, which splits 1 into 4 and 5, ready to activate.
-fn ready_split() -> (Desk, Desk) {
-  (faro, porto) = stocked_hotels()
-  _ = split(1, ["Luz", "Rede"])
-  porto.answer("1/codes/6243", placed_in(4))
-  porto.answer("1/suppliers/PT500", placed_in(4))
-  porto.answer("1/budget", shared_by([(4, 1), (5, 2)]))
-  (faro, porto)
-}
-
-// What `ready_split` becomes.
-const split_books: List<Text> = [
-  "2; 3; 4; 5",
-  "1 6241 5; 1 6242 2; 1 6267 3; 2 6241 5; 2 6242 2; 2 6243 4; 2 6267 3",
-  "1 PT500 5; 2 PT500 4",
-  "1 2027-03 2 50.01; 1 2027-03 3 7.00; 1 2027-03 5 100.00; 1 2027-04 5 0.01; "
-    + "2 2027-03 2 50.01; 2 2027-03 3 7.00; 2 2027-03 4 33.33; 2 2027-03 5 66.67; "
-    + "2 2027-04 4 0.00; 2 2027-04 5 0.01",
-  "1 2 900.00 Ana; 1 4 500.00 Ana; 1 5 500.00 Ana; "
-    + "2 2 200.00 Rui; 2 4 500.00 Ana; 2 5 500.00 Ana",
-]
 
 test "a split follows each hotel's own answers, and a part may keep the old name" {
   with_server(() => {
@@ -968,64 +846,12 @@ test "what a hotel was shown is kept as the record, through later edits and chan
   })
 }
 
-type Seed = Int where 0 <= it < 64
-
 test "the server agrees with a plain version, through edits, answers and changes" (seed: Seed) {
   set_time_limit(10m)
   with_server(() => model.play(seed, steps: 150))
 }
 
 // ## Closed months
-
-fn set_clock(to: Str) {
-  move_clock((time.parse(to) else panic("that's no time")) - Clock.now())
-}
-
-fn stock_laundry(hotel: Desk) {
-  hotel.set_code("6267", "Limpeza", 1)
-  hotel.set_code("6268", "Lavandaria", 1)
-  for (month, category_id, amount) in [
-    ("2026-11", 1, "600"),
-    ("2026-12", 1, "900"),
-    ("2027-01", 1, "3500"),
-    ("2027-02", 1, "0"),
-    ("2027-08", 1, "12000.01"),
-    ("2026-11", 2, "40"),
-    ("2027-01", 2, "40"),
-  ] {
-    hotel.set_budget(month, category_id, amount)
-  }
-}
-
-// It's January 2027, and 2026-11 is closed. Each hotel uses the categories 1 and 2 (Jardins), and
-// change 1 splits the first into 3 (Limpeza) and 4 (Lavandaria).
-fn laundries(hotel_names: [Str]) -> List<Desk> {
-  set_clock("2027-01-07T09:00:00Z")
-  for name in ["Limpeza e lavandaria", "Jardins"] { _ = add_category(name) }
-  desks = hotel_names.map(name => open_hotel(name))
-  for desk in desks { stock_laundry(desk) }
-  _ = split(1, ["Limpeza", "Lavandaria"])
-  expect close("2026-11").status() == 204
-  desks
-}
-
-fn laundry() -> Desk { laundries(["Porto"])[0] }
-
-fn listed(lines: Str) -> Text {
-  json.decode<List<Line>>(lines)
-    .map(line => "{line.month} {line.category_id} {line.amount}")
-    .join("; ")
-}
-
-// Returns a month's lines, as the hotel reads them.
-fn lines_in(hotel: Desk, month: Str) -> Text {
-  listed(hotel.get("/budget/{month}").json_at("lines"))
-}
-
-// Returns the lines that change 1 has `before` or `after` it.
-fn drafted(hotel: Desk, side: Str = "after") -> Text {
-  listed(hotel.get("/changes/1").json_at("repairs.budget.{side}"))
-}
 
 test "only the group closes months, and only forward, through one that has ended" {
   with_server(() => {
@@ -1110,12 +936,6 @@ test "both budget reads say whether a month is closed" {
   })
 }
 
-// Returns what the category of each of a month's lines has become.
-fn now_in(hotel: Desk, month: Str) -> Text {
-  shown = hotel.get("/budget/{month}")
-  List.filled_by(shown.int_at("lines.size"), at => shown.json_at("lines.{at}.now_in")).join(" ")
-}
-
 test "a closed line is now in what its category has become, through each activated change" {
   with_server(() => {
     porto = laundry()
@@ -1154,8 +974,6 @@ test "the budget question lists the open months that aren't zero, and closing ca
     expect porto.get("/changes/1").text_at("repairs.budget.basis") == "nothing_to_decide"
   })
 }
-
-const evenly: List<(Int, Int)> = [(3, 1), (4, 1)]
 
 fn budget_basis(hotel: Desk) -> Text { hotel.get("/changes/1").text_at("repairs.budget.basis") }
 
@@ -1529,14 +1347,6 @@ test "a copy agrees with a plain version, whatever changes came after its month 
 
 // ## Races, failures and other programs
 
-// Leaves change 1, which merges 1 and 2 into 4, ready to activate.
-fn ready_merge() -> (Desk, Desk) {
-  (faro, porto) = stocked_hotels()
-  _ = merge([1, 2], "Energia")
-  porto.answer("1/approver", chosen("Ana"))
-  (faro, porto)
-}
-
 test "of two activations and a cancellation at once, exactly one happens" {
   with_server(() => {
     _ = ready_merge()
@@ -1795,50 +1605,6 @@ test "whatever fails, a copy is all or nothing, and can be sent again" {
   })
 }
 
-data Write { method: Text, path: Text, body: Text }
-
-fn write(method: Str, path: Str, body: Str = `{}`) -> Write { Write { method, path, body } }
-
-fn Write.send_as(self, client: TestClient) -> Int { client.call(@method, @path, @body).status() }
-
-// These three have a request for each route that writes. After `ready_split`, they all succeed in
-// this order, and leave that split ready.
-fn porto_edits() -> List<Write> {
-  [
-    write("PUT", "/hotels/2/codes/6267", mapped("Higiene", 3)),
-    write("PUT", "/hotels/2/suppliers/PT600", mapped("Limpa", 3)),
-    write("DELETE", "/hotels/2/suppliers/PT600"),
-    write("PUT", "/hotels/2/budget/2027-05/1", `{"amount":9.99}`),
-    write("PUT", "/hotels/2/budget/2027-06", copy_of("2027-05")),
-    write("DELETE", "/hotels/2/budget/2027-05/1"),
-    write("PUT", "/hotels/2/approval-rules/3", approved_by("Rui", 10)),
-    write("DELETE", "/hotels/2/approval-rules/3"),
-  ]
-}
-
-fn porto_answers() -> List<Write> {
-  [
-    write("PUT", "/hotels/2/changes/1/codes/6243", placed_in(4)),
-    write("PUT", "/hotels/2/changes/1/suppliers/PT500", placed_in(4)),
-    write("PUT", "/hotels/2/changes/1/budget", shared_by([(4, 1), (5, 2)])),
-    write("PUT", "/hotels/2/changes/1/approver", chosen("Ana")),
-  ]
-}
-
-fn group_chores() -> List<Write> {
-  [
-    write("POST", "/categories", named("Água")),
-    write("POST", "/hotels", named("Braga")),
-    write("POST", "/accounts", `{"name":"Rui","role":"group_controller"}`),
-    write("POST", "/accounts/2/token"),
-    write("DELETE", "/accounts/2/token"),
-    write("POST", "/merges", `{"category_ids":[2,3],"into":"Serviços"}`),
-    write("DELETE", "/changes/2"),
-    write("POST", "/splits", `{"category_id":2,"into":["Butano","Natural"]}`),
-    write("PUT", "/closed-months", through("2026-12")),
-  ]
-}
-
 // A slow database stands in for large books. The others write for longer than the activation may
 // take, so it can't succeed by outlasting them.
 test "a long activation isn't held off by other writes, and doesn't make them fail" {
@@ -1901,12 +1667,6 @@ test "an activation whose caller has given up still happens, once" {
     wait(1s)
     expect all_books() == split_books and refusal(activate(1)) == "409 already_active"
   })
-}
-
-fn send_to_database(statement: Sql) {
-  with db.Pool = db.new_pool(), db.Db = test_db.of_scene() {
-    _ = db.execute(db.unchecked(statement))
-  }
 }
 
 fn database_refuses(statement: Sql) -> Bool {
@@ -2272,11 +2032,6 @@ test "the writes at a copy that has frozen lose their places, and aren't saved w
 
 // ## Rows that an older build wrote
 
-// Starts the server on a database that has only the first release's migrations, and these rows.
-fn with_old_rows(rows: Sql, scene: fn()) {
-  test_db.run(main, database.Migrations.steps[..10], inserts: [rows], scene)
-}
-
 // A hotel that was there before the server started, as the group's controller reaches it.
 fn old_hotel(id: Int) -> Desk { Desk { id, account_id: 1, client: group() } }
 
@@ -2430,11 +2185,6 @@ test "a token that was issued for the admin stops working, and no other does" {
 }
 
 // ## Who may do what
-
-fn with_new_token(account_id: Int) -> TestClient {
-  token = group().post("/accounts/{account_id}/token", "").text_at("token")
-  with_token("account {account_id}", token)
-}
 
 test "no write is saved once its token has been revoked or replaced, even one that had begun" {
   ending = each("DELETE", "POST")

@@ -3,7 +3,7 @@
 import json
 import random { Rng }
 import server/test_db
-import ./client {
+import ./scenes/helpers/client {
   Desk, activate, add_category, by_season, chosen, close, group, merge, open_hotel, placed_in,
   refusal, season, shared_by, split,
 }

@@ -1,8 +1,7 @@
-// The calls that the scenes in main.tests make.
+// The requests that the scenes send, and their bodies.
 import json
 import server/scenarios { Reply, TestClient, as_user }
-
-pub const admin_token: Str = "the admin's token for tests"
+import ../../main { admin_token }
 
 pub fn with_token(name: Str, token: Str) -> TestClient {
   as_user(name).with_header("authorization", "Bearer {token}")
@@ -13,6 +12,15 @@ pub fn group() -> TestClient { with_token("group", admin_token) }
 pub fn named(name: Str) -> Text { json.object().put("name", name).finish() }
 
 pub fn refusal(reply: Reply) -> Text { "{reply.status()} {reply.text_at("code")}" }
+
+pub fn account_named(name: Str) -> Text {
+  json.object().put("name", name).put("role", "group_controller").finish()
+}
+
+pub fn with_new_token(account_id: Int) -> TestClient {
+  token = group().post("/accounts/{account_id}/token", "").text_at("token")
+  with_token("account {account_id}", token)
+}
 
 // A hotel, as its own controller reaches it.
 pub data Desk { id: Int, account_id: Int, client: TestClient }
@@ -37,6 +45,11 @@ pub fn mapped(name: Str, category_id: Int) -> Text {
 
 pub fn Desk.set_code(self, code: Str, name: Str, category_id: Int) {
   expect @put("/codes/{code}", mapped(name, category_id)).status() == 204
+}
+
+pub fn Desk.set_inactive_code(self, code: Str, name: Str, category_id: Int) {
+  body = json.object().put("name", name).put("category_id", category_id).put("is_active", false)
+  expect @put("/codes/{code}", body.finish()).status() == 204
 }
 
 pub fn Desk.set_budget(self, month: Str, category_id: Int, amount: Str) {
@@ -66,6 +79,19 @@ pub fn merge(category_ids: List<Int>, into: Str) -> Reply {
 
 pub fn split(category_id: Int, into: List<Text>) -> Reply {
   group().post("/splits", json.object().put("category_id", category_id).put("into", into).finish())
+}
+
+// Tries each route that gives a name to a category, a hotel or an account. 1 and 2 have to be free.
+pub fn expect_taken(name: Str) {
+  for reply in [
+    group().post("/categories", named(name)),
+    merge([1, 2], name),
+    split(1, ["Outra", name]),
+    group().post("/hotels", named(name)),
+    group().post("/accounts", account_named(name)),
+  ] {
+    expect refusal(reply) == "409 name_taken"
+  }
 }
 
 pub fn placed_in(category_id: Int) -> Text {
