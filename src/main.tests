@@ -9,6 +9,7 @@ import tasks
 import time { YearMonth }
 import unix
 import server/access_test { Customer }
+import server/db
 import server/db { Schema }
 import server/scenarios {
   HostProcess, Reply, TestClient, anonymous, becomes_true, set_peer, start_command, wait,
@@ -17,18 +18,20 @@ import server/test_db
 import server/two_worlds
 import ./model
 import ./scenes/helpers/client {
-  Desk, account_named, activate, add_category, approved_by, by_season, chosen, close, copy_of,
-  expect_taken, group, mapped, merge, named, open_hotel, placed_in, refusal, season, shared_by,
-  split, through, with_new_token, with_token,
+  Desk, account_named, activate, add_category, add_group_controller, approved_by, by_season, chosen,
+  close, copy_of, expect_taken, group, inactive, mapped, merge, named, open_hotel, placed_in,
+  refusal, season, shared_by, split, through, with_new_token, with_token,
 }
-import ./scenes/helpers/every_write { Write, group_chores, porto_answers, porto_edits, write }
+import ./scenes/helpers/every_write {
+  Write, group_chores, porto_answers, porto_edits, sender_of, write,
+}
 import ./scenes/helpers/fixtures {
   Seed, answered_laundry, evenly, laundries, laundry, merged_books, ready_merge, ready_split,
   set_clock, split_books, stocked_hotels,
 }
 import ./scenes/helpers/postgres {
-  all_books, live_ids, send_to_database, stored, stored_budget, stored_codes, stored_rules,
-  stored_suppliers,
+  add_slip, all_books, live_ids, remove_slip, send_to_database, stored, stored_budget, stored_codes,
+  stored_rules, stored_suppliers,
 }
 import ./scenes/helpers/shown { drafted, lines_in, now_in, placement }
 
@@ -84,11 +87,10 @@ test "an account has a hotel only if it's that hotel's controller" {
 test "a second group controller can run the group, but can't answer for a hotel" {
   with_server(() => {
     (faro, power) = (open_hotel("Faro"), add_category("Luz"))
-    id = group().post("/accounts", `{"name":"Ana","role":"group_controller"}`).int_at("id")
-    ana = with_token("Ana", group().post("/accounts/{id}/token", "").text_at("token"))
+    ana = with_new_token(add_group_controller("Ana"))
     expect ana.post("/splits", `{"category_id":1,"into":["Rede","Solar"]}`).status() == 201
 
-    at_faro = Desk { ..faro, client: ana }
+    at_faro = faro.used_by(ana)
     at_faro.set_code("6241", "Rede", power)
     expect at_faro.put("/changes/1/codes/6241", placed_in(3)).status() == 403
     expect at_faro.client.post("/changes/1/activate", "").status() == 200
@@ -111,7 +113,7 @@ test "a token stops working once it's replaced or revoked" {
 test "the admin's token can't be revoked or replaced, since it's a setting" {
   with_server(() => {
     faro = open_hotel("Faro")
-    id = group().post("/accounts", account_named("Eva")).int_at("id")
+    id = add_group_controller("Eva")
     eva = with_new_token(id)
     for method in ["DELETE", "POST"] {
       for caller in [copy eva, group()] {
@@ -131,8 +133,8 @@ test "the admin's token can't be revoked or replaced, since it's a setting" {
 
 test "a group controller who is being revoked can't give themselves a new token" {
   with_server(() => {
-    id = group().post("/accounts", `{"name":"Eva","role":"group_controller"}`).int_at("id")
-    eva = with_token("Eva", group().post("/accounts/{id}/token", "").text_at("token"))
+    id = add_group_controller("Eva")
+    eva = with_new_token(id)
     (held, revoked) = tasks.all(
       () => eva.with_slow_body(2s).post("/accounts/{id}/token", "\{}").status(),
       () => {
@@ -281,11 +283,11 @@ test "a local code maps to one category, and setting it again replaces that" {
 test "a hotel's codes are open to its controller and the group's, and to no other hotel's" {
   with_server(() => {
     (faro, porto, power) = (open_hotel("Faro"), open_hotel("Porto"), add_category("Luz"))
-    Desk { ..copy faro, client: group() }.set_code("6241", "Luz", power)
+    faro.used_by(group()).set_code("6241", "Luz", power)
     expect faro.get("/codes").int_at("items.size") == 1
     expect porto.get("/codes").int_at("items.size") == 0
 
-    intruder = Desk { ..copy faro, client: porto.client }
+    intruder = faro.used_by(porto.client)
     expect intruder.get("/codes").status() == 404
     expect intruder.put("/codes/6241", mapped("Luz", power)).status() == 404
     expect group().get("/hotels/99/codes").status() == 404
@@ -462,8 +464,7 @@ test "a proposed category can't be used yet, and the old ones still can" {
 
     faro.set_code("6241", "Luz", power)
     expect refusal(faro.put("/codes/6241", mapped("Luz", 3))) == "422 category_not_live"
-    expect faro.put("/codes/6241", `{"name":"Luz","category_id":3,"is_active":false}`).status()
-      == 422
+    expect faro.put("/codes/6241", inactive("Luz", 3)).status() == 422
     expect refusal(split(3, ["A", "B"])) == "422 category_not_live"
   })
 }
@@ -527,7 +528,7 @@ test "a draft follows the books as the hotel edits them" {
       == `[{"about":"code","key":"6249"},{"about":"supplier","key":"PT500"},`
         + `{"about":"budget","months":["2027-03","2027-04"]}]`
 
-    _ = faro.put("/codes/6249", `{"name":"Diversos","category_id":1,"is_active":false}`)
+    faro.set_inactive_code("6249", "Diversos", 1)
     expect faro.get("/changes/1").json_at("questions") == "[]"
   })
 }
@@ -820,11 +821,10 @@ test "what's entered after the proposal is repaired too, even at a new hotel" {
 test "an inactive code stays with its retired category, and needs a live one to come back" {
   with_server(() => {
     (faro, power) = (open_hotel("Faro"), add_category("Luz"))
-    inactive = `{"name":"Velho","category_id":1,"is_active":false}`
-    expect faro.put("/codes/6200", inactive).status() == 204
+    faro.set_inactive_code("6200", "Velho", power)
     _ = split(power, ["Rede", "Solar"])
     expect activate(1).status() == 200 and stored_codes() == "1 6200 1"
-    expect faro.put("/codes/6200", inactive).status() == 204
+    faro.set_inactive_code("6200", "Velho", power)
     expect refusal(faro.put("/codes/6200", mapped("Velho", power))) == "422 category_not_live"
     faro.set_code("6200", "Velho", 2)
   })
@@ -881,7 +881,7 @@ test "nobody sets or deletes a closed month's line, even if nothing would change
   with_server(() => {
     (porto, braga) = (laundry(), open_hotel("Braga"))
     before = stored_budget()
-    for desk in [copy porto, Desk { ..copy porto, client: group() }, braga] {
+    for desk in [copy porto, porto.used_by(group()), braga] {
       for line in ["2026-11/1", "2026-10/1", "2000-01/2", "2026-11/3", "2026-11/99"] {
         expect refusal(desk.put("/budget/{line}", `{"amount":600.00}`)) == "409 month_closed"
         expect refusal(desk.delete("/budget/{line}")) == "409 month_closed"
@@ -1140,14 +1140,14 @@ test "editing a month leaves its copy alone, and the other way around" {
 test "whoever may set a hotel's lines may copy them, and no other hotel's are read or replaced" {
   with_server(() => {
     (porto, faro) = budgeted_hotels()
-    faro_by_group = Desk { ..copy faro, client: group() }
+    faro_by_group = faro.used_by(group())
     expect faro_by_group.copy_budget(from: "2027-03", to: "2027-02").status() == 204
     expect faro.get("/budget").json_at("items")
       == `[{"month":"2027-02","total":700.00,"is_closed":false},`
         + `{"month":"2027-03","total":700.00,"is_closed":false}]`
 
     before = stored_budget()
-    porto_by_faro = Desk { ..copy porto, client: faro.client }
+    porto_by_faro = porto.used_by(faro.client)
     refused = porto_by_faro.copy_budget(from: "2027-03", to: "2028-03")
     expect refused.status() == 404
     expect refused.body == porto_by_faro.put("/budget/2028-03/1", `{"amount":1}`).body
@@ -1225,7 +1225,7 @@ test "nobody copies into a closed month, even an empty one" {
   with_server(() => {
     porto = laundry()
     before = test_db.read_rows()
-    for desk in [copy porto, Desk { ..copy porto, client: group() }] {
+    for desk in [copy porto, porto.used_by(group())] {
       for to in ["2026-11", "2026-10", "2000-01"] {
         expect refusal(desk.copy_budget("2027-01", to)) == "409 month_closed"
       }
@@ -1611,7 +1611,7 @@ test "a long activation isn't held off by other writes, and doesn't make them fa
   writes = each(porto_edits(), porto_answers(), group_chores())
   with_server(() => {
     (_, porto) = ready_split()
-    writer = if writes[0].path.starts_with("/hotels/2/") { porto.client } else { group() }
+    writer = sender_of(writes, porto)
     set_peer("sql", :slow(100ms))
     started = Clock.monotonic()
     (status, _) = tasks.all(
@@ -1708,7 +1708,7 @@ test "the database itself keeps a closed month as it is" {
   })
 }
 
-// Each stands in for a bug in saving, at the last hotel that an activation reaches.
+// Each is a table, and what goes wrong as a row is added to it.
 const slips: List<(Sql, Sql)> = [
   ("approval_rule", "'begin new.threshold := new.threshold + 0.01; return new; end'"),
   ("approval_rule", "'begin new.threshold := new.threshold - 0.01; return new; end'"),
@@ -1723,14 +1723,10 @@ test "an activation is rolled back if it stores a wrong threshold or total" {
   with_server(() => {
     _ = ready_merge()
     before = all_books()
-    send_to_database("create function slip() returns trigger language plpgsql as {slip}")
-    send_to_database("""
-      create trigger slip before insert on {table_name}
-      for each row when (new.hotel_id = 2) execute function slip()
-      """)
+    add_slip(table_name, slip)
     expect activate(1).status() == 500 and all_books() == before
 
-    send_to_database("drop function slip cascade")
+    remove_slip()
     expect activate(1).status() == 200 and all_books() == merged_books
   })
 }
@@ -1774,7 +1770,7 @@ test "no write saves anything if it has a query, or a body that its route doesn'
     each(porto_edits(), porto_answers(), group_chores() + [write("POST", "/changes/1/activate")])
   with_server(() => {
     (_, porto) = ready_split()
-    writer = if writes[0].path.starts_with("/hotels/2/") { porto.client } else { group() }
+    writer = sender_of(writes, porto)
     for request in writes {
       before = test_db.read_rows()
       for odd in request.with_extras() { expect odd.send_as(writer) == 400 }
@@ -1812,7 +1808,7 @@ fn hold_up_records(time: Duration) {
 
 // Activates change 1, and keeps that from ending for `time`, as large books would. `meanwhile`
 // starts once it has begun.
-fn behind_an_activation<R: Owned>(time: Duration, meanwhile: fn() -> R) -> R {
+fn behind_an_activation<R: Owned>(time: Duration, meanwhile: fn() -> R, ends_with: Int = 200) -> R {
   (_, status, result) = tasks.all(
     () => hold_up_records(time),
     () => {
@@ -1825,7 +1821,7 @@ fn behind_an_activation<R: Owned>(time: Duration, meanwhile: fn() -> R) -> R {
     },
   )
 
-  expect status == 200
+  expect status == ends_with
   result
 }
 
@@ -1947,7 +1943,7 @@ test "a stalled upload holds nobody up, however large it is" {
   padding = " ".repeat(each(0, 300_000))
   with_server(() => {
     (_, porto) = ready_split()
-    slow = Desk { ..porto, client: porto.client.with_slow_body(10s) }
+    slow = porto.used_by(porto.client.with_slow_body(10s))
     _ = tasks.all(
       () => slow.answer("1/budget", shared_by([(4, 1)]) + padding),
       () => {
@@ -1962,25 +1958,9 @@ test "a write that panics leaves its number behind, and costs no other write its
   sim.allow_panics(1)
   with_server(() => {
     _ = ready_merge()
-    send_to_database(
-      "create function slip() returns trigger language plpgsql as 'begin return null; end'"
-    )
-    send_to_database(
-      "create trigger slip before insert on budget_line for each row when (new.hotel_id = 2) execute function slip()"
-    )
-    (_, status, statuses) = tasks.all(
-      () => hold_up_records(1s),
-      () => {
-        wait(50ms)
-        activate(1).status()
-      },
-      () => {
-        wait(200ms)
-        add_in_turn([here, here, here])
-      },
-    )
-
-    expect status == 500 and statuses == [201, 201, 201]
+    add_slip("budget_line", "'begin return null; end'")
+    statuses = behind_an_activation(1s, () => add_in_turn([here, here, here]), ends_with: 500)
+    expect statuses == [201, 201, 201]
     expect order_saved() == [0, 1, 2] and queue_size() == 0
   })
 }
@@ -2100,7 +2080,7 @@ test "an old name is compared in the new way, for as long as it or its twin is i
     scenarios.start([])
     expect_taken("Sol e mar")
     for id in [1, 2] {
-      Desk { ..old_hotel(id), client: with_new_token(id + 1) }.set_code("1", "Pão", 1)
+      old_hotel(id).used_by(with_new_token(id + 1)).set_code("1", "Pão", 1)
     }
 
     expect stored("select name from hotel order by id") == "Sol  e mar; Sol e mar\u{200b}"
@@ -2119,7 +2099,7 @@ const old_twin_parts: Sql = """
 
 test "an old split whose parts now have the same name asks about a code of that name" {
   with_old_rows(old_twin_parts, () => {
-    porto = Desk { ..old_hotel(1), client: with_new_token(2) }
+    porto = old_hotel(1).used_by(with_new_token(2))
     expect porto.get("/changes/1").json_at("questions") == `[{"about":"code","key":"1"}]`
     porto.answer("1/codes/1", placed_in(2))
     expect activate(1).status() == 200 and all_books()[..2] == ["2; 3", "1 1 2"]
@@ -2136,7 +2116,7 @@ const old_blank_approver: Sql = """
 test "an old name with nothing visible goes on working, even as the chosen approver" {
   with_old_rows(old_blank_approver, () => {
     _ = merge([1, 2], "Energia")
-    Desk { ..old_hotel(1), client: with_new_token(2) }.answer("1/approver", chosen("\u{200b}"))
+    old_hotel(1).used_by(with_new_token(2)).answer("1/approver", chosen("\u{200b}"))
     expect activate(1).status() == 200 and stored_rules() == "1 3 200.00 \u{200b}"
   })
 }
@@ -2190,7 +2170,7 @@ test "no write is saved once its token has been revoked or replaced, even one th
   ending = each("DELETE", "POST")
   with_server(() => {
     (_, porto) = ready_split()
-    eva_id = group().post("/accounts", `{"name":"Eva","role":"group_controller"}`).int_at("id")
+    eva_id = add_group_controller("Eva")
     for (account_id, writes) in [
       (porto.account_id, porto_edits() + porto_answers()),
       (eva_id, porto_edits() + group_chores() + [write("POST", "/changes/1/activate")]),
@@ -2223,8 +2203,8 @@ test "once revoking or replacing succeeds, no earlier token of that account work
 ) {
   with_server(() => {
     faro = open_hotel("Faro")
-    eva = with_new_token(group().post("/accounts", account_named("Eva")).int_at("id"))
-    boss = with_new_token(group().post("/accounts", account_named("Rui")).int_at("id"))
+    eva = with_new_token(add_group_controller("Eva"))
+    boss = with_new_token(add_group_controller("Rui"))
     var working = Map.of_pairs([(1, group()), (2, faro.client), (3, eva)])
     var ended = List<TestClient>()
     for (call, id) in calls {
@@ -2260,12 +2240,11 @@ fn set_up_hotel(name: Str) -> Customer {
   hotel.answer("{id}/suppliers/{name}-supplier{power}", placed_in(part))
   hotel.answer("{id}/budget", by_season([season("2027-03", [(part, 1)])], [(part, 1)]))
   hotel.answer("{id}/approver", chosen(name))
-  spare = json.object().put("name", name).put("category_id", gas).put("is_active", false)
-  _ = hotel.put("/codes/{name}-spare", spare.finish())
+  hotel.set_inactive_code("{name}-spare", name, gas)
   _ = hotel.get("/codes")
   hotel.set_budget("2026-0{hotel.id}", gas, "56.78")
   _ = close("2026-0{hotel.id}")
-  _ = group().post("/accounts", "\{\"name\":\"Chefe {hotel.id}\",\"role\":\"group_controller\"}")
+  _ = add_group_controller("Chefe {hotel.id}")
   _ = hotel.get("/changes/{id}")
   _ = hotel.get("/budget/2027-03")
   expect hotel.copy_budget(from: "2027-03", to: "2027-04").status() == 204

@@ -17,6 +17,11 @@ pub fn account_named(name: Str) -> Text {
   json.object().put("name", name).put("role", "group_controller").finish()
 }
 
+// Returns its account's id.
+pub fn add_group_controller(name: Str) -> Int {
+  group().post("/accounts", account_named(name)).int_at("id")
+}
+
 pub fn with_new_token(account_id: Int) -> TestClient {
   token = group().post("/accounts/{account_id}/token", "").text_at("token")
   with_token("account {account_id}", token)
@@ -29,9 +34,11 @@ pub fn open_hotel(name: Str) -> Desk {
   id = group().post("/hotels", named(name)).int_at("id")
   account = json.object().put("name", name).put("role", "hotel_controller").put("hotel_id", id)
   account_id = group().post("/accounts", account.finish()).int_at("id")
-  token = group().post("/accounts/{account_id}/token", "").text_at("token")
-  Desk { id, account_id, client: with_token(name, token) }
+  Desk { id, account_id, client: with_new_token(account_id) }
 }
+
+// The same hotel, as someone else reaches it.
+pub fn Desk.used_by(self, client: TestClient) -> Desk { Desk { ..self, client } }
 
 pub fn add_category(name: Str) -> Int { group().post("/categories", named(name)).int_at("id") }
 
@@ -47,9 +54,12 @@ pub fn Desk.set_code(self, code: Str, name: Str, category_id: Int) {
   expect @put("/codes/{code}", mapped(name, category_id)).status() == 204
 }
 
+pub fn inactive(name: Str, category_id: Int) -> Text {
+  json.object().put("name", name).put("category_id", category_id).put("is_active", false).finish()
+}
+
 pub fn Desk.set_inactive_code(self, code: Str, name: Str, category_id: Int) {
-  body = json.object().put("name", name).put("category_id", category_id).put("is_active", false)
-  expect @put("/codes/{code}", body.finish()).status() == 204
+  expect @put("/codes/{code}", inactive(name, category_id)).status() == 204
 }
 
 pub fn Desk.set_budget(self, month: Str, category_id: Int, amount: Str) {

@@ -1,6 +1,8 @@
 // Requests as data, for the scenes that try one rule on every route that writes.
 import server/scenarios { TestClient }
-import ./client { approved_by, chosen, copy_of, mapped, named, placed_in, shared_by, through }
+import ./client {
+  Desk, approved_by, chosen, copy_of, group, mapped, named, placed_in, shared_by, through,
+}
 
 pub data Write { method: Text, path: Text, body: Text }
 
@@ -46,4 +48,9 @@ pub fn group_chores() -> List<Write> {
     write("POST", "/splits", `{"category_id":2,"into":["Butano","Natural"]}`),
     write("PUT", "/closed-months", through("2026-12")),
   ]
+}
+
+// Returns who may send one of those three lists.
+pub fn sender_of(writes: [Write], porto: Desk) -> TestClient {
+  if writes[0].path.starts_with("/hotels/2/") { porto.client } else { group() }
 }

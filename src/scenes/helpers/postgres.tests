@@ -42,3 +42,15 @@ pub fn send_to_database(statement: Sql) {
     _ = db.execute(db.unchecked(statement))
   }
 }
+
+// Stands in for a bug in saving, by a trigger that has this `body`. It's at hotel 2, which is the
+// last that an activation reaches.
+pub fn add_slip(table_name: Sql, body: Sql) {
+  send_to_database("create function slip() returns trigger language plpgsql as {body}")
+  send_to_database("""
+    create trigger slip before insert on {table_name}
+    for each row when (new.hotel_id = 2) execute function slip()
+    """)
+}
+
+pub fn remove_slip() { send_to_database("drop function slip cascade") }
