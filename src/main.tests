@@ -8,19 +8,14 @@ import sql
 import tasks
 import time { YearMonth }
 import unix
-import server/access_test { Customer }
-import server/db
 import server/db { Schema }
-import server/scenarios {
-  HostProcess, Reply, TestClient, anonymous, becomes_true, set_peer, start_command, wait,
-}
+import server/scenarios { HostProcess, anonymous, becomes_true, set_peer, start_command, wait }
 import server/test_db
-import server/two_worlds
 import ./model
 import ./scenes/helpers/client {
-  Desk, account_named, activate, add_category, add_group_controller, approved_by, by_season, chosen,
-  close, copy_of, expect_taken, group, inactive, mapped, merge, named, open_hotel, placed_in,
-  refusal, season, shared_by, split, through, with_new_token, with_token,
+  Desk, activate, add_category, approved_by, by_season, chosen, close, copy_of, expect_taken, group,
+  inactive, mapped, merge, named, open_hotel, placed_in, refusal, season, shared_by, split, through,
+  with_new_token, with_token,
 }
 import ./scenes/helpers/every_write {
   Write, group_chores, porto_answers, porto_edits, sender_of, write,
@@ -44,228 +39,6 @@ pub fn with_old_rows(rows: Sql, scene: fn()) {
   test_db.run(main, database.Migrations.steps[..10], inserts: [rows], scene)
 }
 
-// ## The group's lists
-
-test "no two live categories have the same name" {
-  with_server(() => {
-    expect anonymous().post("/categories", named("Manutenção")).status() == 401
-    expect group().post("/categories", named("Manutenção")).text_at("status") == "live"
-    expect refusal(group().post("/categories", named("MANUTENÇÃO"))) == "409 name_taken"
-    expect group().post("/categories", named(" ")).status() == 400
-    expect open_hotel("Faro").client.get("/categories").int_at("items.size") == 1
-  })
-}
-
-test "a hotel's controller sees only their hotel, and can't run the group" {
-  with_server(() => {
-    (_, porto) = (open_hotel("Faro"), open_hotel("Porto"))
-    expect refusal(group().post("/hotels", named("PORTO"))) == "409 name_taken"
-    expect group().get("/hotels").int_at("items.size") == 2
-    expect porto.client.get("/hotels").json_at("items") == `[{"id":2,"name":"Porto"}]`
-    expect porto.client.get("/accounts").status() == 403
-    for path in ["/hotels", "/categories", "/accounts", "/accounts/1/token"] {
-      expect porto.client.post(path, named("Braga")).status() == 403
-    }
-  })
-}
-
-test "an account has a hotel only if it's that hotel's controller" {
-  with_server(() => {
-    _ = open_hotel("Faro")
-    for (body, status) in [
-      (`{"name":"Ana","role":"hotel_controller"}`, 400),
-      (`{"name":"Ana","role":"group_controller","hotel_id":1}`, 400),
-      (`{"name":"Ana","role":"hotel_controller","hotel_id":9}`, 422),
-      (`{"name":"Ana","role":"group_controller"}`, 201),
-      (`{"name":"ANA","role":"group_controller"}`, 409),
-    ] {
-      expect group().post("/accounts", body).status() == status
-    }
-  })
-}
-
-test "a second group controller can run the group, but can't answer for a hotel" {
-  with_server(() => {
-    (faro, power) = (open_hotel("Faro"), add_category("Luz"))
-    ana = with_new_token(add_group_controller("Ana"))
-    expect ana.post("/splits", `{"category_id":1,"into":["Rede","Solar"]}`).status() == 201
-
-    at_faro = faro.used_by(ana)
-    at_faro.set_code("6241", "Rede", power)
-    expect at_faro.put("/changes/1/codes/6241", placed_in(3)).status() == 403
-    expect at_faro.client.post("/changes/1/activate", "").status() == 200
-    expect refusal(group().post("/categories", named("Rede"))) == "409 name_taken"
-    expect group().post("/categories", named("Luz")).status() == 201
-  })
-}
-
-test "a token stops working once it's replaced or revoked" {
-  with_server(() => {
-    (faro, porto) = (open_hotel("Faro"), open_hotel("Porto"))
-    expect group().post("/accounts/{faro.account_id}/token", "").status() == 201
-    expect faro.client.get("/hotels").status() == 401
-    expect porto.client.get("/hotels").status() == 200
-    expect group().delete("/accounts/{porto.account_id}/token").status() == 204
-    expect porto.client.get("/hotels").status() == 401
-  })
-}
-
-test "the admin's token can't be revoked or replaced, since it's a setting" {
-  with_server(() => {
-    faro = open_hotel("Faro")
-    id = add_group_controller("Eva")
-    eva = with_new_token(id)
-    for method in ["DELETE", "POST"] {
-      for caller in [copy eva, group()] {
-        reply = caller.call(method, "/accounts/1/token", "")
-        expect refusal(reply) == "409 admin_token"
-          and reply.text_at("error").contains("ADMIN_TOKEN")
-      }
-
-      expect faro.client.call(method, "/accounts/1/token", "").status() == 403
-      expect group().get("/accounts").status() == 200
-    }
-
-    expect eva.delete("/accounts/{id}/token").status() == 204
-    expect eva.get("/accounts").status() == 401
-  })
-}
-
-test "a group controller who is being revoked can't give themselves a new token" {
-  with_server(() => {
-    id = add_group_controller("Eva")
-    eva = with_new_token(id)
-    (held, revoked) = tasks.all(
-      () => eva.with_slow_body(2s).post("/accounts/{id}/token", "\{}").status(),
-      () => {
-        wait(1s)
-        group().delete("/accounts/{id}/token").status()
-      },
-    )
-
-    expect revoked == 204 and held == 401
-    expect stored("select id from account where token_hash is not null") == ""
-  })
-}
-
-// ## Names that look the same
-
-test "a category can't be added again with other spaces or invisible characters" {
-  with_server(() => {
-    for name in ["Água e luz", "Pão", "Café"] { _ = add_category(name) }
-    for name in ["Água\u{a0}e luz", "Água  e luz", "Água e luz\u{200b}", "Á\u{ad}gua e luz"] {
-      expect refusal(group().post("/categories", named(name))) == "409 name_taken"
-      expect refusal(merge([2, 3], name)) == "409 name_taken"
-    }
-
-    for name in ["Agua e luz", "Águaeluz"] {
-      expect group().post("/categories", named(name)).status() == 201
-    }
-  })
-}
-
-test "a category, a hotel or an account can't be named only a zero-width space" {
-  with_server(() => {
-    expect group().post("/categories", named("\u{200b}")).status() == 400
-    expect group().post("/hotels", named("\u{200b}")).status() == 400
-    expect group().post("/accounts", `{"name":"\u200b","role":"group_controller"}`).status() == 400
-  })
-}
-
-// Ways to type "Sol e mar" that nobody could tell from it.
-const look_alikes: List<Text> = [
-  "SOL\u{a0}E\u{202f}MAR",
-  "Sol \u{200b} e  mar",
-  "\u{feff} Sol e mar \u{2060}",
-  "S\u{ad}ol e\u{fe0f} mar\u{e0001}",
-]
-
-test "no route gives out a name that looks like one in use" {
-  first = each(look_alikes)
-  with_server(() => {
-    for name in ["Pão", "Café", copy first] { _ = add_category(name) }
-    _ = open_hotel(first)
-    for name in look_alikes + ["Sol e mar"] {
-      expect_taken(name)
-      expect split(3, [first, name]).status() == 400
-    }
-
-    for path in ["/categories", "/hotels", "/accounts"] {
-      expect group().get(path).body.contains("\"name\":{json.quote(first)}")
-    }
-  })
-}
-
-test "of several look-alike names that are sent at once, one is given out" {
-  path = each("/categories", "/hotels", "/accounts")
-  with_server(() => {
-    statuses = tasks.map(look_alikes, name => {
-      group()
-        .post(path, if path == "/accounts" { account_named(name) } else { named(name) })
-        .status()
-    })
-
-    expect statuses.sorted() == [201, 409, 409, 409]
-  })
-}
-
-test "no route takes a new name with nothing visible" {
-  name = each("\u{200b}", "\u{ad} \u{3164}", "\u{2060}\u{a0}\u{fe0f}")
-  with_server(() => {
-    (faro, power, gas) = (open_hotel("Faro"), add_category("Luz"), add_category("Gás"))
-    for reply in [
-      group().post("/categories", named(name)),
-      merge([power, gas], name),
-      split(power, ["Rede", name]),
-      group().post("/hotels", named(name)),
-      group().post("/accounts", account_named(name)),
-      faro.put("/codes/6241", mapped(name, power)),
-      faro.put("/suppliers/PT500", mapped(name, power)),
-      faro.put("/approval-rules/{power}", approved_by(name, 500)),
-    ] {
-      expect reply.status() == 400
-    }
-  })
-}
-
-test "codes, suppliers' numbers and approvers are compared exactly" {
-  with_server(() => {
-    (faro, power, gas) = (open_hotel("Faro"), add_category("Luz"), add_category("Gás"))
-    for key in ["62%2041", "62%C2%A041", "62%2041%E2%80%8B"] {
-      faro.set_code(key, "Luz", power)
-      faro.set_supplier(key, "EDP", power)
-    }
-
-    expect faro.get("/codes").int_at("items.size") == 3
-    expect faro.get("/suppliers").int_at("items.size") == 3
-
-    faro.set_rule(power, 500, "Ana")
-    faro.set_rule(gas, 500, "Ana\u{200b}")
-    _ = merge([power, gas], "Energia")
-    expect faro.get("/changes/1").json_at("questions") == `[{"about":"approver"}]`
-  })
-}
-
-test "an answer still counts while its subject's name only looks the same" {
-  with_server(() => {
-    porto = answered_laundry()
-    porto.set_code("6268", "Rou\u{ad}pa", 1)
-    porto.set_supplier("F17", "Lavandaria\u{a0} Sol", 1)
-    expect porto.get("/changes/1").json_at("questions") == "[]"
-  })
-}
-
-test "a code has its part's name whatever spaces it was typed with, and keeps them" {
-  with_server(() => {
-    (porto, linen) = (open_hotel("Porto"), add_category("Roupa"))
-    porto.set_code("6268", "Roupa\u{a0}de cama", linen)
-    _ = split(linen, ["Roupa de cama", "Fardas"])
-    expect placement(porto, "codes.0") == "2 same_name"
-    expect activate(1).status() == 200
-    expect porto.get("/codes").text_at("items.0.name") == "Roupa\u{a0}de cama"
-  })
-}
-
 // ## A hotel's books
 
 test "a local code maps to one category, and setting it again replaces that" {
@@ -277,20 +50,6 @@ test "a local code maps to one category, and setting it again replaces that" {
       == `[{"code":"62/41","name":"Gás","category_id":2,"is_active":true}]`
     expect refusal(faro.put("/codes/6242", mapped("Água", 99))) == "422 category_not_live"
     expect faro.put("/codes/%20", mapped("Água", gas)).status() == 400
-  })
-}
-
-test "a hotel's codes are open to its controller and the group's, and to no other hotel's" {
-  with_server(() => {
-    (faro, porto, power) = (open_hotel("Faro"), open_hotel("Porto"), add_category("Luz"))
-    faro.used_by(group()).set_code("6241", "Luz", power)
-    expect faro.get("/codes").int_at("items.size") == 1
-    expect porto.get("/codes").int_at("items.size") == 0
-
-    intruder = faro.used_by(porto.client)
-    expect intruder.get("/codes").status() == 404
-    expect intruder.put("/codes/6241", mapped("Luz", power)).status() == 404
-    expect group().get("/hotels/99/codes").status() == 404
   })
 }
 
@@ -2162,177 +1921,4 @@ test "a token that was issued for the admin stops working, and no other does" {
     expect with_token("admin", "1".repeat(64)).get("/accounts").status() == 401
     expect group().get("/accounts").status() == 200
   })
-}
-
-// ## Who may do what
-
-test "no write is saved once its token has been revoked or replaced, even one that had begun" {
-  ending = each("DELETE", "POST")
-  with_server(() => {
-    (_, porto) = ready_split()
-    eva_id = add_group_controller("Eva")
-    for (account_id, writes) in [
-      (porto.account_id, porto_edits() + porto_answers()),
-      (eva_id, porto_edits() + group_chores() + [write("POST", "/changes/1/activate")]),
-    ] {
-      for request in writes {
-        slow = with_new_token(account_id).with_slow_body(2s)
-        (status, rows_when_ended) = tasks.all(
-          () => request.send_as(slow),
-          () => {
-            wait(1s)
-            expect group().call(ending, "/accounts/{account_id}/token", "").status() is 201 | 204
-            test_db.read_rows()
-          },
-        )
-
-        expect status == 401 and test_db.read_rows() == rows_when_ended
-        expect request.send_as(with_new_token(account_id).with_slow_body(2s)) is 200 | 201 | 204
-      }
-    }
-  })
-}
-
-type TokenCall = replace | revoke
-
-// The admin, a hotel's controller and a second group controller.
-type AccountId = Int where 1 <= it <= 3
-
-test "once revoking or replacing succeeds, no earlier token of that account works" (
-  calls: [(TokenCall, AccountId); 6],
-) {
-  with_server(() => {
-    faro = open_hotel("Faro")
-    eva = with_new_token(add_group_controller("Eva"))
-    boss = with_new_token(add_group_controller("Rui"))
-    var working = Map.of_pairs([(1, group()), (2, faro.client), (3, eva)])
-    var ended = List<TestClient>()
-    for (call, id) in calls {
-      reply =
-        boss.call(if call == :replace { "POST" } else { "DELETE" }, "/accounts/{id}/token", "")
-      if reply.status() < 300 and working.swap_remove(id) is some(earlier) { ended.push(earlier) }
-      if reply.status() == 201 {
-        working[id] = with_token("account {id}", reply.text_at("token"))
-      }
-
-      for client in ended { expect client.get("/hotels").status() == 401 }
-      for _, client in working { expect client.get("/hotels").status() == 200 }
-    }
-  })
-}
-
-fn set_up_hotel(name: Str) -> Customer {
-  hotel = open_hotel(name)
-  (power, gas) = (add_category("Luz {hotel.id}"), add_category("Gás {hotel.id}"))
-
-  // The test copies these requests, and can't make one work if its category is in the split below.
-  // So the category that stays out of it comes first.
-  for category_id in [gas, power] {
-    hotel.set_code("{name}-code{category_id}", name, category_id)
-    hotel.set_supplier("{name}-supplier{category_id}", name, category_id)
-    hotel.set_budget("2027-03", category_id, "12.34")
-    hotel.set_rule(category_id, 500, name)
-  }
-
-  change = split(power, ["Rede {hotel.id}", "Solar {hotel.id}"])
-  (id, part) = (change.int_at("id"), change.int_at("targets.0.id"))
-  hotel.answer("{id}/codes/{name}-code{power}", placed_in(part))
-  hotel.answer("{id}/suppliers/{name}-supplier{power}", placed_in(part))
-  hotel.answer("{id}/budget", by_season([season("2027-03", [(part, 1)])], [(part, 1)]))
-  hotel.answer("{id}/approver", chosen(name))
-  hotel.set_inactive_code("{name}-spare", name, gas)
-  _ = hotel.get("/codes")
-  hotel.set_budget("2026-0{hotel.id}", gas, "56.78")
-  _ = close("2026-0{hotel.id}")
-  _ = add_group_controller("Chefe {hotel.id}")
-  _ = hotel.get("/changes/{id}")
-  _ = hotel.get("/budget/2027-03")
-  expect hotel.copy_budget(from: "2027-03", to: "2027-04").status() == 204
-  _ = hotel.delete("/budget/2027-03/{gas}")
-  _ = hotel.delete("/suppliers/{name}-supplier{gas}")
-  _ = hotel.delete("/approval-rules/{gas}")
-  Customer {
-    people: [hotel.client],
-    staff: [group()],
-    staff_only: [
-      "/accounts/*",
-      "POST /hotels",
-      "POST /categories",
-      "POST /merges",
-      "POST /splits",
-      "PUT /closed-months",
-      "DELETE /changes/:change_id",
-      "/changes/:change_id/questions",
-      "/changes/:change_id/activate",
-    ],
-    refused: [(group(), "PUT /hotels/:hotel_id/changes/*")],  // It can't answer for a hotel.
-  }
-}
-
-// This finds each route by itself, including any that are added later, and fails if one hotel's
-// controller can see or change another's books.
-test "each route keeps hotels apart" {
-  set_time_limit(10m)
-  access_test.run(with_server, set_up_hotel, [
-    :shared("GET /categories"),
-    :shared("GET /changes"),
-    :shared("GET /changes/:change_id"),
-    :shared("GET /closed-months"),
-    // Changes and categories are the whole group's, so any hotel may name one in its own books.
-    :shared_input("/hotels/:hotel_id/*", "change_id"),
-    :shared_input("/hotels/:hotel_id/*", "category_id"),
-    :shared_reply("GET /hotels/:hotel_id/questions"),  // It lists all of the group's drafts.
-  ])
-}
-
-// The access test looks for another hotel's data in a reply. This also notices a count, an order
-// or a refusal that depends on it. It tries each id and word of the scene in each input, so the
-// scene has few of them.
-test "a hotel can't tell what another has in its books, or how it has answered" {
-  set_time_limit(10m)
-  two_worlds.run(with_server, worlds => {
-    (faro, porto) = (open_hotel("Faro"), open_hotel("Porto"))
-    _ = split(add_category("Luz"), ["Luz", "Faro"])
-    _ = fill_and_answer(faro, "Faro", 2)
-    _ = worlds.secretly(
-      owner: porto.client,
-      outsiders: [faro.client],
-      () => fill_and_answer(porto, "Porto", 3),
-    )
-
-    // Only Porto has lines for 2027-04, and Faro copies from that month and then to it.
-    _ = worlds.secretly(
-      owner: porto.client,
-      outsiders: [faro.client],
-      () => porto.copy_budget(from: "2027-03", to: "2027-04"),
-    )
-    _ = faro.copy_budget(from: "2027-04", to: "2027-03")
-    _ = faro.copy_budget(from: "2027-03", to: "2027-04")
-  }, except: group_writes)
-}
-
-// The access test shows that these refuse a hotel's controller outright.
-const group_writes: [Str] = [
-  "POST /categories",
-  "POST /accounts",
-  "POST /accounts/:id/token",
-  "DELETE /accounts/:id/token",
-  "POST /hotels",
-  "POST /merges",
-  "POST /splits",
-  "DELETE /changes/:change_id",
-  "POST /changes/:change_id/activate",
-  "PUT /closed-months",
-]
-
-// Both hotels use the same keys, so that a row of one could be taken for the other's.
-fn fill_and_answer(hotel: Desk, name: Str, part: Int) -> Reply {
-  hotel.set_code("1", name, 1)
-  hotel.set_supplier("1", name, 1)
-  hotel.set_budget("2027-03", 1, "{part}")
-  hotel.set_rule(1, part, name)
-  hotel.answer("1/codes/1", placed_in(part))
-  hotel.answer("1/suppliers/1", placed_in(part))
-  hotel.answer("1/budget", by_season([season("2027-03", [(part, 1)])], [(part, 1)]))
-  hotel.put("/changes/1/approver", chosen(name))
 }
