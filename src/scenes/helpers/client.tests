@@ -22,9 +22,12 @@ pub fn add_group_controller(name: Str) -> Int {
   group().post("/accounts", account_named(name)).int_at("id")
 }
 
+fn issue_token(account_id: Int) -> Text {
+  group().post("/accounts/{account_id}/token", "").text_at("token")
+}
+
 pub fn with_new_token(account_id: Int) -> TestClient {
-  token = group().post("/accounts/{account_id}/token", "").text_at("token")
-  with_token("account {account_id}", token)
+  with_token("account {account_id}", issue_token(account_id))
 }
 
 // A hotel, as its own controller reaches it.
@@ -34,7 +37,7 @@ pub fn open_hotel(name: Str) -> Desk {
   id = group().post("/hotels", named(name)).int_at("id")
   account = json.object().put("name", name).put("role", "hotel_controller").put("hotel_id", id)
   account_id = group().post("/accounts", account.finish()).int_at("id")
-  Desk { id, account_id, client: with_new_token(account_id) }
+  Desk { id, account_id, client: with_token(name, issue_token(account_id)) }
 }
 
 // The same hotel, as someone else reaches it.
