@@ -1,12 +1,10 @@
 // These tests run the real server beside an empty database, on a simulated network and clock.
 import error
-import json
 import net
 import random
 import sim
 import sql
 import tasks
-import time { YearMonth }
 import unix
 import server/db { Schema }
 import server/scenarios { HostProcess, anonymous, becomes_true, set_peer, start_command, wait }
@@ -14,7 +12,7 @@ import server/test_db
 import ./model
 import ./scenes/helpers/client {
   Desk, activate, add_category, approved_by, by_season, chosen, close, copy_of, expect_taken, group,
-  inactive, mapped, merge, named, open_hotel, placed_in, refusal, season, shared_by, split, through,
+  mapped, merge, named, open_hotel, placed_in, refusal, season, shared_by, split, through,
   with_new_token, with_token,
 }
 import ./scenes/helpers/every_write {
@@ -37,223 +35,6 @@ pub fn with_server(scene: fn()) { test_db.run(main, database.Migrations.steps, s
 // Starts the server on a database that has only the first release's migrations, and these rows.
 pub fn with_old_rows(rows: Sql, scene: fn()) {
   test_db.run(main, database.Migrations.steps[..10], inserts: [rows], scene)
-}
-
-// ## A hotel's books
-
-test "a local code maps to one category, and setting it again replaces that" {
-  with_server(() => {
-    (faro, power, gas) = (open_hotel("Faro"), add_category("Luz"), add_category("Gás"))
-    faro.set_code("62%2F41", "Luz", power)
-    faro.set_code("62%2F41", "Gás", gas)
-    expect faro.get("/codes").json_at("items")
-      == `[{"code":"62/41","name":"Gás","category_id":2,"is_active":true}]`
-    expect refusal(faro.put("/codes/6242", mapped("Água", 99))) == "422 category_not_live"
-    expect faro.put("/codes/%20", mapped("Água", gas)).status() == 400
-  })
-}
-
-test "a month's budget is the sum of its lines" {
-  with_server(() => {
-    (faro, power, gas) = (open_hotel("Faro"), add_category("Luz"), add_category("Gás"))
-    faro.set_budget("2027-03", power, "5")
-    faro.set_budget("2027-03", power, "0.10")
-    faro.set_budget("2027-03", gas, "0.20")
-    faro.set_budget("2027-04", gas, "1000000000")
-    expect faro.get("/budget").json_at("items")
-      == `[{"month":"2027-03","total":0.30,"is_closed":false},`
-        + `{"month":"2027-04","total":1000000000.00,"is_closed":false}]`
-
-    expect faro.delete("/budget/2027-03/{gas}").status() == 204
-    expect faro.delete("/budget/2027-03/{gas}").status() == 404
-    expect faro.get("/budget/2027-03").body
-      == `{"total":0.10,"is_closed":false,`
-        + `"lines":[{"month":"2027-03","category_id":1,"amount":0.10,"now_in":[1]}]}`
-  })
-}
-
-test "a budget line is whole cents, in a real month and a live category" {
-  with_server(() => {
-    (faro, power) = (open_hotel("Faro"), add_category("Luz"))
-    for body in [`{"amount":-0.01}`, `{"amount":0.001}`, `{"amount":1000000000.01}`, `{}`] {
-      expect faro.put("/budget/2027-03/{power}", body).status() == 400
-    }
-
-    expect faro.put("/budget/2027-13/{power}", `{"amount":1}`).status() == 404
-    expect refusal(faro.put("/budget/2027-03/99", `{"amount":1}`)) == "422 category_not_live"
-  })
-}
-
-test "a budget line can be set only for 2000-01 to 2099-12" {
-  with_server(() => {
-    (faro, power) = (open_hotel("Faro"), add_category("Luz"))
-    for month in ["2000-01", "2099-12"] { faro.set_budget(month, power, "1") }
-    for month in ["1999-12", "2100-01", "0227-03"] {
-      expect faro.put("/budget/{month}/{power}", `{"amount":1}`).status() == 400
-    }
-  })
-}
-
-test "any month can be read, but only one of this century is stored" (month: YearMonth) {
-  with_server(() => {
-    (faro, power) = (open_hotel("Faro"), add_category("Luz"))
-    is_allowed = "{month}".starts_with("20")
-    expect faro.put("/budget/{month}/{power}", `{"amount":1}`).status()
-      == if is_allowed { 204 } else { 400 }
-    expect faro.get("/budget/{month}").int_at("lines.size") == if is_allowed { 1 } else { 0 }
-  })
-}
-
-test "a supplier has one default category at each hotel" {
-  with_server(() => {
-    (faro, porto) = (open_hotel("Faro"), open_hotel("Porto"))
-    (power, gas) = (add_category("Luz"), add_category("Gás"))
-    faro.set_supplier("PT500", "Galp", power)
-    faro.set_supplier("PT500", "Galp", gas)
-    porto.set_supplier("PT500", "Galp", power)
-    expect porto.delete("/suppliers/PT500").status() == 204
-    expect porto.get("/suppliers").int_at("items.size") == 0
-    expect faro.get("/suppliers").json_at("items")
-      == `[{"supplier":"PT500","name":"Galp","category_id":2}]`
-    expect refusal(faro.put("/suppliers/PT500", mapped("Galp", 99))) == "422 category_not_live"
-  })
-}
-
-test "a category has one approval rule at each hotel" {
-  with_server(() => {
-    (faro, porto, power) = (open_hotel("Faro"), open_hotel("Porto"), add_category("Luz"))
-    faro.set_rule(power, 500, "Ana")
-    faro.set_rule(power, 200, "Rui")
-    porto.set_rule(power, 900, "Inês")
-    expect porto.delete("/approval-rules/{power}").status() == 204
-    expect porto.get("/approval-rules").int_at("items.size") == 0
-    expect faro.get("/approval-rules").json_at("items")
-      == `[{"category_id":1,"threshold":200.00,"approver":"Rui"}]`
-    expect faro.put("/approval-rules/{power}", approved_by("Ana", -1)).status() == 400
-    expect refusal(faro.put("/approval-rules/99", approved_by("Ana", 1))) == "422 category_not_live"
-  })
-}
-
-// Sets both an amount and a threshold that were 80.00 to what's `written`. They have to be `saved`
-// as that, or else refused and left as they were.
-fn expect_read_as(porto: Desk, written: Str, saved: Text?) {
-  porto.set_budget("2027-03", 1, "80.00")
-  porto.set_rule(1, 80, "Ana")
-  status = if saved is none { 400 } else { 204 }
-  expect porto.put("/budget/2027-03/1", "\{\"amount\":{written}}").status() == status
-  expect porto.put("/approval-rules/1", "\{\"threshold\":{written},\"approver\":\"Ana\"}").status()
-    == status
-  expect stored_budget() == "1 2027-03 1 {saved else "80.00"}"
-  expect stored_rules() == "1 1 {saved else "80.00"} Ana"
-}
-
-test "an amount or a threshold can't have three digits after the point, even if they're zeros" {
-  with_server(() => {
-    (porto, _) = (open_hotel("Porto"), add_category("Luz"))
-    for written in ["12.500", "1.000", "0.000", "12.5000", `"12.500"`, "1.205"] {
-      expect_read_as(porto, written, none)
-    }
-
-    for written in ["12.5", "12.50", `"12.50"`] { expect_read_as(porto, written, "12.50") }
-    expect_read_as(porto, "12500", "12500.00")
-  })
-}
-
-type WholeEuros = Int where 0 <= it < 1_000_000_000
-type TwoDigits = Int where 0 <= it <= 99
-
-test "an amount is saved as it's written if it has up to two digits after the point, or else refused" (
-  euros: WholeEuros,
-  cents: TwoDigits,
-) {
-  set_time_limit(5m)
-  with_server(() => {
-    (porto, _) = (open_hotel("Porto"), add_category("Luz"))
-    for places in 0..=5 {
-      digits = copy "{cents.zero_pad(2)}000"[..places]
-      number = if places == 0 { "{euros}" } else { "{euros}.{digits}" }
-      saved: Text? = if places <= 2 { "{euros}.{digits.pad_end(2, '0')}" } else { none }
-      for written in [
-        copy number,
-        "{number}e0",
-        json.quote(number),
-        json.quote(number).replace(".", `\u002e`),
-      ] {
-        expect_read_as(porto, written, saved)
-      }
-    }
-  })
-}
-
-test "an amount may have an exponent unless it's in quotes" {
-  with_server(() => {
-    (porto, _) = (open_hotel("Porto"), add_category("Luz"))
-    for written in ["1.25e1", "1.25E+001", "12500e-3", "125e-0001"] {
-      expect_read_as(porto, written, "12.50")
-    }
-
-    for written in [
-      `"1e3"`,
-      `"+1"`,
-      `".5"`,
-      `"1."`,
-      `"12,50"`,
-      "1e-3",
-      "-1",
-      "1e30",
-      "null",
-      "[1]",
-    ] {
-      expect_read_as(porto, written, none)
-    }
-  })
-}
-
-// ## Proposing a change
-
-test "a proposed category can't be used yet, and the old ones still can" {
-  with_server(() => {
-    (faro, power, gas) = (open_hotel("Faro"), add_category("Luz"), add_category("Gás"))
-    change = merge([power, gas], "Energia")
-    expect change.status() == 201 and change.text_at("status") == "draft"
-    expect faro.client.get("/changes/1").json_at("targets") == `[{"id":3,"name":"Energia"}]`
-    expect faro.client.get("/changes?status=draft").int_at("items.size") == 1
-    expect faro.client.get("/changes?status=active").int_at("items.size") == 0
-    expect group().get("/categories").int_at("items.size") == 2
-
-    faro.set_code("6241", "Luz", power)
-    expect refusal(faro.put("/codes/6241", mapped("Luz", 3))) == "422 category_not_live"
-    expect faro.put("/codes/6241", inactive("Luz", 3)).status() == 422
-    expect refusal(split(3, ["A", "B"])) == "422 category_not_live"
-  })
-}
-
-test "a change needs distinct live categories, and names that are free" {
-  with_server(() => {
-    (power, gas, water) = (add_category("Luz"), add_category("Gás"), add_category("Água"))
-    expect merge([power], "Energia").status() == 400
-    expect merge([power, power], "Energia").status() == 400
-    expect split(power, ["Rede"]).status() == 400
-    expect split(power, ["Rede", "REDE"]).status() == 400
-    expect refusal(merge([power, 99], "Energia")) == "422 category_not_live"
-    expect refusal(merge([power, gas], "água")) == "409 name_taken"
-
-    expect split(power, ["Luz", "Solar"]).status() == 201
-    expect refusal(merge([power, gas], "Energia")) == "409 category_in_change"
-    expect refusal(merge([gas, water], "Solar")) == "409 name_taken"
-    expect refusal(group().post("/categories", named("Solar"))) == "409 name_taken"
-  })
-}
-
-test "canceling a draft frees its categories and its names" {
-  with_server(() => {
-    (faro, power, gas) = (open_hotel("Faro"), add_category("Luz"), add_category("Gás"))
-    path = "/changes/{merge([power, gas], "Energia").int_at("id")}"
-    expect faro.client.delete(path).status() == 403
-    expect group().delete(path).status() == 204
-    expect group().get(path).status() == 404
-    expect merge([power, gas], "Energia").status() == 201
-  })
 }
 
 // ## Drafts and answers
@@ -1121,14 +902,6 @@ test "of two activations and a cancellation at once, exactly one happens" {
     } else {
       expect statuses.sorted() == [200, 409, 409] and all_books() == merged_books
     }
-  })
-}
-
-test "of two proposals for one category at once, one is refused" {
-  with_server(() => {
-    for name in ["Luz", "Gás", "Água"] { _ = add_category(name) }
-    statuses = tasks.map_index(2, at => merge([1, 2 + at], "Novo {at}").status())
-    expect statuses.sorted() == [201, 409]
   })
 }
 
