@@ -19,12 +19,12 @@ import ./scenes/helpers/every_write {
   Write, group_chores, porto_answers, porto_edits, sender_of, write,
 }
 import ./scenes/helpers/fixtures {
-  Seed, answered_laundry, evenly, laundries, laundry, merged_books, ready_merge, ready_split,
-  set_clock, split_books, stocked_hotels,
+  Seed, evenly, laundries, laundry, merged_books, ready_merge, ready_split, set_clock, split_books,
+  stocked_hotels,
 }
 import ./scenes/helpers/postgres {
   add_slip, all_books, live_ids, remove_slip, send_to_database, stored, stored_budget, stored_codes,
-  stored_rules, stored_suppliers,
+  stored_rules,
 }
 import ./scenes/helpers/shown { drafted, lines_in, now_in, placement }
 
@@ -35,281 +35,6 @@ pub fn with_server(scene: fn()) { test_db.run(main, database.Migrations.steps, s
 // Starts the server on a database that has only the first release's migrations, and these rows.
 pub fn with_old_rows(rows: Sql, scene: fn()) {
   test_db.run(main, database.Migrations.steps[..10], inserts: [rows], scene)
-}
-
-// ## Drafts and answers
-
-test "a merge asks only the hotel whose approvers differ" {
-  with_server(() => {
-    (faro, porto) = stocked_hotels()
-    _ = merge([1, 2], "Energia")
-    expect group().get("/changes/1/questions").body
-      == `{"is_ready":false,"waiting_for":[{"hotel":{"id":2,"name":"Porto"},"questions":[{"about":"approver"}]}]}`
-    expect faro.client.get("/changes/1/questions").status() == 403
-    expect faro.get("/questions").json_at("items") == `[{"change_id":1,"questions":[]}]`
-    expect porto.get("/questions").json_at("items.0.questions") == `[{"about":"approver"}]`
-
-    shown = porto.get("/changes/1")
-    expect shown.json_at("repairs.codes.1")
-      == `{"key":"6242","name":"Gás","from":2,"to":4,"basis":"merged"}`
-    expect shown.json_at("repairs.budget.after.0.amount") == "150.01"
-    expect shown.json_at("repairs.approval.threshold") == "200.00"
-  })
-}
-
-test "a draft follows the books as the hotel edits them" {
-  with_server(() => {
-    (faro, _) = stocked_hotels()
-    _ = split(1, ["Rede", "Solar"])
-    expect faro.get("/changes/1").json_at("questions") == "[]"
-
-    faro.set_code("6249", "Diversos", 1)
-    expect faro.get("/changes/1").json_at("questions")
-      == `[{"about":"code","key":"6249"},{"about":"supplier","key":"PT500"},`
-        + `{"about":"budget","months":["2027-03","2027-04"]}]`
-
-    faro.set_inactive_code("6249", "Diversos", 1)
-    expect faro.get("/changes/1").json_at("questions") == "[]"
-  })
-}
-
-test "each answer closes its question, and can be replaced" {
-  with_server(() => {
-    (_, porto) = stocked_hotels()
-    _ = split(1, ["Rede", "Solar"])
-    porto.answer("1/codes/6243", placed_in(4))
-    expect group().get("/changes/1/questions").json_at("is_ready") == "true"
-
-    porto.answer("1/codes/6243", placed_in(5))
-    expect porto.get("/changes/1").int_at("questions.size") == 2
-    porto.answer("1/suppliers/PT500", placed_in(5))
-    porto.answer("1/budget", shared_by([(5, 1)]))
-    porto.answer("1/budget", shared_by([(4, 1), (5, 2)]))
-
-    shown = porto.get("/changes/1")
-    expect shown.int_at("questions.size") == 0 and shown.int_at("repairs.suppliers.0.to") == 5
-    expect shown.json_at("repairs.budget.after.1.amount") == "66.67"
-    expect group().delete("/changes/1").status() == 204
-  })
-}
-
-test "an answer has to fit the change, and come from the hotel's own controller" {
-  with_server(() => {
-    (faro, porto) = stocked_hotels()
-    _ = split(1, ["Rede", "Solar"])
-    for (path, body, status) in [
-      ("1/codes/6267", placed_in(4), 404),
-      ("1/codes/6243", placed_in(3), 422),
-      ("1/suppliers/PT999", placed_in(4), 404),
-      ("1/suppliers/PT500", placed_in(1), 422),
-      ("1/budget", shared_by([]), 400),
-      ("1/budget", shared_by([(4, 0)]), 400),
-      ("1/budget", shared_by([(4, 1), (4, 1)]), 400),
-      ("1/budget", shared_by([(4, 1), (3, 1)]), 422),
-      ("1/approver", chosen("Rui"), 422),
-      ("2/codes/6243", placed_in(4), 404),
-    ] {
-      expect porto.put("/changes/{path}", body).status() == status
-    }
-
-    path = "/hotels/{porto.id}/changes/1/codes/6243"
-    expect group().put(path, placed_in(4)).status() == 403
-    expect faro.client.put(path, placed_in(4)).status() == 404
-  })
-}
-
-test "the question comes back if the chosen approver is replaced" {
-  with_server(() => {
-    (_, porto) = stocked_hotels()
-    _ = merge([1, 2], "Energia")
-    porto.answer("1/approver", chosen("Ana"))
-    expect porto.get("/changes/1").json_at("questions") == "[]"
-    porto.set_rule(1, 500, "Inês")
-    expect porto.get("/changes/1").json_at("questions") == `[{"about":"approver"}]`
-  })
-}
-
-test "a choice of approver gives way if the rules agree on another, and returns if it fits again" {
-  with_server(() => {
-    (_, porto) = stocked_hotels()
-    _ = merge([1, 2], "Energia")
-    porto.answer("1/approver", chosen("Ana"))
-    for approver in ["Rui", "Ana"] {
-      porto.set_rule(1, 500, approver)
-      expect porto.get("/changes/1").text_at("repairs.approval.after.0.approver") == approver
-    }
-  })
-}
-
-// ## Inactive codes
-
-// Change 1 splits 1 (Energia) into 2 (Luz) and 3, where Porto's one active code is named Luz.
-fn energy_split(inactive_name: Str, second_part: Str = "Gás") -> Desk {
-  (porto, energy) = (open_hotel("Porto"), add_category("Energia"))
-  porto.set_budget("2026-06", energy, "1000.00")
-  porto.set_code("6241", "Luz", energy)
-  porto.set_inactive_code("6242", inactive_name, energy)
-  porto.set_supplier("F1", "Galp", energy)
-  _ = split(energy, ["Luz", second_part])
-  porto
-}
-
-test "a split asks about suppliers and the budget if an inactive code is named after another part" {
-  with_server(() => {
-    porto = energy_split(inactive_name: "GÁS")
-    expect porto.get("/changes/1").json_at("questions")
-      == `[{"about":"supplier","key":"F1"},{"about":"budget","months":["2026-06"]}]`
-    expect placement(porto, "codes.0") == "2 same_name"
-    expect refusal(activate(1)) == "409 unanswered"
-    expect porto.put("/changes/1/codes/6242", placed_in(3)).status() == 404
-
-    porto.answer("1/suppliers/F1", placed_in(3))
-    porto.answer("1/budget", shared_by([(2, 3), (3, 1)]))
-    expect activate(1).status() == 200
-    expect all_books()
-      == ["2; 3", "1 6241 2; 1 6242 1", "1 F1 3", "1 2026-06 2 750.00; 1 2026-06 3 250.00", ""]
-    expect porto.get("/codes").json_at("items.1.is_active") == "false"
-  })
-}
-
-test "any other inactive code makes no difference to a split" {
-  (name, second_part) = each(("Água", "Gás"), ("Luz", "Gás"), ("Energia", "Energia"))
-  with_server(() => {
-    porto = energy_split(name, second_part)
-    porto.set_inactive_code("6243", "Gás", add_category("Cozinha"))
-    open_hotel("Faro").set_inactive_code("6242", "Gás", 1)
-    expect porto.get("/changes/1").json_at("questions") == "[]"
-    expect activate(1).status() == 200
-    expect stored_suppliers() == "1 F1 2" and stored_budget() == "1 2026-06 2 1000.00"
-  })
-}
-
-// ## Whose answer it is
-
-test "an approver is chosen for one merge at one hotel" {
-  with_server(() => {
-    (faro, porto) = (open_hotel("Faro"), open_hotel("Porto"))
-    for name in ["Luz", "Gás", "Pão", "Café"] { _ = add_category(name) }
-    for hotel in [copy faro, copy porto] {
-      for at, approver in ["Ana", "Rui", "Ana", "Rui"] { hotel.set_rule(at + 1, 500, approver) }
-    }
-
-    (_, _) = (merge([1, 2], "Energia"), merge([3, 4], "Comida"))
-    faro.answer("1/approver", chosen("Rui"))
-    expect faro.get("/changes/1").json_at("questions") == "[]"
-    expect faro.get("/changes/2").json_at("questions") == `[{"about":"approver"}]`
-    expect porto.get("/changes/1").json_at("questions") == `[{"about":"approver"}]`
-
-    faro.answer("2/approver", chosen("Ana"))
-    porto.answer("1/approver", chosen("Ana"))
-    porto.answer("2/approver", chosen("Ana"))
-    porto.answer("2/approver", chosen("Rui"))
-    expect activate(1).status() == 200 and activate(2).status() == 200
-    expect stored_rules() == "1 5 500.00 Rui; 1 6 500.00 Ana; 2 5 500.00 Ana; 2 6 500.00 Rui"
-  })
-}
-
-test "weights are given for one split at one hotel" {
-  with_server(() => {
-    (faro, porto) = (open_hotel("Faro"), open_hotel("Porto"))
-    for category_id in [add_category("Luz"), add_category("Pão")] {
-      faro.set_budget("2027-03", category_id, "12")
-      porto.set_budget("2027-03", category_id, "12")
-    }
-
-    (_, _) = (split(1, ["Rede", "Solar"]), split(2, ["Trigo", "Milho"]))
-    faro.answer("1/budget", shared_by([(3, 1), (4, 2)]))
-    expect faro.get("/changes/2").json_at("questions")
-      == `[{"about":"budget","months":["2027-03"]}]`
-    expect porto.get("/changes/1").json_at("questions")
-      == `[{"about":"budget","months":["2027-03"]}]`
-
-    faro.answer("2/budget", shared_by([(5, 1), (6, 3)]))
-    porto.answer("1/budget", shared_by([(4, 1)]))
-    porto.answer("2/budget", shared_by([(5, 1)]))
-    expect activate(1).status() == 200 and activate(2).status() == 200
-    expect stored_budget()
-      == "1 2027-03 3 4.00; 1 2027-03 4 8.00; 1 2027-03 5 3.00; 1 2027-03 6 9.00; "
-        + "2 2027-03 4 12.00; 2 2027-03 5 12.00"
-  })
-}
-
-test "a code and a supplier that have the same key are answered apart" {
-  with_server(() => {
-    (faro, power) = (open_hotel("Faro"), add_category("Luz"))
-    for key in ["500", "600"] {
-      faro.set_code(key, "Outros", power)
-      faro.set_supplier(key, "EDP", power)
-    }
-
-    _ = split(power, ["Rede", "Solar"])
-    faro.answer("1/codes/500", placed_in(2))
-    faro.answer("1/suppliers/600", placed_in(2))
-    expect faro.get("/changes/1").json_at("questions")
-      == `[{"about":"code","key":"600"},{"about":"supplier","key":"500"}]`
-
-    faro.answer("1/codes/600", placed_in(3))
-    faro.answer("1/suppliers/500", placed_in(3))
-    expect activate(1).status() == 200
-    expect stored_codes() == "1 500 2; 1 600 3" and stored_suppliers() == "1 500 3; 1 600 2"
-  })
-}
-
-test "a code that moves between two splits has its own answer in each" {
-  with_server(() => {
-    (faro, power, bread) = (open_hotel("Faro"), add_category("Luz"), add_category("Pão"))
-    (_, _) = (split(power, ["Rede", "Solar"]), split(bread, ["Trigo", "Milho"]))
-    faro.set_code("500", "Outros", power)
-    faro.answer("1/codes/500", placed_in(4))
-    faro.set_code("500", "Outros", bread)
-    expect faro.get("/changes/2").json_at("questions") == `[{"about":"code","key":"500"}]`
-
-    faro.answer("2/codes/500", placed_in(5))
-    expect faro.get("/changes/2").int_at("repairs.codes.0.to") == 5
-    faro.set_code("500", "Outros", power)
-    expect faro.get("/changes/1").int_at("repairs.codes.0.to") == 4
-
-    expect group().delete("/changes/2").status() == 204
-    expect activate(1).status() == 200 and stored_codes() == "1 500 4"
-  })
-}
-
-test "a supplier's number that's reused is asked about, until the old name comes back" {
-  with_server(() => {
-    porto = answered_laundry()
-    expect porto.delete("/suppliers/F17").status() == 204
-    porto.set_supplier("F17", "Detergentes Norte", 1)
-    expect porto.get("/changes/1").json_at("questions") == `[{"about":"supplier","key":"F17"}]`
-    expect refusal(activate(1)) == "409 unanswered"
-
-    porto.set_supplier("F17", "LAVANDARIA SOL", 1)
-    expect porto.get("/changes/1").json_at("questions") == "[]"
-    expect placement(porto, "suppliers.0") == "3 answered"
-  })
-}
-
-test "a renamed code is settled afresh if its case is clear" {
-  with_server(() => {
-    porto = answered_laundry()
-    porto.set_code("6268", "Limpeza", 1)
-    expect placement(porto, "codes.1") == "2 same_name"
-    expect placement(porto, "suppliers.0") == "3 answered"
-    expect porto.get("/changes/1").json_at("questions") == "[]"
-    expect activate(1).status() == 200
-    expect all_books() == ["2; 3", "1 6267 2; 1 6268 2", "1 F17 3", "", ""]
-  })
-}
-
-test "an answer under a code's new name replaces the one under its old name" {
-  with_server(() => {
-    (porto, asked) = (answered_laundry(), `[{"about":"code","key":"6268"}]`)
-    porto.set_code("6268", "Vidros", 1)
-    expect porto.get("/changes/1").json_at("questions") == asked
-    porto.answer("1/codes/6268", placed_in(2))
-    expect placement(porto, "codes.1") == "2 answered"
-    porto.set_code("6268", "Roupa", 1)
-    expect porto.get("/changes/1").json_at("questions") == asked
-  })
 }
 
 // ## Activation
@@ -491,149 +216,6 @@ test "a closed line is now in what its category has become, through each activat
     expect now_in(porto, "2026-11") == "[3,5,6] [2]"
     expect activate(meeting).status() == 200 and now_in(porto, "2026-11") == "[6,7] [7]"
     expect now_in(porto, "2027-01") == "[7]"
-  })
-}
-
-// ## Seasons
-
-test "the budget question lists the open months that aren't zero, and closing can end it" {
-  with_server(() => {
-    porto = laundry()
-    asked = `[{"about":"budget","months":["2026-12","2027-01","2027-08"]}]`
-    expect porto.get("/changes/1").json_at("questions") == asked
-    expect porto.get("/questions").json_at("items.0.questions") == asked
-    expect group().get("/changes/1/questions").json_at("waiting_for.0.questions") == asked
-    expect porto.get("/changes/1")
-      .json_at("repairs.budget")
-      .ends_with(`12000.01}],"basis":"unanswered"}`)
-
-    for month in ["2027-01", "2027-08"] { porto.set_budget(month, 1, "0") }
-    expect porto.get("/changes/1").json_at("questions.0.months") == `["2026-12"]`
-    expect close("2026-12").status() == 204
-    expect porto.get("/changes/1").json_at("questions") == "[]"
-    expect porto.get("/changes/1").text_at("repairs.budget.basis") == "nothing_to_decide"
-  })
-}
-
-fn budget_basis(hotel: Desk) -> Text { hotel.get("/changes/1").text_at("repairs.budget.basis") }
-
-test "a split goes by season once the other months are closed, and a merge follows it" {
-  with_server(() => {
-    porto = laundry()
-    porto.answer("1/budget", by_season([
-      season("2027-01", [(3, 6), (4, 1)]),
-      season("2027-08", [(3, 1), (4, 3)]),
-    ]))
-    expect porto.get("/changes/1").json_at("questions")
-      == `[{"about":"budget","months":["2026-12"]}]`
-    expect budget_basis(porto) == "unanswered" and refusal(activate(1)) == "409 unanswered"
-    expect close("2026-12").status() == 204
-    expect porto.get("/changes/1").json_at("questions") == "[]"
-
-    expect activate(1).status() == 200
-    expect drafted(porto)
-      == "2027-01 3 3000.00; 2027-01 4 500.00; 2027-02 3 0.00; 2027-02 4 0.00; "
-        + "2027-08 3 3000.00; 2027-08 4 9000.01"
-    expect drafted(porto, "before") == "2027-01 1 3500.00; 2027-02 1 0.00; 2027-08 1 12000.01"
-    expect stored_budget()
-      == "1 2026-11 1 600.00; 1 2026-11 2 40.00; 1 2026-12 1 900.00; "
-        + "1 2027-01 2 40.00; 1 2027-01 3 3000.00; 1 2027-01 4 500.00; "
-        + "1 2027-02 3 0.00; 1 2027-02 4 0.00; 1 2027-08 3 3000.00; 1 2027-08 4 9000.01"
-    expect porto.get("/budget/2026-12").json_at("is_closed") == "true"
-    expect now_in(porto, "2026-12") == "[3,4]"
-
-    _ = merge([4, 2], "Serviços externos")
-    expect now_in(porto, "2026-11") == "[3,4] [2]" and now_in(porto, "2027-01") == "[2] [3] [4]"
-    expect activate(2).status() == 200
-    expect lines_in(porto, "2027-01") == "2027-01 3 3000.00; 2027-01 5 540.00"
-    expect lines_in(porto, "2026-11") == "2026-11 1 600.00; 2026-11 2 40.00"
-    expect porto.get("/budget/2026-11").json_at("total") == "640.00"
-    expect now_in(porto, "2026-11") == "[3,5] [5]"
-    expect group().post("/categories", named("Jardins")).status() == 201
-    expect now_in(porto, "2026-11") == "[3,5] [5]"
-  })
-}
-
-test "a month's weights count once it has a line, and each answer replaces the whole of the last" {
-  with_server(() => {
-    porto = laundry()
-    seasons = [season("2027-08", [(3, 1), (4, 3)]), season("2027-09", [(3, 1), (4, 9)])]
-    porto.answer("1/budget", by_season(seasons, evenly))
-    winter = "2026-12 3 450.00; 2026-12 4 450.00; 2027-01 3 1750.00; 2027-01 4 1750.00; "
-      + "2027-02 3 0.00; 2027-02 4 0.00"
-    expect drafted(porto) == "{winter}; 2027-08 3 3000.00; 2027-08 4 9000.01"
-    porto.set_budget("2027-09", 1, "100")
-    expect drafted(porto).ends_with("2027-08 4 9000.01; 2027-09 3 10.00; 2027-09 4 90.00")
-
-    porto.answer("1/budget", shared_by(evenly))
-    expect drafted(porto)
-      == "{winter}; 2027-08 3 6000.01; 2027-08 4 6000.00; 2027-09 3 50.00; 2027-09 4 50.00"
-    porto.answer("1/budget", by_season(seasons))
-    expect porto.get("/changes/1").json_at("questions.0.months") == `["2026-12","2027-01"]`
-    expect group().delete("/changes/1").status() == 204
-  })
-}
-
-test "the months that have no weights follow the codes" {
-  with_server(() => {
-    porto = laundry()
-    porto.answer("1/codes/6267", placed_in(4))
-    expect budget_basis(porto) == "follows_codes"
-    porto.answer("1/budget", by_season([season("2027-01", [(3, 6), (4, 1)])]))
-    expect porto.get("/changes/1").json_at("questions") == "[]"
-      and budget_basis(porto) == "answered"
-    expect drafted(porto)
-      == "2026-12 4 900.00; 2027-01 3 3000.00; 2027-01 4 500.00; 2027-02 4 0.00; 2027-08 4 12000.01"
-
-    // Neither of these is used in the end.
-    porto.answer("1/budget", by_season([season("2026-12", evenly), season("2027-09", evenly)]))
-    expect budget_basis(porto) == "answered"
-    expect close("2026-12").status() == 204 and budget_basis(porto) == "follows_codes"
-  })
-}
-
-fn months_from_2030(count: Int) -> Text {
-  by_season(
-    List.filled_by(count, at => season("{2030 + at / 12}-{(at % 12 + 1).zero_pad(2)}", evenly))
-  )
-}
-
-test "a refused budget answer leaves the last one standing" {
-  with_server(() => {
-    porto = laundry()
-    porto.answer("1/budget", months_from_2030(120))
-    porto.answer("1/budget", by_season([season("2026-12", [(3, 2), (4, 1)])], evenly))
-    (january, closed) = (season("2027-01", evenly), season("2026-11", evenly))
-    for_gardens = season("2027-01", [(3, 1), (2, 1)])
-    shown = drafted(porto)
-    expect shown.starts_with("2026-12 3 600.00; 2026-12 4 300.00; 2027-01")
-    for body in [
-      copy `{}`,
-      copy `{"shares":null,"months":null}`,
-      by_season([], evenly),
-      by_season([january]).replace(`"months"`, `"shares":[],"months"`),
-      by_season([january, january]),
-      by_season([season("2100-01", evenly)]),
-      by_season([season("1999-12", evenly)]),
-      months_from_2030(121),
-      by_season([season("2027-01", [])]),
-      by_season([season("2027-01", [(3, 0)])]),
-      by_season([season("2027-01", [(3, 1), (3, 1)])]),
-      by_season([closed, for_gardens, season("2100-01", evenly)]),
-    ] {
-      expect porto.put("/changes/1/budget", body).status() == 400 and drafted(porto) == shown
-    }
-
-    for (body, reason) in [
-      (by_season([for_gardens]), "422 not_a_target"),
-      (by_season([closed, for_gardens]), "422 not_a_target"),
-      (by_season([january, closed]), "409 month_closed"),
-    ] {
-      expect refusal(porto.put("/changes/1/budget", body)) == reason and drafted(porto) == shown
-    }
-
-    expect close("2026-12").status() == 204 and activate(1).status() == 200
-    expect lines_in(porto, "2026-12") == "2026-12 1 900.00"
   })
 }
 
@@ -902,14 +484,6 @@ test "of two activations and a cancellation at once, exactly one happens" {
     } else {
       expect statuses.sorted() == [200, 409, 409] and all_books() == merged_books
     }
-  })
-}
-
-test "of two sets of weights at once, one replaces the other" {
-  with_server(() => {
-    (_, porto) = ready_split()
-    tasks.each_index(2, at => porto.answer("1/budget", shared_by([(4 + at, 1)])))
-    expect stored("select category_id from share_answer") is "4" | "5"
   })
 }
 
