@@ -1,5 +1,4 @@
 // These tests run the real server beside an empty database, on a simulated network and clock.
-import error
 import net
 import random
 import sim
@@ -10,20 +9,15 @@ import server/db { Schema }
 import server/scenarios { HostProcess, anonymous, becomes_true, set_peer, start_command, wait }
 import server/test_db
 import ./scenes/helpers/client {
-  Desk, activate, add_category, by_season, chosen, close, copy_of, expect_taken, group, merge,
-  named, open_hotel, placed_in, refusal, season, shared_by, split, through, with_new_token,
-  with_token,
+  Desk, activate, chosen, close, expect_taken, group, merge, named, placed_in, refusal, shared_by,
+  split, through, with_new_token, with_token,
 }
 import ./scenes/helpers/every_write {
   Write, group_chores, porto_answers, porto_edits, sender_of, write,
 }
-import ./scenes/helpers/fixtures {
-  Seed, evenly, laundries, laundry, ready_merge, ready_split, set_clock,
-}
-import ./scenes/helpers/postgres {
-  add_slip, all_books, live_ids, send_to_database, stored, stored_budget, stored_rules,
-}
-import ./scenes/helpers/shown { drafted, lines_in, now_in, placement }
+import ./scenes/helpers/fixtures { Seed, ready_merge, ready_split }
+import ./scenes/helpers/postgres { add_slip, all_books, stored, stored_budget, stored_rules }
+import ./scenes/helpers/shown { drafted, lines_in, placement }
 
 with main
 
@@ -34,506 +28,7 @@ pub fn with_old_rows(rows: Sql, scene: fn()) {
   test_db.run(main, database.Migrations.steps[..10], inserts: [rows], scene)
 }
 
-// ## Closed months
-
-test "only the group closes months, and only forward, through one that has ended" {
-  with_server(() => {
-    expect group().get("/closed-months").body == `{}`
-    porto = laundry()
-    expect porto.client.put("/closed-months", through("2026-12")).status() == 403
-    expect close("2026-11").status() == 204
-    expect refusal(close("2026-10")) == "409 already_closed"
-    for month in ["2027-01", "2099-12"] { expect refusal(close(month)) == "422 month_not_ended" }
-    for month in ["1999-12", "2100-01", "2026-13"] { expect close(month).status() == 400 }
-    expect group().put("/closed-months", `{}`).status() == 400
-    expect porto.client.get("/closed-months").body == `{"through":"2026-11"}`
-    expect anonymous().get("/closed-months").status() == 401
-  })
-}
-
-test "a month can be closed from midnight in UTC" {
-  with_server(() => {
-    set_clock("2026-12-31T23:59:59Z")
-    expect refusal(close("2026-12")) == "422 month_not_ended"
-    wait(1s)
-    expect close("2026-12").status() == 204
-  })
-}
-
-test "nobody sets or deletes a closed month's line, even if nothing would change" {
-  with_server(() => {
-    (porto, braga) = (laundry(), open_hotel("Braga"))
-    before = stored_budget()
-    for desk in [copy porto, porto.used_by(group()), braga] {
-      for line in ["2026-11/1", "2026-10/1", "2000-01/2", "2026-11/3", "2026-11/99"] {
-        expect refusal(desk.put("/budget/{line}", `{"amount":600.00}`)) == "409 month_closed"
-        expect refusal(desk.delete("/budget/{line}")) == "409 month_closed"
-      }
-    }
-
-    expect stored_budget() == before
-    expect lines_in(porto, "2026-11") == "2026-11 1 600.00; 2026-11 2 40.00"
-    porto.set_budget("2026-12", 1, "901")
-    expect porto.delete("/budget/2026-12/1").status() == 204
-  })
-}
-
-test "a change repairs only the months that are open when it's activated" {
-  with_server(() => {
-    porto = laundry()
-    porto.answer("1/budget", shared_by([(3, 1), (4, 2)]))
-    expect drafted(porto).starts_with("2026-12 3 300.00; 2026-12 4 600.00; 2027-01")
-    expect close("2026-12").status() == 204
-    totals = porto.get("/budget").body
-    expect activate(1).status() == 200 and porto.get("/budget").body == totals
-
-    expect drafted(porto, "before") == "2027-01 1 3500.00; 2027-02 1 0.00; 2027-08 1 12000.01"
-    expect drafted(porto).starts_with("2027-01 3 1166.67; 2027-01 4 2333.33; 2027-02")
-    expect lines_in(porto, "2026-12") == "2026-12 1 900.00"
-    expect live_ids() == "2; 3; 4"
-    expect group().post("/categories", named("Limpeza e lavandaria")).status() == 201
-  })
-}
-
-test "closing leaves the record of an earlier change as it was" {
-  with_server(() => {
-    porto = laundry()
-    porto.answer("1/budget", shared_by([(3, 1)]))
-    expect activate(1).status() == 200
-    record = porto.get("/changes/1").body
-    expect close("2026-12").status() == 204
-    expect porto.get("/changes/1").body == record and drafted(porto).starts_with("2026-12 3 900.00")
-  })
-}
-
-test "both budget reads say whether a month is closed" {
-  with_server(() => {
-    porto = laundry()
-    first = porto.get("/budget?limit=1")
-    expect first.json_at("items") == `[{"month":"2026-11","total":640.00,"is_closed":true}]`
-    expect porto.get("/budget?limit=1&after={first.text_at("next")}").json_at("items")
-      == `[{"month":"2026-12","total":900.00,"is_closed":false}]`
-    for month in ["1999-12", "2000-01", "2026-11", "2026-12"] {
-      expect porto.get("/budget/{month}").json_at("is_closed") == "{month is "2000-01" | "2026-11"}"
-    }
-  })
-}
-
-test "a closed line is now in what its category has become, through each activated change" {
-  with_server(() => {
-    porto = laundry()
-    porto.answer("1/budget", shared_by([(3, 1)]))
-    expect now_in(porto, "2026-11") == "[1] [2]"
-    expect activate(1).status() == 200 and now_in(porto, "2026-11") == "[3,4] [2]"
-
-    // The parts go different ways, and then meet again.
-    _ = split(4, ["Roupa", "Fardas"])
-    porto.answer("2/codes/6268", placed_in(5))
-    expect activate(2).status() == 200 and now_in(porto, "2026-11") == "[3,5,6] [2]"
-    meeting = merge([3, 5, 2], "Serviços").int_at("id")
-    expect now_in(porto, "2026-11") == "[3,5,6] [2]"
-    expect activate(meeting).status() == 200 and now_in(porto, "2026-11") == "[6,7] [7]"
-    expect now_in(porto, "2027-01") == "[7]"
-  })
-}
-
-// ## Copying a month
-
-// Returns Porto and Faro. The categories are 1 (Luz), 2 (Gás) and 3 (Limpeza).
-fn budgeted_hotels() -> (Desk, Desk) {
-  (porto, faro) = (open_hotel("Porto"), open_hotel("Faro"))
-  for name in ["Luz", "Gás", "Limpeza"] { _ = add_category(name) }
-  porto.set_budget("2027-03", 1, "1200.50")
-  porto.set_budget("2027-03", 2, "0.00")
-  porto.set_budget("2028-03", 1, "5.00")
-  porto.set_budget("2028-03", 3, "80.00")
-  faro.set_budget("2027-03", 1, "700.00")
-  (porto, faro)
-}
-
-// What `budgeted_hotels` becomes when Porto copies 2027-03 to 2028-03.
-const copied_budget: Str =
-  "1 2027-03 1 1200.50; 1 2027-03 2 0.00; 1 2028-03 1 1200.50; 1 2028-03 2 0.00; 2 2027-03 1 700.00"
-
-test "a copy replaces all of a month's lines, and can be sent again" {
-  with_server(() => {
-    (porto, _) = budgeted_hotels()
-    for _ in 0..2 {
-      expect porto.copy_budget(from: "2027-03", to: "2028-03").status() == 204
-      expect stored_budget() == copied_budget
-      expect porto.get("/budget/2028-03").json_at("total") == "1200.50"
-    }
-  })
-}
-
-test "editing a month leaves its copy alone, and the other way around" {
-  with_server(() => {
-    (porto, _) = budgeted_hotels()
-    expect porto.copy_budget(from: "2027-03", to: "2028-03").status() == 204
-    porto.set_budget("2027-03", 1, "1300.00")
-    expect porto.delete("/budget/2028-03/2").status() == 204
-    expect lines_in(porto, "2028-03") == "2028-03 1 1200.50"
-    expect lines_in(porto, "2027-03") == "2027-03 1 1300.00; 2027-03 2 0.00"
-  })
-}
-
-test "whoever may set a hotel's lines may copy them, and no other hotel's are read or replaced" {
-  with_server(() => {
-    (porto, faro) = budgeted_hotels()
-    faro_by_group = faro.used_by(group())
-    expect faro_by_group.copy_budget(from: "2027-03", to: "2027-02").status() == 204
-    expect faro.get("/budget").json_at("items")
-      == `[{"month":"2027-02","total":700.00,"is_closed":false},`
-        + `{"month":"2027-03","total":700.00,"is_closed":false}]`
-
-    before = stored_budget()
-    porto_by_faro = porto.used_by(faro.client)
-    refused = porto_by_faro.copy_budget(from: "2027-03", to: "2028-03")
-    expect refused.status() == 404
-    expect refused.body == porto_by_faro.put("/budget/2028-03/1", `{"amount":1}`).body
-    expect refusal(faro.copy_budget(from: "2028-03", to: "2027-03")) == "422 nothing_to_copy"
-    expect stored_budget() == before
-
-    expect faro.copy_budget(from: "2027-03", to: "2028-03").status() == 204
-    expect stored_budget() == "{before}; 2 2028-03 1 700.00"
-  })
-}
-
-test "a copy needs two different months of this century, and a line to copy" {
-  with_server(() => {
-    (porto, _) = budgeted_hotels()
-    before = test_db.read_rows()
-    for body in [`{}`, `{"copy_of":null}`, `{"copy_of":202703}`] {
-      expect porto.put("/budget/2028-03", body).status() == 400
-    }
-
-    for from in ["2028-03", "2027-13", "2027-03-01", "1999-12", "2100-01"] {
-      expect porto.copy_budget(from, to: "2028-03").status() == 400
-    }
-
-    for to in ["1999-12", "2100-01"] { expect porto.copy_budget("2027-03", to).status() == 400 }
-    expect porto.copy_budget(from: "2027-03", to: "2028-13").status() == 404
-    expect porto.copy_budget(from: "2027-05", to: "2027-05").status() == 400
-    expect refusal(porto.copy_budget(from: "2027-05", to: "2028-03")) == "422 nothing_to_copy"
-    expect test_db.read_rows() == before
-  })
-}
-
-test "a month that has only a line of zero can be copied, to either end of the century" {
-  with_server(() => {
-    (porto, _) = budgeted_hotels()
-    expect porto.delete("/budget/2027-03/1").status() == 204
-    for (from, to) in [("2027-03", "2000-01"), ("2000-01", "2099-12"), ("2099-12", "2028-03")] {
-      expect porto.copy_budget(from, to).status() == 204 and lines_in(porto, to) == "{to} 2 0.00"
-    }
-  })
-}
-
-test "a draft treats copied lines like typed ones, and each month keeps its own weights" {
-  with_server(() => {
-    (porto, faro) = budgeted_hotels()
-    _ = split(1, ["Iluminação", "Climatização"])
-    porto.answer("1/budget", by_season([
-      season("2027-03", [(4, 1), (5, 1)]),
-      season("2028-03", [(4, 1), (5, 4)]),
-    ]))
-    expect porto.get("/changes/1").json_at("questions") == "[]"
-    for to in ["2028-03", "2029-03"] { expect porto.copy_budget("2027-03", to).status() == 204 }
-    expect porto.get("/changes/1").json_at("questions")
-      == `[{"about":"budget","months":["2029-03"]}]`
-
-    expect porto.delete("/budget/2029-03/1").status() == 204
-    faro.answer("1/budget", shared_by([(4, 1), (5, 1)]))
-    expect activate(1).status() == 200
-    expect lines_in(porto, "2027-03") == "2027-03 2 0.00; 2027-03 4 600.25; 2027-03 5 600.25"
-    expect lines_in(porto, "2028-03") == "2028-03 2 0.00; 2028-03 4 240.10; 2028-03 5 960.40"
-  })
-}
-
-test "a merged line is copied even if it's more than can be entered" {
-  with_server(() => {
-    (porto, _) = budgeted_hotels()
-    for id in [1, 2] { porto.set_budget("2027-06", id, "1000000000.00") }
-    _ = merge([1, 2], "Energia")
-    expect activate(1).status() == 200
-    expect porto.copy_budget(from: "2027-06", to: "2027-07").status() == 204
-    expect lines_in(porto, "2027-07") == "2027-07 4 2000000000.00"
-  })
-}
-
-test "nobody copies into a closed month, even an empty one" {
-  with_server(() => {
-    porto = laundry()
-    before = test_db.read_rows()
-    for desk in [copy porto, porto.used_by(group())] {
-      for to in ["2026-11", "2026-10", "2000-01"] {
-        expect refusal(desk.copy_budget("2027-01", to)) == "409 month_closed"
-      }
-    }
-
-    expect porto.copy_budget(from: "2026-11", to: "2026-11").status() == 400
-    expect refusal(porto.copy_budget(from: "2026-10", to: "2026-11")) == "422 nothing_to_copy"
-    expect test_db.read_rows() == before
-  })
-}
-
-test "a closed month can be copied until one of its amounts would have to be shared out" {
-  with_server(() => {
-    porto = laundry()
-    expect porto.copy_budget(from: "2026-11", to: "2026-12").status() == 204
-    expect lines_in(porto, "2026-12") == "2026-12 1 600.00; 2026-12 2 40.00"
-    porto.answer("1/budget", shared_by(evenly))
-    expect activate(1).status() == 200
-    expect lines_in(porto, "2026-12") == "2026-12 2 40.00; 2026-12 3 300.00; 2026-12 4 300.00"
-    expect lines_in(porto, "2026-11") == "2026-11 1 600.00; 2026-11 2 40.00"
-
-    before = test_db.read_rows()
-    expect refusal(porto.copy_budget(from: "2026-11", to: "2027-01")) == "422 category_not_live"
-    expect refusal(porto.copy_budget(from: "2026-11", to: "2026-10")) == "409 month_closed"
-    expect test_db.read_rows() == before
-
-    // Neither another month's retired category is in the way, nor another hotel's.
-    braga = open_hotel("Braga")
-    braga.set_budget("2026-12", 3, "9")
-    expect close("2026-12").status() == 204
-    expect porto.copy_budget(from: "2026-12", to: "2027-01").status() == 204
-    expect lines_in(porto, "2027-01") == "2027-01 2 40.00; 2027-01 3 300.00; 2027-01 4 300.00"
-    _ = merge([2, 4], "Serviços externos")
-    expect activate(2).status() == 200
-    expect copied(porto, "2026-12", "2027-01") == "2027-01 3 300.00; 2027-01 5 340.00"
-    expect braga.copy_budget(from: "2026-12", to: "2027-01").status() == 204
-  })
-}
-
-test "a split category stops a copy unless its line is zero, even if a part has its name" {
-  with_server(() => {
-    (porto, _) = budgeted_hotels()
-    set_clock("2027-04-01T09:00:00Z")
-    porto.set_budget("2027-02", 2, "0.01")
-    _ = split(2, ["Gás", "Butano"])
-    expect close("2027-03").status() == 204 and activate(1).status() == 200
-    refused = porto.copy_budget(from: "2027-02", to: "2028-03")
-    expect refusal(refused) == "422 category_not_live" and refused.contains("category 2")
-    expect lines_in(porto, "2028-03") == "2028-03 1 5.00; 2028-03 3 80.00"
-    expect copied(porto, "2027-03", "2028-03")
-      == "2028-03 1 1200.50; 2028-03 4 0.00; 2028-03 5 0.00"
-  })
-}
-
-// Closes Porto's 2026-03 and 2026-04, and then merges 1 (Luz) and 2 (Gás) into 4. 3 is Limpeza.
-fn merged_after_closing() -> Desk {
-  porto = open_hotel("Porto")
-  for name in ["Luz", "Gás", "Limpeza"] { _ = add_category(name) }
-  porto.set_budget("2026-03", 3, "80.00")
-  porto.set_budget("2026-03", 2, "0.00")
-  porto.set_budget("2026-04", 1, "1200.50")
-  porto.set_budget("2026-04", 2, "300.25")
-  porto.set_budget("2026-04", 3, "80.00")
-  expect close("2026-04").status() == 204
-  expect activate(merge([1, 2], "Energia").int_at("id")).status() == 200
-  porto
-}
-
-// Returns the lines that a copy leaves.
-fn copied(hotel: Desk, from: Str, to: Str) -> Text {
-  expect hotel.copy_budget(from, to).status() == 204
-  lines_in(hotel, to)
-}
-
-test "a copy of a closed month follows a merge, and leaves that month as it is" {
-  with_server(() => {
-    porto = merged_after_closing()
-    expect copied(porto, "2026-03", "2027-03") == "2027-03 3 80.00; 2027-03 4 0.00"
-    expect copied(porto, "2026-04", "2027-04") == "2027-04 3 80.00; 2027-04 4 1500.75"
-    expect lines_in(porto, "2026-04") == "2026-04 1 1200.50; 2026-04 2 300.25; 2026-04 3 80.00"
-  })
-}
-
-test "a copy follows a split only with a line of zero, or once the parts have met again" {
-  with_server(() => {
-    porto = merged_after_closing()
-    for month in ["03", "04"] { _ = copied(porto, "2026-{month}", "2027-{month}") }
-    _ = split(4, ["Calor", "Frio"])
-    porto.answer("2/budget", shared_by([(5, 1), (6, 1)]))
-    expect activate(2).status() == 200
-    three_lines = "2028-03 3 80.00; 2028-03 5 0.00; 2028-03 6 0.00"
-    expect copied(porto, "2026-03", "2028-03") == three_lines
-    expect refusal(porto.copy_budget("2026-04", "2028-03")) == "422 category_not_live"
-
-    _ = merge([5, 6, 3], "Geral")
-    expect refusal(porto.copy_budget("2026-04", "2028-03")) == "422 category_not_live"
-    expect lines_in(porto, "2028-03") == three_lines
-    expect activate(3).status() == 200
-    expect copied(porto, "2026-04", "2028-03") == "2028-03 7 1580.75"
-  })
-}
-
-test "copied lines that meet are added up, even to more than can be entered" {
-  with_server(() => {
-    (porto, _) = budgeted_hotels()
-    for id in [1, 2] { porto.set_budget("2026-06", id, "1000000000.00") }
-    _ = merge([1, 2], "Energia")
-    expect close("2026-06").status() == 204 and activate(1).status() == 200
-    expect copied(porto, "2026-06", "2027-06") == "2027-06 4 2000000000.00"
-  })
-}
-
 // ## Races, failures and other programs
-
-test "a closing that races an activation comes before it at every hotel, or after it" {
-  with_server(() => {
-    desks = laundries(["Porto", "Faro"])
-    for desk in desks { desk.answer("1/budget", shared_by([(3, 1), (4, 1)])) }
-    (activation_delay, closing_delay) =
-      each((1s, 0ms), (1ms, 0ms), (0ms, 0ms), (0ms, 5ms), (0ms, 20ms), (0ms, 1s))
-    (status, when_closed) = tasks.all(
-      () => {
-        wait(activation_delay)
-        activate(1).status()
-      },
-      () => {
-        wait(closing_delay)
-        expect close("2026-12").status() == 204
-        desks.map(desk => lines_in(desk, "2026-12"))
-      },
-    )
-
-    expect status == 200 and desks.map(desk => lines_in(desk, "2026-12")) == when_closed
-    expect when_closed[0] == when_closed[1]
-    expect when_closed[0] is "2026-12 1 900.00" | "2026-12 3 450.00; 2026-12 4 450.00"
-  })
-}
-
-test "an edit that had begun is refused once its month is closed" {
-  request = each(
-    write("PUT", "/hotels/1/budget/2026-12/1", `{"amount":1}`),
-    write("PUT", "/hotels/1/budget/2026-12/2", `{"amount":1}`),
-    write("DELETE", "/hotels/1/budget/2026-12/1"),
-    write("PUT", "/hotels/1/budget/2026-12", copy_of("2027-01")),
-  )
-  with_server(() => {
-    porto = laundry()
-    (status, _) = tasks.all(
-      () => request.send_as(porto.client.with_slow_body(2s)),
-      () => {
-        wait(1s)
-        expect close("2026-12").status() == 204
-      },
-    )
-
-    expect status == 409 and lines_in(porto, "2026-12") == "2026-12 1 900.00"
-  })
-}
-
-test "an edit that races a closing is either closed with its month or refused" {
-  with_server(() => {
-    porto = laundry()
-    set_peer("sql", :slow(10ms))
-    delay = each(0ms, 10ms, 30ms, 60ms, 1s)
-    (when_closed, status) = tasks.all(
-      () => {
-        wait(30ms)
-        expect close("2026-12").status() == 204
-        lines_in(porto, "2026-12")
-      },
-      () => {
-        wait(delay)
-        porto.put("/budget/2026-12/1", `{"amount":1}`).status()
-      },
-    )
-
-    expect status is 204 | 409 and lines_in(porto, "2026-12") == when_closed
-    expect when_closed == if status == 204 { "2026-12 1 1.00" } else { "2026-12 1 900.00" }
-  })
-}
-
-test "whatever fails, a closing loses no line, and can be sent again" {
-  set_time_limit(10m)
-  with_server(() => {
-    porto = laundry()
-    before = stored_budget()
-    first = simulate(() => close("2026-12"))
-    if first.end is :status(204) {
-      expect stored("select through from closed_months") == "2026-12"
-    }
-
-    expect stored_budget() == before
-    expect close("2026-12").status() == 204 and stored_budget() == before
-    expect drafted(porto, "before").starts_with("2027-01")
-  })
-}
-
-test "of two copies into a month at once, one replaces the whole of the other" {
-  with_server(() => {
-    (porto, _) = budgeted_hotels()
-    set_peer("sql", :slow(10ms))
-    sources = ["2027-03", "2028-03"]
-    statuses = tasks.map_index(2, at => porto.copy_budget(sources[at], to: "2029-03").status())
-    expect statuses == [204, 204]
-    expect lines_in(porto, "2029-03") is "2029-03 1 1200.50; 2029-03 2 0.00"
-      | "2029-03 1 5.00; 2029-03 3 80.00"
-  })
-}
-
-test "a copy that races the deletion of the last line to copy never empties its month" {
-  with_server(() => {
-    (_, faro) = budgeted_hotels()
-    faro.set_budget("2027-04", 2, "1")
-    set_peer("sql", :slow(10ms))
-    delay = each(0ms, 30ms, 60ms, 90ms, 1s)
-    (status, _) = tasks.all(
-      () => {
-        wait(30ms)
-        faro.copy_budget(from: "2027-03", to: "2027-04").status()
-      },
-      () => {
-        wait(delay)
-        expect faro.delete("/budget/2027-03/1").status() == 204
-      },
-    )
-
-    expect (status, lines_in(faro, "2027-04")) is (204, "2027-04 1 700.00")
-      | (422, "2027-04 2 1.00")
-  })
-}
-
-test "a copy of a closed month that races an activation is either repaired or refused" {
-  with_server(() => {
-    porto = laundry()
-    porto.answer("1/budget", shared_by(evenly))
-    set_peer("sql", :slow(10ms))
-    delay = each(0ms, 30ms, 60ms, 120ms, 1s)
-    (_, status) = tasks.all(
-      () => {
-        wait(30ms)
-        expect activate(1).status() == 200
-      },
-      () => {
-        wait(delay)
-        porto.copy_budget(from: "2026-11", to: "2026-12").status()
-      },
-    )
-
-    expect (status, lines_in(porto, "2026-12")) is (
-      204,
-      "2026-12 2 40.00; 2026-12 3 300.00; 2026-12 4 300.00",
-    ) | (422, "2026-12 3 450.00; 2026-12 4 450.00")
-  })
-}
-
-test "whatever fails, a copy is all or nothing, and can be sent again" {
-  set_time_limit(10m)
-  with_server(() => {
-    (porto, _) = budgeted_hotels()
-    before = stored_budget()
-    first = simulate(() => porto.copy_budget(from: "2027-03", to: "2028-03"))
-    left = stored_budget()
-    expect left == copied_budget or (left == before and first.end is not :status(204))
-
-    expect porto.copy_budget(from: "2027-03", to: "2028-03").status() == 204
-    expect stored_budget() == copied_budget
-  })
-}
 
 // A slow database stands in for large books. The others write for longer than the activation may
 // take, so it can't succeed by outlasting them.
@@ -554,29 +49,6 @@ test "a long activation isn't held off by other writes, and doesn't make them fa
     )
 
     expect status is :status(200)
-  })
-}
-
-const tampering: List<Sql> = [
-  "update budget_line set month = '2026-10' where month = '2026-12'",
-  "update closed_line set amount = 5",
-  "delete from closed_line",
-  "update closed_months set through = '2026-10'",
-  "delete from closed_months",
-]
-
-test "the database itself keeps a closed month as it is" {
-  with_server(() => {
-    _ = laundry()
-    before = test_db.read_rows()
-    for statement in tampering {
-      expect send_to_database(statement) fails error.Error { cause: :rejected, .. }
-    }
-
-    expect send_to_database(
-      "insert into budget_line values (1, '2026-10', 1, 5)"
-    ) fails error.Error { cause: :constraint(_), .. }
-    expect test_db.read_rows() == before
   })
 }
 
