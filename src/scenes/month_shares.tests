@@ -1,11 +1,11 @@
 // Splitting a budget month by month.
 import ../main { with_server }
 import ./helpers/client {
-  Desk, activate, by_season, close, group, merge, named, placed_in, refusal, season, shared_by,
+  activate, by_season, close, group, merge, named, placed_in, refusal, season, shared_by,
 }
 import ./helpers/fixtures { evenly, laundry }
 import ./helpers/postgres { stored_budget }
-import ./helpers/shown { drafted, lines_in, now_in }
+import ./helpers/shown { budget_basis, drafted, lines_in, now_in }
 
 with main
 
@@ -27,8 +27,6 @@ test "the budget question lists the open months that aren't zero, and closing ca
     expect porto.get("/changes/1").text_at("repairs.budget.basis") == "nothing_to_decide"
   })
 }
-
-fn budget_basis(hotel: Desk) -> Text { hotel.get("/changes/1").text_at("repairs.budget.basis") }
 
 test "a split goes by season once the other months are closed, and a merge follows it" {
   with_server(() => {

@@ -30,3 +30,5 @@ pub fn placement(hotel: Desk, subject: Str) -> Text {
   shown = hotel.get("/changes/1")
   "{shown.json_at("repairs.{subject}.to")} {shown.text_at("repairs.{subject}.basis")}"
 }
+
+pub fn budget_basis(hotel: Desk) -> Text { hotel.get("/changes/1").text_at("repairs.budget.basis") }
