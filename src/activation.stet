@@ -7,10 +7,11 @@ import ./books
 import ./changes { Change }
 import ./drafts
 import ./hotels { Hotel }
+import ./route_limits
 import ./writes
 
 pub fn add_routes(edit router: http.Router<Identity>) {
-  writes.add(edit router, "POST /changes/:change_id/activate", activate, drafts.group_wide)
+  writes.add(edit router, "POST /changes/:change_id/activate", activate, route_limits.group_wide)
 }
 
 spec fn are_repaired(listed: [Hotel]) -> Bool {

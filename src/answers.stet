@@ -8,12 +8,11 @@ import server/db { Tx }
 import server/http { WithSlashes }
 import ./access { AtHotel, HotelController, Identity }
 import ./books
-import ./budgets
 import ./changes
-import ./closing
 import ./core/approval
 import ./core/budget { Seasons, Share }
 import ./core/draft { Answers, Mapping, Placed, Plan, Topic }
+import ./months
 import ./names { AnyName }
 import ./writes
 
@@ -89,20 +88,26 @@ fn share_budget(by: HotelController, edit tx: Tx, change_id: Int, body: BudgetAn
   error.check(body.shares is not none or body.months is not none, "Give shares, months or both.")
   plan = changes.find_draft(edit tx, change_id)
   shares: [Share] = body.shares else []
-  months: [MonthShares] = body.months else []
+  month_shares: [MonthShares] = body.months else []
   if body.shares is not none { check_shares(shares) }
-  error.check(Set.of(months.map(own => own.month)).size == months.size, "A month is listed twice.")
-  for own in months {
-    budgets.check_century(own.month)
+  error.check(
+    Set.of(month_shares.map(own => own.month)).size == month_shares.size,
+    "A month is listed twice.",
+  )
+  for own in month_shares {
+    months.check_in_range(own.month)
     check_shares(own.shares)
   }
 
-  for share in shares + months.flat_map(own => own.shares) { check_target(plan, share.category_id) }
-  closed = closing.load(edit tx)
-  for own in months { closed.check_open(own.month) }
+  for share in shares + month_shares.flat_map(own => own.shares) {
+    check_target(plan, share.category_id)
+  }
+
+  closed = months.closed(edit tx)
+  for own in month_shares { closed.check_open(own.month) }
 
   save_shares(edit tx, by.hotel, change_id, shares)
-  save_months(edit tx, by.hotel, change_id, months)
+  save_months(edit tx, by.hotel, change_id, month_shares)
 }
 
 fn check_shares(shares: [Share]) {
@@ -124,10 +129,10 @@ fn save_shares(edit tx: Tx, hotel: AtHotel, change_id: Int, shares: [Share]) {
 
 data MonthShareRow is Row { change_id: Int, hotel_id: Int, month: YearMonth, share: Share }
 
-fn save_months(edit tx: Tx, hotel: AtHotel, change_id: Int, months: [MonthShares]) {
+fn save_months(edit tx: Tx, hotel: AtHotel, change_id: Int, month_shares: [MonthShares]) {
   rows = access.month_share_answers(hotel)
   tx.execute("delete from {rows} where change_id = {change_id}")
-  _ = tx.insert_all(rows, months.flat_map(own => {
+  _ = tx.insert_all(rows, month_shares.flat_map(own => {
     own.shares.map(share => MonthShareRow {
       change_id,
       hotel_id: hotel.id,
@@ -171,9 +176,9 @@ fn load_months(edit tx: Tx, hotel: AtHotel, change_id: Int) -> Seasons {
   rows = tx.all<MonthShareRow>("""
     select * from {access.month_share_answers(hotel)} where change_id = {change_id} order by category_id
     """)
-  var months: Seasons = Map()
-  for row in rows { months.get_or_insert(row.month, []).push(row.share) }
-  months
+  var month_shares: Seasons = Map()
+  for row in rows { month_shares.get_or_insert(row.month, []).push(row.share) }
+  month_shares
 }
 
 data PlacedRow is Row { key: Text, placed: Placed }

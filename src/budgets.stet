@@ -10,8 +10,8 @@ import server/verbs { Verbs }
 import ./access { AtHotel, Identity }
 import ./amounts { Amount }
 import ./categories
-import ./closing
 import ./core/budget { Euros, Line }
+import ./months
 import ./paging { Paging }
 import ./writes
 
@@ -43,7 +43,7 @@ fn list_months(hotel: AtHotel, edit tx: Tx, paging: Paging) -> Page<MonthSummary
   totals: sql.Rows<MonthTotal> =
     "select month, sum(amount) as total from {all_lines(hotel)} group by month"
   page = tx.page<MonthTotal>(totals, "month", paging.page())
-  closed = closing.load(edit tx)
+  closed = months.closed(edit tx)
   items = page.items.map(item => {
     MonthSummary { month: item.month, total: item.total, is_closed: closed.has(item.month) }
   })
@@ -59,7 +59,7 @@ fn show_month(hotel: AtHotel, edit tx: Tx, month: YearMonth) -> MonthBudget {
   now_in = categories.now_in(edit tx, lines.map(line => line.category_id))
   MonthBudget {
     total: lines.sum(line => line.amount),
-    is_closed: closing.load(edit tx).has(month),
+    is_closed: months.closed(edit tx).has(month),
     lines: lines.map(line => LineView {
       line: format.Flat(line),
       now_in: now_in[line.category_id],
@@ -67,17 +67,11 @@ fn show_month(hotel: AtHotel, edit tx: Tx, month: YearMonth) -> MonthBudget {
   }
 }
 
-// This bounds the lines that a change has to repair. Reading and deleting take any month, since an
-// older build stored some outside these years.
-pub fn check_century(month: YearMonth) {
-  error.check(2000 <= month.year <= 2099, "The month must be from 2000-01 to 2099-12.")
-}
-
 data LineBody is Json { amount: Amount }
 
 fn set_line(hotel: AtHotel, edit tx: Tx, month: YearMonth, category_id: Int, body: LineBody) {
-  check_century(month)
-  closing.load(edit tx).check_open(month)
+  months.check_in_range(month)
+  months.closed(edit tx).check_open(month)
   categories.check_live(edit tx, category_id)
   tx.execute("""
     insert into {access.budget_lines(hotel)} (hotel_id, month, category_id, amount)
@@ -87,7 +81,7 @@ fn set_line(hotel: AtHotel, edit tx: Tx, month: YearMonth, category_id: Int, bod
 }
 
 fn delete_line(hotel: AtHotel, edit tx: Tx, month: YearMonth, category_id: Int) {
-  closing.load(edit tx).check_open(month)
+  months.closed(edit tx).check_open(month)
   tx.must_change("""
     delete from {access.budget_lines(hotel)} where month = {month} and category_id = {category_id}
     """)
@@ -96,15 +90,15 @@ fn delete_line(hotel: AtHotel, edit tx: Tx, month: YearMonth, category_id: Int) 
 data CopyBody is Json { copy_of: YearMonth }
 
 fn copy_month(hotel: AtHotel, edit tx: Tx, month: YearMonth, body: CopyBody) {
-  check_century(month)
-  check_century(body.copy_of)
+  months.check_in_range(month)
+  months.check_in_range(body.copy_of)
   error.check(body.copy_of != month, "A month can't be copied to itself.")
   lines = lines_in(edit tx, hotel, body.copy_of)
   if lines.is_empty() {
     fail error.new(422, "The month to copy has no lines.", code: "nothing_to_copy")
   }
 
-  closing.load(edit tx).check_open(month)
+  months.closed(edit tx).check_open(month)
 
   // A closed line stays in its category once that's retired, but an open one needs a live category.
   now_in = categories.now_in(edit tx, lines.map(line => line.category_id))

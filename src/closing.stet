@@ -7,42 +7,23 @@ import server/db { Tx }
 import server/http { SignedIn }
 import server/verbs { Verbs }
 import ./access { GroupController, Identity }
-import ./budgets
-import ./drafts
+import ./months { Closed }
+import ./route_limits
 import ./writes
 
 pub fn add_routes(edit router: http.Router<Identity>) {
   router.query("GET /closed-months", show_closed)
-  writes.add(edit router, "PUT /closed-months", close, drafts.group_wide)
+  writes.add(edit router, "PUT /closed-months", close, route_limits.group_wide)
 }
 
-// An older build stored some lines before this, and those stay open.
-const first_month = YearMonth { year: 2000, month: 1 }
-
-pub data Closed is Json { through: YearMonth? }
-
-pub fn load(edit tx: Tx) -> Closed {
-  Closed { through: tx.one<YearMonth>("select through from {access.closed_months()}") }
-}
-
-pub fn Closed.has(self, month: YearMonth) -> Bool {
-  @through is some(last) and first_month <= month and month <= last
-}
-
-pub fn Closed.check_open(self, month: YearMonth) {
-  if @has(month) {
-    fail error.conflict("That month is closed.", code: "month_closed")
-  }
-}
-
-fn show_closed(_: SignedIn<Identity>, edit tx: Tx) -> Closed { load(edit tx) }
+fn show_closed(_: SignedIn<Identity>, edit tx: Tx) -> Closed { months.closed(edit tx) }
 
 data Closing is Json { through: YearMonth }
 
 fn close(group: GroupController, edit tx: Tx, body: Closing) {
   through = body.through
-  budgets.check_century(through)
-  if load(edit tx).through is some(last) {
+  months.check_in_range(through)
+  if months.closed(edit tx).through is some(last) {
     if through == last { return }
     if through < last {
       fail error.conflict("A later month is closed.", code: "already_closed")
@@ -57,9 +38,9 @@ fn close(group: GroupController, edit tx: Tx, body: Closing) {
   tx.execute("""
     insert into {access.all_closed_lines(group)} (hotel_id, month, category_id, amount)
     select hotel_id, month, category_id, amount from {open_lines}
-    where month between {first_month} and {through}
+    where month between {months.first} and {through}
     """)
-  tx.execute("delete from {open_lines} where month between {first_month} and {through}")
+  tx.execute("delete from {open_lines} where month between {months.first} and {through}")
   tx.execute("""
     insert into {access.closed_months_to_edit(group)} (through) values ({through})
     on conflict (is_only_row) do update set through = excluded.through

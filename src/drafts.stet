@@ -11,9 +11,7 @@ import ./changes { Status, Summary }
 import ./core/draft { Draft, Plan, Question, Repairs }
 import ./hotels { Hotel }
 import ./paging { Paging }
-
-// For the routes that work through every hotel.
-pub const group_wide = http.Options { cpu: 2s, time_limit: 5m }
+import ./route_limits
 
 pub fn add_routes(edit router: http.Router<Identity>) {
   // A draft or a record may have 120,000 budget lines: 100 parts in each of 1,200 months. And
@@ -24,7 +22,7 @@ pub fn add_routes(edit router: http.Router<Identity>) {
   })
 
   router.with(
-    group_wide,
+    route_limits.group_wide,
     routes => routes.query("GET /changes/:change_id/questions", show_progress),
   )
 }
