@@ -10,7 +10,7 @@ import ./access { AtHotel, HotelController, Identity }
 import ./books
 import ./changes
 import ./core/approval
-import ./core/budget { Seasons, Share }
+import ./core/budget { MonthShares, Share }
 import ./core/draft { Answers, Mapping, Placed, Plan, Topic }
 import ./months
 import ./names { AnyName }
@@ -25,7 +25,7 @@ pub fn add_routes(edit router: http.Router<Identity>) {
   )
   writes.add(edit router, "PUT /hotels/:hotel_id/changes/:change_id/approver", choose_approver)
 
-  // Weights for 100 parts in each of 120 months come to 600 KB, or 1.5 MB if they're indented.
+  // Shares for 100 parts in each of 120 months come to 600 KB, or 1.5 MB if they're indented.
   large = http.Options { max_body: 2 << 20 }
   writes.add(edit router, "PUT /hotels/:hotel_id/changes/:change_id/budget", share_budget, large)
 }
@@ -79,16 +79,18 @@ fn save_placement(
     """)
 }
 
-data MonthShares { month: YearMonth, shares: List<Share> }
-type Months = List<MonthShares> where 1 <= it.size <= 120, "must have 1 to 120 items"
+data MonthSharesEntry { month: YearMonth, shares: List<Share> }
 
-data BudgetAnswer is Json { shares: List<Share>?, months: Months? }
+type MonthSharesEntries = List<MonthSharesEntry>
+  where 1 <= it.size <= 120, "must have 1 to 120 items"
+
+data BudgetAnswer is Json { shares: List<Share>?, months: MonthSharesEntries? }
 
 fn share_budget(by: HotelController, edit tx: Tx, change_id: Int, body: BudgetAnswer) {
   error.check(body.shares is not none or body.months is not none, "Give shares, months or both.")
   plan = changes.find_draft(edit tx, change_id)
   shares: [Share] = body.shares else []
-  month_shares: [MonthShares] = body.months else []
+  month_shares: [MonthSharesEntry] = body.months else []
   if body.shares is not none { check_shares(shares) }
   error.check(
     Set.of(month_shares.map(own => own.month)).size == month_shares.size,
@@ -107,7 +109,7 @@ fn share_budget(by: HotelController, edit tx: Tx, change_id: Int, body: BudgetAn
   for own in month_shares { closed.check_open(own.month) }
 
   save_shares(edit tx, by.hotel, change_id, shares)
-  save_months(edit tx, by.hotel, change_id, month_shares)
+  save_month_shares(edit tx, by.hotel, change_id, month_shares)
 }
 
 fn check_shares(shares: [Share]) {
@@ -129,7 +131,12 @@ fn save_shares(edit tx: Tx, hotel: AtHotel, change_id: Int, shares: [Share]) {
 
 data MonthShareRow is Row { change_id: Int, hotel_id: Int, month: YearMonth, share: Share }
 
-fn save_months(edit tx: Tx, hotel: AtHotel, change_id: Int, month_shares: [MonthShares]) {
+fn save_month_shares(
+  edit tx: Tx,
+  hotel: AtHotel,
+  change_id: Int,
+  month_shares: [MonthSharesEntry],
+) {
   rows = access.month_share_answers(hotel)
   tx.execute("delete from {rows} where change_id = {change_id}")
   _ = tx.insert_all(rows, month_shares.flat_map(own => {
@@ -164,19 +171,19 @@ pub fn load(edit tx: Tx, hotel: AtHotel, change_id: Int) -> Answers {
     shares: tx.all<Share>(
       "select * from {access.share_answers(hotel)} where change_id = {change_id} order by category_id"
     ),
-    months: load_months(edit tx, hotel, change_id),
+    month_shares: load_month_shares(edit tx, hotel, change_id),
     approver: tx.one<Text>(
       "select approver from {access.approver_answers(hotel)} where change_id = {change_id}"
     ),
   }
 }
 
-// A weight stays stored once its month is closed, but that month has no line left for it to share.
-fn load_months(edit tx: Tx, hotel: AtHotel, change_id: Int) -> Seasons {
+// A month's shares stay stored once it's closed, but it has no line left for them to share out.
+fn load_month_shares(edit tx: Tx, hotel: AtHotel, change_id: Int) -> MonthShares {
   rows = tx.all<MonthShareRow>("""
     select * from {access.month_share_answers(hotel)} where change_id = {change_id} order by category_id
     """)
-  var month_shares: Seasons = Map()
+  var month_shares: MonthShares = Map()
   for row in rows { month_shares.get_or_insert(row.month, []).push(row.share) }
   month_shares
 }

@@ -7,6 +7,7 @@ import server/http { Created, SignedIn }
 import server/row
 import server/verbs { Verbs }
 import ./access { GroupController, Identity }
+import ./core/budget { NowIn }
 import ./names { Name }
 import ./paging { Paging }
 import ./writes
@@ -66,13 +67,13 @@ pub fn not_live(id: Int) -> error.Error {
   error.new(422, "There's no live category {id}.", code: "category_not_live")
 }
 
-data Successors is Row { id: Int, now_in: List<Int> }
+data NowInRow is Row { id: Int, now_in: List<Int> }
 
 // Returns the live categories that each of these has become, in ascending order. A live one is
 // itself. Each source of a change becomes all of its targets, so this goes from change to change.
-pub fn now_in(edit tx: Tx, ids: [Int]) -> Map<Int, List<Int>> {
+pub fn now_in(edit tx: Tx, ids: [Int]) -> NowIn {
   all = access.categories()
-  rows = tx.all<Successors>("""
+  rows = tx.all<NowInRow>("""
     with recursive reached (first_id, change_id) as (
       select replaced_by, replaced_by from {all} where id = any({ids}) and status = 'retired'
       union

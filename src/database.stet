@@ -227,7 +227,7 @@ pub Migrations is db.Schema {
           referencing new table as added for each statement execute function refuse_closed_months()
         """,
     ),
-    // share_answer has the general weights. An older build would use those for every month.
+    // share_answer has the general shares. An older build would use those for every month.
     db.step(
       "create_month_share_answer",
       """

@@ -4,8 +4,8 @@ import json
 import random { Rng }
 import server/test_db
 import ./scenes/helpers/client {
-  Desk, activate, add_category, by_season, chosen, close, group, merge, open_hotel, placed_in,
-  refusal, season, shared_by, split,
+  Desk, activate, add_category, by_month, chosen, close, group, merge, open_hotel, placed_in,
+  refusal, shares_for, shared_by, split,
 }
 
 // Category 7 is named "c7". A split always has two parts.
@@ -25,8 +25,8 @@ data Hotel {
   // The answers, each by its change's id.
   code_answers: Map<(Int, Text), Answer> = Map(),
   supplier_answers: Map<(Int, Text), Answer> = Map(),
-  weights: Map<Int, List<(Int, Int)>> = Map(),
-  month_weights: Map<(Int, Text), List<(Int, Int)>> = Map(),
+  shares: Map<Int, List<(Int, Int)>> = Map(),
+  month_shares: Map<(Int, Text), List<(Int, Int)>> = Map(),
   approvers: Map<Int, Text> = Map(),
 }
 
@@ -91,9 +91,9 @@ fn Hotel.repair_budget(edit self, change: Change, home: Int?) -> List<Text> {
     if amounts.is_empty() { continue }
 
     total = amounts.sum()
-    weights: List<(Int, Int)> = if @month_weights.get((change.id, month)) is some(own) {
+    shares: List<(Int, Int)> = if @month_shares.get((change.id, month)) is some(own) {
       own
-    } else if @weights.get(change.id) is some(given) {
+    } else if @shares.get(change.id) is some(given) {
       given
     } else if home is some(id) {
       [(id, 1)]
@@ -104,10 +104,10 @@ fn Hotel.repair_budget(edit self, change: Change, home: Int?) -> List<Text> {
       continue
     }
 
-    whole = weights.sum(pair => pair.1)
-    first = (2 * total * weights[0].1 + whole) / (2 * whole)  // Half a cent rounds up.
-    @cents[(month, weights[0].0)] = first
-    if weights.size == 2 { @cents[(month, weights[1].0)] = total - first }
+    whole = shares.sum(pair => pair.1)
+    first = (2 * total * shares[0].1 + whole) / (2 * whole)  // Half a cent rounds up.
+    @cents[(month, shares[0].0)] = first
+    if shares.size == 2 { @cents[(month, shares[1].0)] = total - first }
   }
 
   unsettled
@@ -228,35 +228,34 @@ fn Hotel.answer(edit self, edit rng: Rng, change: Change) {
 }
 
 // They may be empty.
-fn some_weights(edit rng: Rng, change: Change) -> List<(Int, Int)> {
+fn some_shares(edit rng: Rng, change: Change) -> List<(Int, Int)> {
   change.targets.map(id => (id, rng.below(3))).filter(pair => pair.1 > 0)
 }
 
 fn Hotel.answer_budget(edit self, edit rng: Rng, change: Change) {
-  general = if rng.below(3) > 0 { some_weights(edit rng, change) } else { [] }
-  seasons = months
+  general = if rng.below(3) > 0 { some_shares(edit rng, change) } else { [] }
+  month_shares = months
     .filter(_ => rng.below(3) == 0)
-    .map(month => season(month, some_weights(edit rng, change)))
-    .filter(own => not own.weights.is_empty())
-  if general.is_empty() and seasons.is_empty() { return }
+    .map(month => shares_for(month, some_shares(edit rng, change)))
+    .filter(own => not own.shares.is_empty())
+  if general.is_empty() and month_shares.is_empty() { return }
 
-  body = if seasons.is_empty() {
+  body = if month_shares.is_empty() {
     shared_by(general.reversed())
   } else {
-    by_season(seasons.map(own => season(own.month, own.weights.reversed())), general.reversed())
+    by_month(
+      month_shares.map(own => shares_for(own.month, own.shares.reversed())),
+      general.reversed(),
+    )
   }
 
-  fits = seasons.all(own => not @closed.has(own.month))
+  fits = month_shares.all(own => not @closed.has(own.month))
   expect @desk.put("/changes/{change.id}/budget", body).status() == if fits { 204 } else { 409 }
   if not fits { return }
-  if general.is_empty() {
-    _ = @weights.swap_remove(change.id)
-  } else {
-    @weights[change.id] = general
-  }
+  if general.is_empty() { _ = @shares.swap_remove(change.id) } else { @shares[change.id] = general }
 
-  @month_weights.retain((key, _) => key.0 != change.id)
-  for own in seasons { @month_weights[(change.id, own.month)] = own.weights }
+  @month_shares.retain((key, _) => key.0 != change.id)
+  for own in month_shares { @month_shares[(change.id, own.month)] = own.shares }
 }
 
 data Group {
@@ -416,9 +415,9 @@ pub fn copy_through_changes(seed: Int, changes: Int) {
     change = copy model.drafts[0]
     for edit hotel in model.hotels {
       for month in months[..2] { hotel.copy_month(month, months[2], model.activated) }
-      weights = change.targets.map(id => (id, 1))
-      hotel.desk.answer("{change.id}/budget", shared_by(weights))
-      hotel.weights[change.id] = weights
+      shares = change.targets.map(id => (id, 1))
+      hotel.desk.answer("{change.id}/budget", shared_by(shares))
+      hotel.shares[change.id] = shares
     }
 
     expect stored_rows() == model.rows()

@@ -6,7 +6,7 @@ import time
 
 from harness import Client, server
 
-PARTS, SEASONS, CLOSED = 100, 120, 300
+PARTS, WITH_OWN_SHARES, CLOSED = 100, 120, 300
 MONTHS = [f"{year}-{month:02}" for year in range(2000, 2100) for month in range(1, 13)]
 AMOUNT = 1_000_000_000
 
@@ -32,7 +32,7 @@ with server() as port:
     assert hotel.call("GET", draft)["questions"] == [{"about": "budget", "months": MONTHS}]
 
     general = {part: 10**11 for part in parts}
-    own = {month: {part: 10**11 - n * part * 10**6 for part in parts} for n, month in enumerate(MONTHS[:SEASONS])}
+    own = {month: {part: 10**11 - n * part * 10**6 for part in parts} for n, month in enumerate(MONTHS[:WITH_OWN_SHARES])}
 
     def shares(weights):
         return [{"category_id": part, "weight": weight} for part, weight in weights.items()]

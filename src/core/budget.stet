@@ -13,8 +13,8 @@ pub type Weight = Int where 1 <= it <= 100_000_000_000
 
 pub data Share is Json, Row { category_id: Int, weight: Weight }
 
-// The months that have weights of their own.
-pub type Seasons = Map<YearMonth, List<Share>>
+// The shares of each month that has its own. Any other month goes by the general shares.
+pub type MonthShares = Map<YearMonth, List<Share>>
 
 pub spec fn cents_in(lines: [Line], month: YearMonth) -> Int {
   lines.sum(line => if line.month == month { line.amount.units } else { 0 })
@@ -51,22 +51,22 @@ pub spec fn is_shared_by(shares: [Share], month: YearMonth, before: [Line], afte
   }
 }
 
-pub spec fn shares_in(month: YearMonth, shares: [Share], seasons: Seasons) -> [Share] {
-  if seasons.get(month) is some(own) { own } else { shares }
+pub spec fn shares_in(month: YearMonth, shares: [Share], month_shares: MonthShares) -> [Share] {
+  if month_shares.get(month) is some(own) { own } else { shares }
 }
 
-// Pools each month's lines, and shares that total out by its own weights, or else by `shares`.
-pub fn reallocate(lines: [Line], shares: [Share], seasons: Seasons = Map()) -> List<Line> {
-  require not shares.is_empty(), seasons.all((_, own) => not own.is_empty())
+// Pools each month's lines, and divides that total by its own shares, or else by `shares`.
+pub fn reallocate(lines: [Line], shares: [Share], month_shares: MonthShares = Map()) -> List<Line> {
+  require not shares.is_empty(), month_shares.all((_, own) => not own.is_empty())
   claim every month: YearMonth { cents_in(result, month) == cents_in(lines, month) }
   claim every line in result { lines.any(old_line => old_line.month == line.month) }
   claim every line in result {
-    shares_in(line.month, shares, seasons).any(share => share.category_id == line.category_id)
+    shares_in(line.month, shares, month_shares).any(share => share.category_id == line.category_id)
   }
 
   claim every month: YearMonth {
-    if are_distinct(shares_in(month, shares, seasons)) {
-      is_shared_by(shares_in(month, shares, seasons), month, lines, result)
+    if are_distinct(shares_in(month, shares, month_shares)) {
+      is_shared_by(shares_in(month, shares, month_shares), month, lines, result)
     }
   }
 
@@ -80,15 +80,15 @@ pub fn reallocate(lines: [Line], shares: [Share], seasons: Seasons = Map()) -> L
 
     invariant every done: YearMonth {
       if totals.has(done) and not _rest.has(done) {
-        if are_distinct(shares_in(done, shares, seasons)) {
-          is_shared_by(shares_in(done, shares, seasons), done, lines, moved)
+        if are_distinct(shares_in(done, shares, month_shares)) {
+          is_shared_by(shares_in(done, shares, month_shares), done, lines, moved)
         }
       } else {
         every id: Int { cents_at(moved, done, id) == 0 }
       }
     }
 
-    moved.append(share_out(month, total, seasons.get(month) else shares))
+    moved.append(share_out(month, total, month_shares.get(month) else shares))
   }
 
   moved
@@ -144,21 +144,21 @@ fn share_out(month: YearMonth, total: Euros, shares: [Share]) -> List<Line> {
 // ## Copying a month
 
 // The live categories that each category has become.
-pub type Successors = Map<Int, List<Int>>
+pub type NowIn = Map<Int, List<Int>>
 
-pub data NeedsWeights { category_id: Int }
+pub data NeedsShares { category_id: Int }
 
-spec fn is_clear(line: Line, now_in: Successors) -> Bool {
+spec fn is_clear(line: Line, now_in: NowIn) -> Bool {
   line.amount.units == 0 or now_in[line.category_id].size == 1
 }
 
-spec fn cents_now_in(lines: [Line], now_in: Successors, id: Int) -> Int {
+spec fn cents_now_in(lines: [Line], now_in: NowIn, id: Int) -> Int {
   lines.sum(line => if now_in[line.category_id].has(id) { line.amount.units } else { 0 })
 }
 
 // Returns what each live category gets of these lines. It fails if money would have to be shared
 // out.
-pub fn follow_changes(lines: [Line], now_in: Successors) -> Map<Int, Euros> {
+pub fn follow_changes(lines: [Line], now_in: NowIn) -> Map<Int, Euros> {
   require lines.all(line => now_in.has(line.category_id))
   claim succeeds == every line in lines { is_clear(line, now_in) }
   claim if succeeds {
@@ -220,6 +220,6 @@ fn add_line(edit amounts: Map<Int, Euros>, line: Line, ids: [Int]) {
       if not amounts.has(id) { amounts[id] = 0 }
     }
   } else {
-    fail NeedsWeights { category_id: line.category_id }
+    fail NeedsShares { category_id: line.category_id }
   }
 }

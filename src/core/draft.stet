@@ -7,7 +7,7 @@ import sql { Row }
 import time { YearMonth }
 import ../names
 import ./approval { Rule }
-import ./budget { Euros, Line, Seasons, Share }
+import ./budget { Euros, Line, MonthShares, Share }
 
 pub data Category is Json, Row { id: Int, name: Text }
 
@@ -39,7 +39,7 @@ pub data Answers {
   codes: Map<Text, Placed> = Map(),
   suppliers: Map<Text, Placed> = Map(),
   shares: List<Share> = [],
-  months: Seasons = Map(),
+  month_shares: MonthShares = Map(),
   approver: Text? = none,
 }
 
@@ -173,15 +173,15 @@ spec fn is_right_for_supplier(
   }
 }
 
-spec fn are_weights(plan: Plan, shares: [Share]) -> Bool {
+spec fn are_for_parts(plan: Plan, shares: [Share]) -> Bool {
   shares.size > 0 and every share in shares { is_part(plan, share.category_id) }
 }
 
-// Returns the hotel's weights for this month, or else its general ones. It's empty if there are
+// Returns the hotel's shares for this month, or else its general ones. It's empty if there are
 // none.
-spec fn weights_for(plan: Plan, answers: Answers, month: YearMonth) -> [Share] {
-  if answers.months.get(month) is some(own) and are_weights(plan, own) { return own }
-  if are_weights(plan, answers.shares) { answers.shares } else { [] }
+spec fn shares_for(plan: Plan, answers: Answers, month: YearMonth) -> [Share] {
+  if answers.month_shares.get(month) is some(own) and are_for_parts(plan, own) { return own }
+  if are_for_parts(plan, answers.shares) { answers.shares } else { [] }
 }
 
 pub fn prepare(plan: Plan, books: Books, answers: Answers) -> Draft {
@@ -203,7 +203,7 @@ pub fn prepare(plan: Plan, books: Books, answers: Answers) -> Draft {
     }
   }
 
-  // No month gets a line unless it had one, whatever weights were given for it.
+  // No month gets a line unless it had one, whatever shares were given for it.
   claim if result.repaired() is some(after) {
     every line in after.budget { books.budget.any(old_line => old_line.month == line.month) }
   }
@@ -257,29 +257,28 @@ pub fn prepare(plan: Plan, books: Books, answers: Answers) -> Draft {
   claim are_own_answers(answers.codes, result.codes)
   claim are_own_answers(answers.suppliers, result.suppliers)
 
-  // A month goes by the hotel's weights for it, and a part that has none gets nothing.
+  // A month goes by the hotel's shares for it, and a part that has none gets nothing.
   claim if plan.targets.size > 1 and result.budget.after is some(lines) {
     every line in lines {
-      weights_for(plan, answers, line.month).size == 0
-        or weights_for(plan, answers, line.month)
-          .any(share => share.category_id == line.category_id)
+      shares_for(plan, answers, line.month).size == 0
+        or shares_for(plan, answers, line.month).any(share => share.category_id == line.category_id)
     }
   }
 
   claim if plan.targets.size > 1 and result.budget.after is some(lines) {
     every month: YearMonth {
-      if budget.are_distinct(weights_for(plan, answers, month)) {
-        budget.is_shared_by(weights_for(plan, answers, month), month, books.budget, lines)
+      if budget.are_distinct(shares_for(plan, answers, month)) {
+        budget.is_shared_by(shares_for(plan, answers, month), month, books.budget, lines)
       }
     }
   }
 
-  // With no weights, it follows the codes if they agree. If not, it's asked about unless it's zero.
+  // With no shares, it follows the codes if they agree. If not, it's asked about unless it's zero.
   claim if plan.targets.size > 1 and result.budget.after is some(lines) {
     every part in plan.targets {
       if all_point_to(plan, books, result.codes, part.id) {
         every line in lines {
-          weights_for(plan, answers, line.month).size > 0 or line.category_id == part.id
+          shares_for(plan, answers, line.month).size > 0 or line.category_id == part.id
         }
       }
     }
@@ -288,7 +287,7 @@ pub fn prepare(plan: Plan, books: Books, answers: Answers) -> Draft {
   claim every month: YearMonth {
     result.unsettled_months.has(month)
       == (plan.targets.size > 1
-        and weights_for(plan, answers, month).size == 0
+        and shares_for(plan, answers, month).size == 0
         and every part in plan.targets { not all_point_to(plan, books, result.codes, part.id) }
         and budget.cents_in(books.budget, month) != 0)
   }
@@ -426,8 +425,8 @@ fn draft_budget(
 ) -> (BudgetDraft, List<YearMonth>) {
   claim if plan.targets.size > 1 and result.0.after is some(after) {
     every line in after {
-      if weights_for(plan, answers, line.month).size > 0 {
-        weights_for(plan, answers, line.month).any(share => share.category_id == line.category_id)
+      if shares_for(plan, answers, line.month).size > 0 {
+        shares_for(plan, answers, line.month).any(share => share.category_id == line.category_id)
       } else {
         home is none or home == some(line.category_id)
       }
@@ -436,8 +435,8 @@ fn draft_budget(
 
   claim if plan.targets.size > 1 and result.0.after is some(after) {
     every month: YearMonth {
-      if budget.are_distinct(weights_for(plan, answers, month)) {
-        budget.is_shared_by(weights_for(plan, answers, month), month, lines, after)
+      if budget.are_distinct(shares_for(plan, answers, month)) {
+        budget.is_shared_by(shares_for(plan, answers, month), month, lines, after)
       }
     }
   }
@@ -445,31 +444,36 @@ fn draft_budget(
   claim every month: YearMonth {
     result.1.has(month)
       == (plan.targets.size > 1
-        and weights_for(plan, answers, month).size == 0
+        and shares_for(plan, answers, month).size == 0
         and home is none
         and budget.cents_in(lines, month) != 0)
   }
 
   claim if plan.targets.size == 1 { result.0.after is not none }
 
-  seasons = fitting_seasons(plan, answers.months)
+  month_shares = fitting_month_shares(plan, answers.month_shares)
   (shares, general_basis) = choose_shares(plan, answers.shares, home)
   if general_basis == :nothing_to_decide {
-    unsettled = budget.funded_months(lines).filter(month => not seasons.has(month))
+    unsettled = budget.funded_months(lines).filter(month => not month_shares.has(month))
     if not unsettled.is_empty() {
       return (BudgetDraft { before: lines, after: none, basis: :unanswered }, unsettled)
     }
   }
 
-  basis: Basis = if lines.any(line => seasons.has(line.month)) { :answered } else { general_basis }
-  (BudgetDraft { before: lines, after: budget.reallocate(lines, shares, seasons), basis }, [])
+  basis: Basis = if lines.any(line => month_shares.has(line.month)) {
+    :answered
+  } else {
+    general_basis
+  }
+
+  (BudgetDraft { before: lines, after: budget.reallocate(lines, shares, month_shares), basis }, [])
 }
 
 // A merge has no use for any.
-fn fitting_seasons(plan: Plan, answer: Seasons) -> Seasons {
+fn fitting_month_shares(plan: Plan, answer: MonthShares) -> MonthShares {
   claim every month: YearMonth {
     result.get(month)
-      == if plan.targets.size > 1 and answer.get(month) is some(own) and are_weights(plan, own) {
+      == if plan.targets.size > 1 and answer.get(month) is some(own) and are_for_parts(plan, own) {
         some(own)
       } else {
         none
@@ -483,7 +487,7 @@ fn fits(plan: Plan, answer: [Share]) -> Bool {
   not answer.is_empty() and answer.all(share => plan.has_target(share.category_id))
 }
 
-// Returns the shares for a month with no weights of its own. The last only do for a month of zero.
+// Returns the shares for a month with no shares of its own. The last only do for a month of zero.
 fn choose_shares(plan: Plan, answer: [Share], home: Int?) -> (List<Share>, Basis) {
   evenly = plan.targets.map(target => Share { category_id: target.id, weight: 1 })
   if plan.targets.size == 1 { return (evenly, :merged) }

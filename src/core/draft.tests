@@ -122,12 +122,12 @@ fn in_month(month: time.Month, category_id: Int, amount: Euros) -> Line {
 
 // March goes whole to part 7.
 const march_alone = Answers {
-  months: Map.of_pairs([
+  month_shares: Map.of_pairs([
     (YearMonth { year: 2027, month: 3 }, [Share { category_id: 7, weight: 1 }]),
   ]),
 }
 
-test "a month goes by its own weights, or the general ones, or the codes, or else is zero" {
+test "a month goes by its own shares, or the general ones, or the codes, or else is zero" {
   books = Books { budget: [in_month(3, 1, 0), in_month(4, 1, 0)] }
   coded = Books { ..books, codes: [mapping("a", "Água")] }
   general = Answers { ..march_alone, shares: [Share { category_id: 7, weight: 1 }] }
@@ -145,7 +145,7 @@ test "only the months that nothing settles are asked about, in order" {
     == [Question { about: :budget, months: [lines[3].month, lines[0].month] }]
 }
 
-test "a merge, or a month with no line, makes no use of a month's weights" {
+test "a merge, or a month with no line, makes no use of a month's shares" {
   expect prepare(merge, Books { budget: [line(1, 5)] }, march_alone).budget.basis == :merged
   books = Books { budget: [in_month(4, 1, 0)] }
   expect prepare(split, books, march_alone) == prepare(split, books, Answers {})

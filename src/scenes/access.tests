@@ -4,8 +4,8 @@ import server/scenarios { Reply }
 import server/two_worlds
 import ../main { with_server }
 import ./helpers/client {
-  Desk, add_category, add_group_controller, by_season, chosen, close, group, mapped, named,
-  open_hotel, placed_in, refusal, season, split,
+  Desk, add_category, add_group_controller, by_month, chosen, close, group, mapped, named,
+  open_hotel, placed_in, refusal, shares_for, split,
 }
 
 with main
@@ -56,7 +56,7 @@ fn set_up_hotel(name: Str) -> Customer {
   (id, part) = (change.int_at("id"), change.int_at("targets.0.id"))
   hotel.answer("{id}/codes/{name}-code{power}", placed_in(part))
   hotel.answer("{id}/suppliers/{name}-supplier{power}", placed_in(part))
-  hotel.answer("{id}/budget", by_season([season("2027-03", [(part, 1)])], [(part, 1)]))
+  hotel.answer("{id}/budget", by_month([shares_for("2027-03", [(part, 1)])], [(part, 1)]))
   hotel.answer("{id}/approver", chosen(name))
   hotel.set_inactive_code("{name}-spare", name, gas)
   _ = hotel.get("/codes")
@@ -125,7 +125,7 @@ fn fill_and_answer(hotel: Desk, name: Str, part: Int) -> Reply {
   hotel.set_rule(1, part, name)
   hotel.answer("1/codes/1", placed_in(part))
   hotel.answer("1/suppliers/1", placed_in(part))
-  hotel.answer("1/budget", by_season([season("2027-03", [(part, 1)])], [(part, 1)]))
+  hotel.answer("1/budget", by_month([shares_for("2027-03", [(part, 1)])], [(part, 1)]))
   hotel.put("/changes/1/approver", chosen(name))
 }
 

@@ -153,7 +153,7 @@ test "an edit that opens a question either stops a split's activation or is refu
   })
 }
 
-test "new weights that race a split's activation are either used or refused" {
+test "new shares that race a split's activation are either used or refused" {
   with_server(() => {
     (_, porto) = ready_split()
     (activation_delay, answer_delay) =

@@ -80,7 +80,7 @@ test "a choice of approver gives way if the rules agree on another, and returns 
   })
 }
 
-test "of two sets of weights at once, one replaces the other" {
+test "of two sets of shares at once, one replaces the other" {
   with_server(() => {
     (_, porto) = ready_split()
     tasks.each_index(2, at => porto.answer("1/budget", shared_by([(4 + at, 1)])))
@@ -113,7 +113,7 @@ test "an approver is chosen for one merge at one hotel" {
   })
 }
 
-test "weights are given for one split at one hotel" {
+test "shares are given for one split at one hotel" {
   with_server(() => {
     (faro, porto) = (open_hotel("Faro"), open_hotel("Porto"))
     for category_id in [add_category("Luz"), add_category("Pão")] {

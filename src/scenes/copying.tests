@@ -4,7 +4,7 @@ import server/scenarios { set_peer, wait }
 import server/test_db
 import ../main { with_server }
 import ./helpers/client {
-  Desk, activate, add_category, by_season, close, group, merge, open_hotel, refusal, season,
+  Desk, activate, add_category, by_month, close, group, merge, open_hotel, refusal, shares_for,
   shared_by, split,
 }
 import ./helpers/fixtures { evenly, laundry, set_clock }
@@ -103,13 +103,13 @@ test "a month that has only a line of zero can be copied, to either end of the c
   })
 }
 
-test "a draft treats copied lines like typed ones, and each month keeps its own weights" {
+test "a draft treats copied lines like typed ones, and each month keeps its own shares" {
   with_server(() => {
     (porto, faro) = budgeted_hotels()
     _ = split(1, ["Iluminação", "Climatização"])
-    porto.answer("1/budget", by_season([
-      season("2027-03", [(4, 1), (5, 1)]),
-      season("2028-03", [(4, 1), (5, 4)]),
+    porto.answer("1/budget", by_month([
+      shares_for("2027-03", [(4, 1), (5, 1)]),
+      shares_for("2028-03", [(4, 1), (5, 4)]),
     ]))
     expect porto.get("/changes/1").json_at("questions") == "[]"
     for to in ["2028-03", "2029-03"] { expect porto.copy_budget("2027-03", to).status() == 204 }

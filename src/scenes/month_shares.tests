@@ -1,7 +1,7 @@
 // Splitting a budget month by month.
 import ../main { with_server }
 import ./helpers/client {
-  activate, by_season, close, group, merge, named, placed_in, refusal, season, shared_by,
+  activate, by_month, close, group, merge, named, placed_in, refusal, shares_for, shared_by,
 }
 import ./helpers/fixtures { evenly, laundry }
 import ./helpers/postgres { stored_budget }
@@ -28,12 +28,12 @@ test "the budget question lists the open months that aren't zero, and closing ca
   })
 }
 
-test "a split goes by season once the other months are closed, and a merge follows it" {
+test "a split goes by each month's own shares once the other months are closed, and a merge follows it" {
   with_server(() => {
     porto = laundry()
-    porto.answer("1/budget", by_season([
-      season("2027-01", [(3, 6), (4, 1)]),
-      season("2027-08", [(3, 1), (4, 3)]),
+    porto.answer("1/budget", by_month([
+      shares_for("2027-01", [(3, 6), (4, 1)]),
+      shares_for("2027-08", [(3, 1), (4, 3)]),
     ]))
     expect porto.get("/changes/1").json_at("questions")
       == `[{"about":"budget","months":["2026-12"]}]`
@@ -65,11 +65,14 @@ test "a split goes by season once the other months are closed, and a merge follo
   })
 }
 
-test "a month's weights count once it has a line, and each answer replaces the whole of the last" {
+test "a month's shares count once it has a line, and each answer replaces the whole of the last" {
   with_server(() => {
     porto = laundry()
-    seasons = [season("2027-08", [(3, 1), (4, 3)]), season("2027-09", [(3, 1), (4, 9)])]
-    porto.answer("1/budget", by_season(seasons, evenly))
+    month_shares = [
+      shares_for("2027-08", [(3, 1), (4, 3)]),
+      shares_for("2027-09", [(3, 1), (4, 9)]),
+    ]
+    porto.answer("1/budget", by_month(month_shares, evenly))
     winter = "2026-12 3 450.00; 2026-12 4 450.00; 2027-01 3 1750.00; 2027-01 4 1750.00; "
       + "2027-02 3 0.00; 2027-02 4 0.00"
     expect drafted(porto) == "{winter}; 2027-08 3 3000.00; 2027-08 4 9000.01"
@@ -79,33 +82,36 @@ test "a month's weights count once it has a line, and each answer replaces the w
     porto.answer("1/budget", shared_by(evenly))
     expect drafted(porto)
       == "{winter}; 2027-08 3 6000.01; 2027-08 4 6000.00; 2027-09 3 50.00; 2027-09 4 50.00"
-    porto.answer("1/budget", by_season(seasons))
+    porto.answer("1/budget", by_month(month_shares))
     expect porto.get("/changes/1").json_at("questions.0.months") == `["2026-12","2027-01"]`
     expect group().delete("/changes/1").status() == 204
   })
 }
 
-test "the months that have no weights follow the codes" {
+test "the months that have no shares follow the codes" {
   with_server(() => {
     porto = laundry()
     porto.answer("1/codes/6267", placed_in(4))
     expect budget_basis(porto) == "follows_codes"
-    porto.answer("1/budget", by_season([season("2027-01", [(3, 6), (4, 1)])]))
+    porto.answer("1/budget", by_month([shares_for("2027-01", [(3, 6), (4, 1)])]))
     expect porto.get("/changes/1").json_at("questions") == "[]"
       and budget_basis(porto) == "answered"
     expect drafted(porto)
       == "2026-12 4 900.00; 2027-01 3 3000.00; 2027-01 4 500.00; 2027-02 4 0.00; 2027-08 4 12000.01"
 
     // Neither of these is used in the end.
-    porto.answer("1/budget", by_season([season("2026-12", evenly), season("2027-09", evenly)]))
+    porto.answer("1/budget", by_month([
+      shares_for("2026-12", evenly),
+      shares_for("2027-09", evenly),
+    ]))
     expect budget_basis(porto) == "answered"
     expect close("2026-12").status() == 204 and budget_basis(porto) == "follows_codes"
   })
 }
 
 fn months_from_2030(count: Int) -> Text {
-  by_season(
-    List.filled_by(count, at => season("{2030 + at / 12}-{(at % 12 + 1).zero_pad(2)}", evenly))
+  by_month(
+    List.filled_by(count, at => shares_for("{2030 + at / 12}-{(at % 12 + 1).zero_pad(2)}", evenly))
   )
 }
 
@@ -113,32 +119,32 @@ test "a refused budget answer leaves the last one standing" {
   with_server(() => {
     porto = laundry()
     porto.answer("1/budget", months_from_2030(120))
-    porto.answer("1/budget", by_season([season("2026-12", [(3, 2), (4, 1)])], evenly))
-    (january, closed) = (season("2027-01", evenly), season("2026-11", evenly))
-    for_gardens = season("2027-01", [(3, 1), (2, 1)])
+    porto.answer("1/budget", by_month([shares_for("2026-12", [(3, 2), (4, 1)])], evenly))
+    (january, closed) = (shares_for("2027-01", evenly), shares_for("2026-11", evenly))
+    for_gardens = shares_for("2027-01", [(3, 1), (2, 1)])
     shown = drafted(porto)
     expect shown.starts_with("2026-12 3 600.00; 2026-12 4 300.00; 2027-01")
     for body in [
       copy `{}`,
       copy `{"shares":null,"months":null}`,
-      by_season([], evenly),
-      by_season([january]).replace(`"months"`, `"shares":[],"months"`),
-      by_season([january, january]),
-      by_season([season("2100-01", evenly)]),
-      by_season([season("1999-12", evenly)]),
+      by_month([], evenly),
+      by_month([january]).replace(`"months"`, `"shares":[],"months"`),
+      by_month([january, january]),
+      by_month([shares_for("2100-01", evenly)]),
+      by_month([shares_for("1999-12", evenly)]),
       months_from_2030(121),
-      by_season([season("2027-01", [])]),
-      by_season([season("2027-01", [(3, 0)])]),
-      by_season([season("2027-01", [(3, 1), (3, 1)])]),
-      by_season([closed, for_gardens, season("2100-01", evenly)]),
+      by_month([shares_for("2027-01", [])]),
+      by_month([shares_for("2027-01", [(3, 0)])]),
+      by_month([shares_for("2027-01", [(3, 1), (3, 1)])]),
+      by_month([closed, for_gardens, shares_for("2100-01", evenly)]),
     ] {
       expect porto.put("/changes/1/budget", body).status() == 400 and drafted(porto) == shown
     }
 
     for (body, reason) in [
-      (by_season([for_gardens]), "422 not_a_target"),
-      (by_season([closed, for_gardens]), "422 not_a_target"),
-      (by_season([january, closed]), "409 month_closed"),
+      (by_month([for_gardens]), "422 not_a_target"),
+      (by_month([closed, for_gardens]), "422 not_a_target"),
+      (by_month([january, closed]), "409 month_closed"),
     ] {
       expect refusal(porto.put("/changes/1/budget", body)) == reason and drafted(porto) == shown
     }

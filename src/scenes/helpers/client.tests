@@ -114,20 +114,22 @@ pub fn placed_in(category_id: Int) -> Text {
 pub fn chosen(approver: Str) -> Text { json.object().put("approver", approver).finish() }
 
 // Each pair is a category and its weight.
-fn shares_field(weights: [(Int, Int)]) -> Text {
-  shares = weights.map(((id, weight)) => "\{\"category_id\":{id},\"weight\":{weight}}")
-  "\"shares\":[{shares.join(",")}]"
+fn shares_field(shares: [(Int, Int)]) -> Text {
+  items = shares.map(((id, weight)) => "\{\"category_id\":{id},\"weight\":{weight}}")
+  "\"shares\":[{items.join(",")}]"
 }
 
-pub fn shared_by(weights: [(Int, Int)]) -> Text { "\{{shares_field(weights)}}" }
+pub fn shared_by(shares: [(Int, Int)]) -> Text { "\{{shares_field(shares)}}" }
 
-pub data Season { month: Text, weights: List<(Int, Int)> }
+pub data MonthSharesEntry { month: Text, shares: List<(Int, Int)> }
 
-pub fn season(month: Str, weights: [(Int, Int)]) -> Season { Season { month, weights } }
+pub fn shares_for(month: Str, shares: [(Int, Int)]) -> MonthSharesEntry {
+  MonthSharesEntry { month, shares }
+}
 
-// This leaves out `shares` if there are no general weights.
-pub fn by_season(seasons: [Season], general: [(Int, Int)] = []) -> Text {
-  entries = seasons.map(own => "\{\"month\":\"{own.month}\",{shares_field(own.weights)}}")
+// This leaves out `shares` if there are no general shares.
+pub fn by_month(month_shares: [MonthSharesEntry], general: [(Int, Int)] = []) -> Text {
+  entries = month_shares.map(own => "\{\"month\":\"{own.month}\",{shares_field(own.shares)}}")
   months = "\"months\":[{entries.join(",")}]"
   if general.is_empty() { "\{{months}}" } else { "\{{shares_field(general)},{months}}" }
 }
