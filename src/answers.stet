@@ -108,8 +108,7 @@ fn share_budget(by: HotelController, edit tx: Tx, change_id: Int, body: BudgetAn
   closed = months.closed(edit tx)
   for own in month_shares { closed.check_open(own.month) }
 
-  save_shares(edit tx, by.hotel, change_id, shares)
-  save_month_shares(edit tx, by.hotel, change_id, month_shares)
+  save_shares(edit tx, by.hotel, change_id, shares, month_shares)
 }
 
 fn check_shares(shares: [Share]) {
@@ -118,35 +117,35 @@ fn check_shares(shares: [Share]) {
   error.check(Set.of(ids).size == ids.size, "A category is listed twice.")
 }
 
-fn save_shares(edit tx: Tx, hotel: AtHotel, change_id: Int, shares: [Share]) {
-  rows = access.share_answers(hotel)
-  tx.execute("delete from {rows} where change_id = {change_id}")
-  for share in shares {
-    tx.execute("""
-      insert into {rows} (change_id, hotel_id, category_id, weight)
-      values ({change_id}, {hotel.id}, {share.category_id}, {share.weight})
-      """)
-  }
-}
-
+data ShareRow is Row { change_id: Int, hotel_id: Int, share: Share }
 data MonthShareRow is Row { change_id: Int, hotel_id: Int, month: YearMonth, share: Share }
 
-fn save_month_shares(
+// Replaces the whole of the hotel's last budget answer.
+fn save_shares(
   edit tx: Tx,
   hotel: AtHotel,
   change_id: Int,
+  shares: [Share],
   month_shares: [MonthSharesEntry],
 ) {
-  rows = access.month_share_answers(hotel)
-  tx.execute("delete from {rows} where change_id = {change_id}")
-  _ = tx.insert_all(rows, month_shares.flat_map(own => {
-    own.shares.map(share => MonthShareRow {
-      change_id,
-      hotel_id: hotel.id,
-      month: own.month,
-      share,
-    })
-  }))
+  hotel_id = hotel.id
+  general_rows = shares.map(share => ShareRow { change_id, hotel_id, share })
+  month_rows = month_shares.flat_map(own => {
+    own.shares.map(share => MonthShareRow { change_id, hotel_id, month: own.month, share })
+  })
+
+  replace_rows(edit tx, access.share_answers(hotel), change_id, general_rows)
+  replace_rows(edit tx, access.month_share_answers(hotel), change_id, month_rows)
+}
+
+fn replace_rows<T: sql.Named, R: Row>(
+  edit tx: Tx,
+  stored: sql.Writable<T, sql.Everyone>,
+  change_id: Int,
+  rows: [R],
+) {
+  tx.execute("delete from {stored} where change_id = {change_id}")
+  _ = tx.insert_all(stored, rows)
 }
 
 data Choice is Json { approver: AnyName }
