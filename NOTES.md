@@ -12,7 +12,7 @@ None.
 6. A hotel's controller sees and changes only that hotel's books. Only a group controller proposes, cancels or activates a change, or closes months.
 7. An answer counts only for the hotel, the draft and the subject that it was given for. It never places a code or a supplier that has a different name from the one it was given for. A split follows each answer that fits, and settles nothing else unless it's clear.
 8. When revoking or replacing an account's token succeeds, no earlier token of that account works. Nor can one save anything by a request that had already begun.
-9. Writes take turns. Of two that come over 0.1 s apart, at one copy of the server or at two, the earlier is never saved after the later. So other writes can't hold off an activation.
+9. Writes take turns. Of two that come over 0.1 s apart, at one instance of the server or at two, the earlier is never saved after the later. So other writes can't hold off an activation.
 10. No new category, hotel or account gets a name that counts as the same as one that stays in use.
 11. Once closing has succeeded, no line of a closed month is ever added, removed, moved or changed, even by a request that had already begun. Nothing reopens.
 12. Every line of an open month is in a live category.

@@ -10,7 +10,7 @@ Build it with `stet build`. It needs Postgres 14 or later, and creates its own t
     export ADMIN_TOKEN=$(openssl rand -hex 16)   # the first group controller's token
     kit/bin/with-database tmp/main &             # on a development database
 
-To use a database of your own, set DATABASE_URL and run `tmp/main`. It listens on HOST and PORT, which default to 127.0.0.1:8080, and HOSTS lists the names that it answers to. Several copies can share a database. To upgrade, stop every copy of the old build first. It won't start again on a database that this one has migrated.
+To use a database of your own, set DATABASE_URL and run `tmp/main`. It listens on HOST and PORT, which default to 127.0.0.1:8080, and HOSTS lists the names that it answers to. Several instances can share a database. To upgrade, stop every instance of the old build first. It won't start again on a database that this one has migrated.
 
 This merges two categories whose approvers differ, starting from an empty database:
 
@@ -62,14 +62,14 @@ Closing covers every month from 2000-01 through the one that's given, at every h
 A change repairs only the months that are open when it's activated, and its draft and its record have only those. So closing during a draft may end a question, and weights that were given for those months are ignored. A closed line stays in its old category, even once that's retired. Its `now_in` has the ids, ascending, of the live categories that this has become through activated changes. For a live category, that's its own id.
 
 ## The order of writes
-Writes take effect one at a time, in the order that they came, at one copy of the server or several. Two that come within 0.1 s of each other may go in either order. A write has come once all of its body has, so a stalled upload holds nobody up. It takes a number from the database then, so one whose copy is frozen, or can't reach the database, has its place only from when that ends.
+Writes take effect one at a time, in the order that they came, at one instance of the server or several. Two that come within 0.1 s of each other may go in either order. A write has come once all of its body has, so a stalled upload holds nobody up. It takes a number from the database then, so one whose instance is frozen, or can't reach the database, has its place only from when that ends.
 
 A write gets 503, saves nothing, and can be sent again, if:
 - It has waited 30 s, or 5 minutes for an activation or a closing.
-- Its copy already has 200 writes waiting or under way.
-- Its turn came, and its copy left that unused for 3 s while a later write waited.
+- Its instance already has 200 writes waiting or under way.
+- Its turn came, and its instance left that unused for 3 s while a later write waited.
 
-When a copy has died, its places are dropped after about 0.1 s. One that's frozen or cut off, with its connections still open, can hold the others up once, usually for no more than 9 s.
+When an instance has died, its places are dropped after about 0.1 s. One that's frozen or cut off, with its connections still open, can hold the others up once, usually for no more than 9 s.
 
 ## Routes
 Send a token as `Authorization: Bearer …`, and bodies as JSON. `H` stands for `/hotels/:hotel_id`. A write gets 400, and saves nothing, if it has any query parameter, a field that its route doesn't know, or a body other than `{}` where its route takes none. A read ignores parameters that it doesn't know.
@@ -145,7 +145,7 @@ The proofs don't cover what the SQL reads or writes, what a route puts in its re
 - Which part gets an odd cent, and the `basis` and the `threshold` that a draft shows beside its repairs.
 - That the activation of a merge or a split is all or nothing and happens once, through crashes, lost replies and races, and that no edit or new weights sent meanwhile are lost. The tests try a sample of the possible faults.
 - Who may see and do what, on every route, and that no reply to one hotel depends on another's books or answers.
-- That writes are saved in the order that they came, with up to fifty waiting at each of two copies, or 199 at one, and that a long activation finishes while others keep writing. Also the limits on waiting, and what a stalled upload, slow reads and a dead or frozen copy do to the rest.
+- That writes are saved in the order that they came, with up to fifty waiting at each of two instances, or 199 at one, and that a long activation finishes while others keep writing. Also the limits on waiting, and what a stalled upload, slow reads and a dead or frozen copy do to the rest.
 - That a write with a query or an unknown body is refused, on every route, and so is an amount or a threshold with more than two digits after the point.
 - That a budget line is set only for 2000 to 2099, and that an older one outside those years is still repaired.
 - That no token works once it has been revoked or replaced, and that a write is refused if that happens while it's under way.

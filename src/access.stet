@@ -61,7 +61,7 @@ pub fn take_lock(edit tx: Tx) { tx.lock(owned.any_tenant<Group>("group")) }
 
 // Each caller below, which is the only way to a table that can be written, starts its transaction
 // with this. A write takes the lock here, and keeps it until the commit, so that no other runs
-// beside it at any copy of the server. A read doesn't wait.
+// beside it at any instance of the server. A read doesn't wait.
 fn let_in(edit tx: Tx, caller: SignedIn<Identity>) {
   // The token is checked after the wait, which may be as long as an activation.
   claim before Tx.one { Tx.lock returned _ }
@@ -201,7 +201,7 @@ pub fn refresh_name_keys() {
   refresh_keys_of(Accounts.whole().shared())
 }
 
-// There's no token to check, but other copies of the server may be writing.
+// There's no token to check, but other instances of the server may be writing.
 fn let_in_at_startup(edit tx: Tx) { take_lock(edit tx) }
 
 data Keyed is Row { id: Int, name: Text, name_key: Text }

@@ -242,7 +242,8 @@ pub Migrations is db.Schema {
         """,
     ).block_rollback(),
     // The writes that are waiting or under way. Nothing here is of use after a crash, so it isn't
-    // synced. An older build's writes would go ahead of these.
+    // synced. `copy_id` is the id of the instance that has the write. An older build's writes would
+    // go ahead of these.
     db.step(
       "create_queued_write",
       """

@@ -1,5 +1,5 @@
 // A service that merges and splits a hotel group's expense categories, and repairs each hotel's
-// books to match. Any number of copies can share the database. NOTES.md has the rules.
+// books to match. Any number of instances can share the database. NOTES.md has the rules.
 
 import cores
 import keys
@@ -31,7 +31,7 @@ claim before Db.write inside db.change, db.transaction, queue.take_number, queue
 
 // The only writes that have no caller are those to the names' keys, at startup, and to the queue.
 claim before access.let_in_at_startup inside access.refresh_name_keys { true }
-claim before access.all_places inside queue.take_number, queue.give_up, queue.drop_copy { true }
+claim before access.all_places inside queue.take_number, queue.give_up, queue.drop_instance { true }
 
 // Writes run one at a time, so none can make another start again.
 claim before Db.write inside db.change, db.transaction, queue.take_number, queue.give_up {
@@ -88,7 +88,7 @@ fn main() {
   with Db = opened { access.refresh_name_keys() }
 
   // Up to four cores serve requests. They share what's created above, and the database's
-  // connections. Each has its own copy of anything that's created inside this call
+  // connections. Anything that's created inside this call belongs to one core
   // (`stet doc SERVICE.cores`).
   with queue.Here = queue.Numbers.new() {
     cores.each(config.core_count(port), _ => {

@@ -1,6 +1,6 @@
-// The order of writes, at every copy of the server. A write takes a number from the database as it
-// comes, and is saved once no lower one is left. It holds no connection until it's near the front,
-// so the size of the pool has no say in the order.
+// The order of writes, at every instance of the server. A write takes a number from the database as
+// it comes, and is saved once no lower one is left. It holds no connection until it's near the
+// front, so the size of the pool has no say in the order.
 import error
 import sql { Row }
 import tasks
@@ -9,21 +9,21 @@ import server/marks
 import server/slots
 import ./access
 
-// ## At this copy
+// ## At this instance
 
-// The numbers of this copy's writes, by their ids. It holds nothing of any hotel's. The database
-// has the last word on the order, and this only keeps those at the back from asking it.
-pub type Numbers { copy_id: Int, by_id: Map<Int, Int> = Map() }
+// The numbers of this instance's writes, by their ids. It holds nothing of any hotel's. The
+// database has the last word on the order, and this only keeps those at the back from asking it.
+pub type Numbers { instance_id: Int, by_id: Map<Int, Int> = Map() }
 
-pub locked port Here = Numbers { copy_id, add, remove, front }
+pub locked port Here = Numbers { instance_id, add, remove, front }
 
 const moved_up = tasks.Notify.new()
 
-pub fn Numbers.new() -> Numbers { Numbers { copy_id: new_id() } }
+pub fn Numbers.new() -> Numbers { Numbers { instance_id: new_id() } }
 
 fn new_id() -> Int { Random.below(1 << 62) }
 
-fn Numbers.copy_id(self) -> Int { @copy_id }
+fn Numbers.instance_id(self) -> Int { @instance_id }
 fn Numbers.add(edit self, id: Int, number: Int) { @by_id[id] = number }
 
 // The second waits for the lock while the first has it, so that no time is lost between them.
@@ -74,7 +74,9 @@ fn wait_and_save<R: Owned, E>(id: Int, save: marks.Change<Tx, R, E>) -> R {
 
 // These are sent outside a transaction, so that they needn't wait for slow ones to end.
 fn take_number(id: Int) -> Int {
-  _ = db.execute("insert into {access.all_places()} (id, copy_id) values ({id}, {Here.copy_id()})")
+  _ = db.execute(
+    "insert into {access.all_places()} (id, copy_id) values ({id}, {Here.instance_id()})"
+  )
   db.one<Int>("select number from {access.queue()} where id = {id}") else fail lost_place()
 }
 
@@ -104,7 +106,8 @@ fn lost_place() -> error.Error { error.new(503, "The write lost its place.") }
 
 // ## A turn that isn't used
 
-// How long a copy may leave its turn unused, which is as long as it may leave a transaction idle.
+// How long an instance may leave its turn unused, which is as long as it may leave a transaction
+// idle.
 const patience = 3s
 
 // The same, if the connection that took the number has closed, as it does when its process ends.
@@ -125,7 +128,7 @@ fn Watch.wait_for(edit self, first: Int) {
   if tasks.sleep(pause) is not :woke { fail too_late() }
   @unused_for += pause
   if @unused_for >= patience or (@unused_for >= patience_once_closed and not is_connected(first)) {
-    db.beside_the_request(() => drop_copy(first))
+    db.beside_the_request(() => drop_instance(first))
   }
 }
 
@@ -137,10 +140,10 @@ fn is_connected(number: Int) -> Bool {
     is not none
 }
 
-// Drops the number that's `stuck`, and the rest of its copy's, so that nobody waits for each in
-// turn. If it's this copy that failed to give one up, it keeps those that are still in use.
-fn drop_copy(stuck: Int) {
-  (here, first_in_use) = (Here.copy_id(), Here.front()[0])
+// Drops the number that's `stuck`, and the rest of its instance's, so that nobody waits for each in
+// turn. If it's this instance that failed to give one up, it keeps those that are still in use.
+fn drop_instance(stuck: Int) {
+  (here, first_in_use) = (Here.instance_id(), Here.front()[0])
   db.transaction(tx => {
     access.take_lock(edit tx)
     tx.execute("""

@@ -46,11 +46,11 @@ class Client:
 
 
 @contextlib.contextmanager
-def server(copy=0):
-    """Runs a copy of the server, and yields its port."""
-    port = int(os.environ["PORT"]) + copy
+def server(instance=0):
+    """Runs an instance of the server, and yields its port."""
+    port = int(os.environ["PORT"]) + instance
     settings = {**os.environ, "PORT": str(port), "ADMIN_TOKEN": ADMIN_TOKEN}
-    with open(f"server{copy}.log", "w") as log:
+    with open(f"server{instance}.log", "w") as log:
         process = subprocess.Popen([os.environ["PROGRAM"]], env=settings, stderr=log)
     try:
         wait_until_healthy(port)

@@ -1,6 +1,6 @@
 #!/usr/bin/env python3
 """Writes wait behind a long activation, and then two that depend on their order come half a second
-apart, at one copy of the server or at two."""
+apart, at one instance of the server or at two."""
 import concurrent.futures
 import time
 

@@ -43,7 +43,7 @@ fn set_up_hotel(name: Str) -> Customer {
   hotel = open_hotel(name)
   (power, gas) = (add_category("Luz {hotel.id}"), add_category("Gás {hotel.id}"))
 
-  // The test copies these requests, and can't make one work if its category is in the split below.
+  // The test repeats these requests, and can't make one work if its category is in the split below.
   // So the category that stays out of it comes first.
   for category_id in [gas, power] {
     hotel.set_code("{name}-code{category_id}", name, category_id)

@@ -37,11 +37,11 @@ test "a long activation isn't held off by other writes, and doesn't make them fa
   })
 }
 
-// The ports of two copies of the server.
+// The ports of two instances of the server.
 const here = 8090
 const there = 9000
 
-fn start_second_copy() -> HostProcess {
+fn start_second_instance() -> HostProcess {
   process = start_command("PORT={there}")
   expect becomes_true(10s, () => anonymous().with_port(there).get("/healthz").end is :status(200))
   process
@@ -108,7 +108,7 @@ test "writes are saved in the order that they came, however many wait and wherev
   var ports: List<net.Port> = List.filled(50, here) + List.filled(50, there)
   if seed % 4 > 0 { rng.shuffle(edit ports) }
   with_server(() => {
-    _ = start_second_copy()
+    _ = start_second_instance()
     _ = ready_merge()
     statuses = behind_an_activation(1s * seconds, () => add_in_turn(ports[..count]))
     expect statuses == List.filled(count, 201)
@@ -118,11 +118,11 @@ test "writes are saved in the order that they came, however many wait and wherev
 
 fn queue_size() -> Int { test_db.rows("select id from queued_write").size }
 
-test "fifty writes wait for most of 30 s at each of two copies, and reads go on" {
+test "fifty writes wait for most of 30 s at each of two instances, and reads go on" {
   set_time_limit(5m)
   ports: List<net.Port> = List.filled_by(100, at => if at % 2 == 0 { here } else { there })
   with_server(() => {
-    _ = start_second_copy()
+    _ = start_second_instance()
     (faro, _) = ready_merge()
     (statuses, _) = behind_an_activation(
       25s,
@@ -140,7 +140,7 @@ test "fifty writes wait for most of 30 s at each of two copies, and reads go on"
   })
 }
 
-test "a write gets 503 and saves nothing if its copy has 200 already" {
+test "a write gets 503 and saves nothing if its instance has 200 already" {
   set_time_limit(5m)
   with_server(() => {
     _ = ready_merge()
@@ -168,9 +168,9 @@ test "a write that has waited 30 s gets 503 and saves nothing, and those behind 
   })
 }
 
-test "a write keeps its place while slow reads have all of its copy's connections" {
+test "a write keeps its place while slow reads have all of its instance's connections" {
   with_server(() => {
-    _ = start_second_copy()
+    _ = start_second_instance()
     _ = ready_merge()
     expect activate(1).status() == 200
     (_, _, statuses) = tasks.all(
@@ -217,8 +217,8 @@ test "a write that panics leaves its number behind, and costs no other write its
   })
 }
 
-// Ten writes wait at the other copy, which is sent `signal` before their turn. Returns how long a
-// later write at this one has to wait, after the activation.
+// Ten writes wait at the other instance, which is sent `signal` before their turn. Returns how long
+// a later write at this one has to wait, after the activation.
 fn delay_after(other: HostProcess, signal: unix.SignalKind) -> Duration {
   _ = ready_merge()
   (_, activated_at, saved_at) = behind_an_activation(
@@ -245,16 +245,16 @@ fn delay_after(other: HostProcess, signal: unix.SignalKind) -> Duration {
   saved_at - activated_at
 }
 
-test "the writes at a copy that has died hold nobody up" {
+test "the writes at an instance that has died hold nobody up" {
   with_server(() => {
-    expect delay_after(start_second_copy(), :kill) < 500ms
+    expect delay_after(start_second_instance(), :kill) < 500ms
     expect order_saved() == [10] and queue_size() == 0
   })
 }
 
-test "the writes at a copy that has frozen lose their places, and aren't saved when it wakes" {
+test "the writes at an instance that has frozen lose their places, and aren't saved when it wakes" {
   with_server(() => {
-    other = start_second_copy()
+    other = start_second_instance()
     expect delay_after(other, :stop) < 10s
     other.signal(:cont)
     expect group().with_port(there).post("/categories", named("11")).status() == 201

@@ -1,5 +1,5 @@
 #!/usr/bin/env python3
-"""Hotels go on editing their books through one copy of the server, while the group merges and
+"""Hotels go on editing their books through one instance of the server, while the group merges and
 splits categories through another. Every write that was accepted has to be there at the end."""
 import collections
 import concurrent.futures
