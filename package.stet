@@ -7,7 +7,8 @@ limits src/main.stet
 
   // One file says which rows a statement can reach. Plain SQL can reach any (stet doc POSTGRES).
   only src/access may use server/tables
-  only src/main may use src/access.refresh_name_keys
+  only src/name_keys may use src/access.tables_with_name_keys
+  only src/main may use src/name_keys.stet
   only src/closing may use src/access.all_open_lines, src/access.all_closed_lines
   nobody may use db.unchecked
 

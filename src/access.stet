@@ -8,10 +8,9 @@ import sql { Row }
 import server/auth
 import server/db { Tx }
 import server/http { MaybeStaff, SignedIn, Staff }
-import server/owned
 import server/tables
 import server/verbs
-import ./names
+import ./write_lock
 
 // ## Callers
 
@@ -53,22 +52,17 @@ fn find_token(hash: [u8; 32]) -> auth.LookupResult<Identity> {
   :found(Identity { account_id: owner.id, token_hash: hash }, Int(owner.role))
 }
 
-// The whole group, as something to lock.
-type Group {}
-Group is auth.TenantKind { name = "group" }
-
-pub fn take_lock(edit tx: Tx) { tx.lock(owned.any_tenant<Group>("group")) }
-
 // Each caller below, which is the only way to a table that can be written, starts its transaction
-// with this. A write takes the lock here, and keeps it until the commit, so that no other runs
-// beside it at any instance of the server. A read doesn't wait.
+// with this. It checks the token again, which may have been revoked since `sign_in` ran, as the
+// request's headers arrived.
 fn let_in(edit tx: Tx, caller: SignedIn<Identity>) {
-  // The token is checked after the wait, which may be as long as an activation.
+  // A write's token is checked under the lock, so it can't be revoked between here and the commit.
   claim before Tx.one { Tx.lock returned _ }
 
-  take_lock(edit tx)
+  // This doesn't wait: a write has the lock from `queue.check_turn`, and a read takes none. It's
+  // asked for again so that the claim above holds without relying on the queue.
+  write_lock.acquire(edit tx)
 
-  // `sign_in` ran as the request's headers arrived, and its token may have been revoked since.
   hash = caller.id.token_hash else return
   own_account = Accounts.readable(caller.owner())
   if tx.one<Int>("select id from {own_account} where token_hash = {hash}") is none {
@@ -158,6 +152,15 @@ pub fn categories_to_edit(_: GroupController) -> sql.Writable<Categories, sql.Ev
   Categories.rows()
 }
 
+// This takes no caller, so package.stet keeps it to name_keys.stet, which runs at startup.
+pub fn tables_with_name_keys() -> (
+  sql.Writable<Categories, sql.Everyone>,
+  sql.Writable<Hotels, sql.Everyone>,
+  sql.Writable<Accounts, sql.Everyone>,
+) {
+  (Categories.rows(), Hotels.rows(), Accounts.whole().shared())
+}
+
 pub type Changes {}
 Changes is tables.Shared { name = "change" }
 
@@ -190,39 +193,6 @@ pub fn all_places() -> sql.Writable<Queue, sql.Everyone> { Queue.rows() }
 pub const plain = tables.views_and_functions(["pg_stat_get_activity"])
 
 pub fn allow_plain() { tables.any_views_and_functions() }
-
-// ## At startup
-
-// Brings the stored keys into line with `names.key`, which Postgres can't work out. This has no
-// caller, so only main may use it, before it serves.
-pub fn refresh_name_keys() {
-  refresh_keys_of(Categories.rows())
-  refresh_keys_of(Hotels.rows())
-  refresh_keys_of(Accounts.whole().shared())
-}
-
-// There's no token to check, but other instances of the server may be writing.
-fn let_in_at_startup(edit tx: Tx) { take_lock(edit tx) }
-
-data Keyed is Row { id: Int, name: Text, name_key: Text }
-
-// A row that comes to share its key is marked as a twin, which the unique indexes leave out. The
-// other row is still in them.
-fn refresh_keys_of<T: sql.Named>(rows: sql.Writable<T, sql.Everyone>) {
-  for row in db.all<Keyed>("select id, name, name_key from {rows} order by id") {
-    key = names.key(row.name)
-    if key == row.name_key { continue }
-    db.transaction(tx => {
-      let_in_at_startup(edit tx)
-      holder = tx.one<Int>(
-        "select id from {rows} where name_key = {key} and not is_twin and id <> {row.id} limit 1"
-      )
-      tx.execute(
-        "update {rows} set name_key = {key}, is_twin = {holder is not none} where id = {row.id}"
-      )
-    })
-  }
-}
 
 // ## One hotel's tables
 

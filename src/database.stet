@@ -166,7 +166,7 @@ pub Migrations is db.Schema {
         """,
     ).block_rollback(),
     // A twin is a row whose name has come to count as the same as another's since it was stored
-    // (`access.refresh_name_keys`). An older build would compare names in its own way.
+    // (`name_keys.refresh`). An older build would compare names in its own way.
     db.step(
       "allow_twin_names",
       """

@@ -21,16 +21,17 @@ import ./codes
 import ./database
 import ./drafts
 import ./hotels
+import ./name_keys
 import ./queue
 import ./suppliers
 
 // No statement writes until its caller has been let in, in the same transaction.
 claim before Db.write inside db.change, db.transaction, queue.take_number, queue.give_up {
-  access.let_in returned _ or access.let_in_at_startup returned _ or access.all_places returned _
+  access.let_in returned _ or name_keys.lock_at_startup returned _ or access.all_places returned _
 }
 
 // The only writes that have no caller are those to the names' keys, at startup, and to the queue.
-claim before access.let_in_at_startup inside access.refresh_name_keys { true }
+claim before name_keys.lock_at_startup inside name_keys.refresh { true }
 claim before access.all_places inside queue.take_number, queue.give_up, queue.drop_instance { true }
 
 // Writes run one at a time, so none can make another start again.
@@ -40,7 +41,9 @@ claim before Db.write inside db.change, db.transaction, queue.take_number, queue
 
 // A request saves nothing until it has been found to be first in the queue.
 claim before Db.write inside db.change, db.transaction, queue.take_number, queue.give_up {
-  queue.check_turn returned _ or access.let_in_at_startup returned _ or access.all_places returned _
+  queue.check_turn returned _
+    or name_keys.lock_at_startup returned _
+    or access.all_places returned _
 }
 
 fn add_routes(edit router: http.Router<Identity>) {
@@ -85,7 +88,7 @@ fn main() {
     db.open_from_settings(db.all_read_committed(), plain: db.plain_of<database.Migrations>)
   access.allow_plain()
   opened.migrate<database.Migrations>()
-  with Db = opened { access.refresh_name_keys() }
+  with Db = opened { name_keys.refresh() }
 
   // Up to four cores serve requests. They share what's created above, and the database's
   // connections. Anything that's created inside this call belongs to one core

@@ -8,6 +8,7 @@ import server/db { Tx }
 import server/marks
 import server/slots
 import ./access
+import ./write_lock
 
 // ## At this instance
 
@@ -91,7 +92,7 @@ data First is Row { id: Int, number: Int }
 // Fails with `Behind` unless this write has the lowest number. Nobody can drop that while the lock
 // is held.
 fn check_turn(edit tx: Tx, id: Int) {
-  access.take_lock(edit tx)
+  write_lock.acquire(edit tx)
   first = tx.one<First>("""
     select id, number from {access.queue()}
     where exists (select 1 from {access.queue()} own where own.id = {id})
@@ -145,7 +146,7 @@ fn is_connected(number: Int) -> Bool {
 fn drop_instance(stuck: Int) {
   (here, first_in_use) = (Here.instance_id(), Here.front()[0])
   db.transaction(tx => {
-    access.take_lock(edit tx)
+    write_lock.acquire(edit tx)
     tx.execute("""
       delete from {access.all_places()}
       where copy_id in (select place.copy_id from {access.queue()} place where place.number = {stuck})
