@@ -5,7 +5,7 @@ limits src/main.stet
   may listen on ($HOST or 127.0.0.1):($PORT or 8080)
   may connect to $DATABASE_URL
 
-  // One file says which rows a statement can reach. Plain SQL can reach any (stet doc POSTGRES).
+  // One module says which rows a statement can reach. Plain SQL can reach any (stet doc POSTGRES).
   only src/access may use server/tables
   only src/name_keys may use src/access.tables_with_name_keys
   only src/main may use src/name_keys.stet
@@ -13,5 +13,6 @@ limits src/main.stet
   nobody may use db.unchecked
 
   // Every write takes its turn.
-  only src/queue may use src/access.own_place, src/access.all_places
+  only src/queue may use src/access.queued_writes, src/access.queued_writes_to_edit
+  only src/queue may use src/access.own_queued_write
   nobody may use verbs.Verbs.change

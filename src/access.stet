@@ -1,6 +1,8 @@
 // Who is calling, and which rows they may reach. A statement takes each table from one of these
 // functions, so a handler can't forget whose the rows are.
 
+part queue_table
+
 import error
 import json { Json }
 import keys
@@ -178,21 +180,6 @@ pub fn closed_months() -> sql.Rows<ClosedMonths> { ClosedMonths.rows().read_only
 pub fn closed_months_to_edit(_: GroupController) -> sql.Writable<ClosedMonths, sql.Everyone> {
   ClosedMonths.rows()
 }
-
-pub type Queue {}
-Queue is tables.Shared { name = "queued_write" }
-
-pub fn queue() -> sql.Rows<Queue> { Queue.rows().read_only() }
-
-pub fn own_place(id: Int) -> sql.Writable<Queue, sql.Everyone> { Queue.rows().where("id = {id}") }
-
-// A write takes its place before its caller is let in, and gives it up if they aren't.
-pub fn all_places() -> sql.Writable<Queue, sql.Everyone> { Queue.rows() }
-
-// All that a statement may name by itself. The queue asks this whether a connection is still open.
-pub const plain = tables.views_and_functions(["pg_stat_get_activity"])
-
-pub fn allow_plain() { tables.any_views_and_functions() }
 
 // ## One hotel's tables
 

@@ -8,7 +8,7 @@ pub type Migrations {}
 // At startup the server runs any of these that it hasn't run before. To change a table, add a step
 // at the end, and never edit one that has run.
 pub Migrations is db.Schema {
-  plain = access.plain
+  plain = access.queue_functions
   steps = [
     db.app_id("cf3fe3cd8a48747d"),
     // A foreign key to live_id can only name a live category, and stops that one being retired.

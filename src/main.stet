@@ -27,23 +27,30 @@ import ./suppliers
 
 // No statement writes until its caller has been let in, in the same transaction.
 claim before Db.write inside db.change, db.transaction, queue.take_number, queue.give_up {
-  access.let_in returned _ or name_keys.lock_at_startup returned _ or access.all_places returned _
+  access.let_in returned _
+    or name_keys.lock_at_startup returned _
+    or access.queued_writes_to_edit returned _
 }
 
 // The only writes that have no caller are those to the names' keys, at startup, and to the queue.
 claim before name_keys.lock_at_startup inside name_keys.refresh { true }
-claim before access.all_places inside queue.take_number, queue.give_up, queue.drop_instance { true }
+
+claim before access.queued_writes_to_edit inside queue.take_number,
+    queue.give_up,
+    queue.drop_instance {
+  true
+}
 
 // Writes run one at a time, so none can make another start again.
 claim before Db.write inside db.change, db.transaction, queue.take_number, queue.give_up {
-  Tx.lock returned _ or access.all_places returned _
+  Tx.lock returned _ or access.queued_writes_to_edit returned _
 }
 
 // A request saves nothing until it has been found to be first in the queue.
 claim before Db.write inside db.change, db.transaction, queue.take_number, queue.give_up {
   queue.check_turn returned _
     or name_keys.lock_at_startup returned _
-    or access.all_places returned _
+    or access.queued_writes_to_edit returned _
 }
 
 fn add_routes(edit router: http.Router<Identity>) {
@@ -86,7 +93,7 @@ fn main() {
   // commits. Each has to see what the one before it saved, which a serializable one wouldn't.
   var opened =
     db.open_from_settings(db.all_read_committed(), plain: db.plain_of<database.Migrations>)
-  access.allow_plain()
+  access.allow_queue_functions()
   opened.migrate<database.Migrations>()
   with Db = opened { name_keys.refresh() }
 

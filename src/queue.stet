@@ -64,7 +64,7 @@ fn wait_and_save<R: Owned, E>(id: Int, save: marks.Change<Tx, R, E>) -> R {
     return db.transaction(tx => {
       check_turn(edit tx, id)
       result = save(edit tx)
-      tx.execute("delete from {access.own_place(id)}")
+      tx.execute("delete from {access.own_queued_write(id)}")
       result
     }) catch Behind(behind) {
       watch.wait_for(behind.first)
@@ -76,26 +76,26 @@ fn wait_and_save<R: Owned, E>(id: Int, save: marks.Change<Tx, R, E>) -> R {
 // These are sent outside a transaction, so that they needn't wait for slow ones to end.
 fn take_number(id: Int) -> Int {
   _ = db.execute(
-    "insert into {access.all_places()} (id, copy_id) values ({id}, {Here.instance_id()})"
+    "insert into {access.queued_writes_to_edit()} (id, copy_id) values ({id}, {Here.instance_id()})"
   )
-  db.one<Int>("select number from {access.queue()} where id = {id}") else fail lost_place()
+  db.one<Int>("select number from {access.queued_writes()} where id = {id}") else fail lost_place()
 }
 
 fn give_up(id: Int) {
-  _ = db.execute("delete from {access.all_places()} where id = {id}")
+  _ = db.execute("delete from {access.queued_writes_to_edit()} where id = {id}")
 }
 
 type Behind { first: Int }
 
 data First is Row { id: Int, number: Int }
 
-// Fails with `Behind` unless this write has the lowest number. Nobody can drop that while the lock
-// is held.
+// This is where a write waits for the lock. It then fails with `Behind` unless it has the lowest
+// number. The lock comes first, so that nobody can drop that number before the commit.
 fn check_turn(edit tx: Tx, id: Int) {
   write_lock.acquire(edit tx)
   first = tx.one<First>("""
-    select id, number from {access.queue()}
-    where exists (select 1 from {access.queue()} own where own.id = {id})
+    select id, number from {access.queued_writes()}
+    where exists (select 1 from {access.queued_writes()} own where own.id = {id})
     order by number limit 1
     """)
     else fail lost_place()
@@ -135,8 +135,8 @@ fn Watch.wait_for(edit self, first: Int) {
 
 fn is_connected(number: Int) -> Bool {
   db.one<Int>("""
-    select number from {access.queue()} place
-    where number = {number} and exists (select pg_stat_get_activity(place.backend_pid))
+    select number from {access.queued_writes()} queued
+    where number = {number} and exists (select pg_stat_get_activity(queued.backend_pid))
     """)
     is not none
 }
@@ -148,8 +148,9 @@ fn drop_instance(stuck: Int) {
   db.transaction(tx => {
     write_lock.acquire(edit tx)
     tx.execute("""
-      delete from {access.all_places()}
-      where copy_id in (select place.copy_id from {access.queue()} place where place.number = {stuck})
+      delete from {access.queued_writes_to_edit()}
+      where copy_id in
+          (select queued.copy_id from {access.queued_writes()} queued where queued.number = {stuck})
         and (copy_id <> {here} or number < {first_in_use})
       """)
   })

@@ -1,4 +1,11 @@
-// The steps of every request that saves, up to its handler.
+// The way that every write goes, from its arrival to its commit:
+// 1. `access.sign_in` finds its account, as its headers arrive.
+// 2. Once its body is in, `refuse_options` turns it away if it has an unknown option.
+// 3. `queue.in_turn` gives it a number, and begins its transaction when that's near the front.
+// 4. `queue.check_turn` waits for `write_lock`. If a lower number is left, the transaction starts
+//    again.
+// 5. Its caller's `admit` checks the token again (`access.let_in`), and any hotel in the path.
+// 6. The handler runs. Then the write gives up its number and commits, which frees the lock.
 import error
 import json { Json }
 import type_parts
