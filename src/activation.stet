@@ -35,11 +35,11 @@ fn activate(group: GroupController, edit tx: Tx, change_id: Int) -> Change {
   plan = changes.find_draft(edit tx, change_id)
   for each_hotel in hotels.all(group, edit tx) {
     hotel = access.at_hotel(group, each_hotel.id)
-    repairs = drafts.current(edit tx, hotel, change_id, plan)
-    repaired = repairs.repaired()
+    drafted = drafts.current(edit tx, hotel, change_id, plan)
+    repaired = drafted.repaired()
       else fail error.conflict("Hotel {hotel.id} has unanswered questions.", code: "unanswered")
     books.replace_sources(edit tx, hotel, plan, repaired)
-    drafts.record(edit tx, hotel, change_id, repairs.shown())
+    drafts.record(edit tx, hotel, change_id, drafted.repairs)
   }
 
   // The old ones go first, since a new one may have the same name.

@@ -63,7 +63,7 @@ fn show_draft(hotel: AtHotel, edit tx: Tx, change_id: Int) -> DraftView {
   match status {
     :draft => {
       drafted = current(edit tx, hotel, change_id, change.plan.value)
-      DraftView { status, questions: drafted.questions(), repairs: drafted.shown() }
+      DraftView { status, questions: drafted.questions(), repairs: drafted.repairs }
     }
     :active => DraftView { status, questions: [], repairs: recorded(edit tx, hotel, change_id) }
   }

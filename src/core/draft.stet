@@ -53,20 +53,13 @@ pub type Basis =
   | nothing_to_decide
   | same_approver
 
-// In these three, `to` and `after` are none while the case is unanswered.
+// In these three, `to` and `after` are none while the case is unanswered, and a reply leaves them
+// out.
 pub data Move { key: Text, name: Text, from: Int, to: Int?, basis: Basis }
 pub data BudgetDraft { before: List<Line>, after: List<Line>?, basis: Basis }
 
 // The threshold is shown even while the approver is unknown, since no answer can change it.
 pub data ApprovalDraft { before: List<Rule>, threshold: Euros?, after: List<Rule>?, basis: Basis }
-
-pub data Draft {
-  codes: List<Move>,
-  suppliers: List<Move>,
-  budget: BudgetDraft,
-  approval: ApprovalDraft,
-  unsettled_months: List<YearMonth>,
-}
 
 // What the hotel is shown beside its questions.
 pub data Repairs {
@@ -76,18 +69,11 @@ pub data Repairs {
   approval: ApprovalDraft,
 }
 
-pub fn Draft.shown(take self) -> Repairs {
-  claim result.codes == old @codes and result.suppliers == old @suppliers
-  claim result.budget == old @budget and result.approval == old @approval
-
-  Repairs { codes: @codes, suppliers: @suppliers, budget: @budget, approval: @approval }
-}
-
 // It's saved when its change is activated, as the record of what was done.
-pub Repairs is Json {
-  writes_null = true
-  is_saved = true
-}
+pub Repairs is Json { is_saved = true }
+
+// The months are those that the budget question lists.
+pub data Draft { repairs: Repairs, unsettled_months: List<YearMonth> }
 
 // Each mapping is still there, once, and is now in one of the plan's targets.
 spec fn is_remapped(plan: Plan, before: [Mapping], after: [Mapping]) -> Bool {
@@ -232,40 +218,41 @@ pub fn prepare(plan: Plan, books: Books, answers: Answers) -> Draft {
   }
 
   // A split follows each answer, settles the clear cases, and asks about all the others.
-  claim result.codes.size == books.codes.size and every at in 0..books.codes.size {
-    result.codes[at].key == books.codes[at].key
+  claim result.repairs.codes.size == books.codes.size and every at in 0..books.codes.size {
+    result.repairs.codes[at].key == books.codes[at].key
       and if plan.targets.size > 1 {
-        is_right_for_code(plan, answers, books.codes[at], result.codes[at].to)
+        is_right_for_code(plan, answers, books.codes[at], result.repairs.codes[at].to)
       }
   }
 
-  claim result.suppliers.size == books.suppliers.size and every at in 0..books.suppliers.size {
-    result.suppliers[at].key == books.suppliers[at].key
-      and if plan.targets.size > 1 {
-        is_right_for_supplier(
-          plan,
-          books,
-          answers,
-          result.codes,
-          books.suppliers[at],
-          result.suppliers[at].to,
-        )
-      }
-  }
+  claim result.repairs.suppliers.size == books.suppliers.size
+    and every at in 0..books.suppliers.size {
+      result.repairs.suppliers[at].key == books.suppliers[at].key
+        and if plan.targets.size > 1 {
+          is_right_for_supplier(
+            plan,
+            books,
+            answers,
+            result.repairs.codes,
+            books.suppliers[at],
+            result.repairs.suppliers[at].to,
+          )
+        }
+    }
 
   // No answer places a code or a supplier other than the one that it was given for.
-  claim are_own_answers(answers.codes, result.codes)
-  claim are_own_answers(answers.suppliers, result.suppliers)
+  claim are_own_answers(answers.codes, result.repairs.codes)
+  claim are_own_answers(answers.suppliers, result.repairs.suppliers)
 
   // A month goes by the hotel's shares for it, and a part that has none gets nothing.
-  claim if plan.targets.size > 1 and result.budget.after is some(lines) {
+  claim if plan.targets.size > 1 and result.repairs.budget.after is some(lines) {
     every line in lines {
       shares_for(plan, answers, line.month).size == 0
         or shares_for(plan, answers, line.month).any(share => share.category_id == line.category_id)
     }
   }
 
-  claim if plan.targets.size > 1 and result.budget.after is some(lines) {
+  claim if plan.targets.size > 1 and result.repairs.budget.after is some(lines) {
     every month: YearMonth {
       if budget.are_distinct(shares_for(plan, answers, month)) {
         budget.is_shared_by(shares_for(plan, answers, month), month, books.budget, lines)
@@ -274,9 +261,9 @@ pub fn prepare(plan: Plan, books: Books, answers: Answers) -> Draft {
   }
 
   // With no shares, it follows the codes if they agree. If not, it's asked about unless it's zero.
-  claim if plan.targets.size > 1 and result.budget.after is some(lines) {
+  claim if plan.targets.size > 1 and result.repairs.budget.after is some(lines) {
     every part in plan.targets {
-      if all_point_to(plan, books, result.codes, part.id) {
+      if all_point_to(plan, books, result.repairs.codes, part.id) {
         every line in lines {
           shares_for(plan, answers, line.month).size > 0 or line.category_id == part.id
         }
@@ -288,15 +275,17 @@ pub fn prepare(plan: Plan, books: Books, answers: Answers) -> Draft {
     result.unsettled_months.has(month)
       == (plan.targets.size > 1
         and shares_for(plan, answers, month).size == 0
-        and every part in plan.targets { not all_point_to(plan, books, result.codes, part.id) }
+        and every part in plan.targets {
+          not all_point_to(plan, books, result.repairs.codes, part.id)
+        }
         and budget.cents_in(books.budget, month) != 0)
   }
 
-  claim (result.budget.after is not none) == result.unsettled_months.is_empty()
+  claim (result.repairs.budget.after is not none) == result.unsettled_months.is_empty()
 
   // Where the approvers differ, only the hotel's choice of one of them settles it.
   claim if books.rules.any(rule => rule.approver != books.rules[0].approver) {
-    match result.approval.after {
+    match result.repairs.approval.after {
       some(rules) => every new in rules { answers.approver == some(new.approver) }
       none => every rule in books.rules { answers.approver != some(rule.approver) }
     }
@@ -304,12 +293,14 @@ pub fn prepare(plan: Plan, books: Books, answers: Answers) -> Draft {
 
   // Where they're the same, nobody is asked, in a split either.
   claim if books.rules.all(rule => rule.approver == books.rules[0].approver) {
-    result.approval.after is not none
+    result.repairs.approval.after is not none
   }
 
   // The draft becomes the only record of the old books, so it has them just as they were.
-  claim result.budget.before == books.budget and result.approval.before == books.rules
-  claim starts_from(books.codes, result.codes) and starts_from(books.suppliers, result.suppliers)
+  claim result.repairs.budget.before == books.budget
+    and result.repairs.approval.before == books.rules
+  claim starts_from(books.codes, result.repairs.codes)
+    and starts_from(books.suppliers, result.repairs.suppliers)
 
   by_name = telling_names(plan)
   codes = books.codes.map(code => {
@@ -327,13 +318,14 @@ pub fn prepare(plan: Plan, books: Books, answers: Answers) -> Draft {
   }
 
   (budget_draft, unsettled_months) = draft_budget(plan, books.budget, answers, home)
-  Draft {
+  repairs = Repairs {
     codes,
     suppliers,
     budget: budget_draft,
     approval: draft_approval(plan, books.rules, answers.approver),
-    unsettled_months,
   }
+
+  Draft { repairs, unsettled_months }
 }
 
 // An answer that was given under the mapping's present name comes before what would be inferred.
@@ -532,28 +524,29 @@ pub fn Draft.questions(self) -> List<Question> {
   claim every question: Question {
     result.has(question) == match question.about {
       :code => question.months is none
-        and @codes.any(move => move.to is none and question.key == some(move.key))
+        and @repairs.codes.any(move => move.to is none and question.key == some(move.key))
       :supplier => question.months is none
-        and @suppliers.any(move => move.to is none and question.key == some(move.key))
-      :budget => @budget.after is none
+        and @repairs.suppliers.any(move => move.to is none and question.key == some(move.key))
+      :budget => @repairs.budget.after is none
         and question.key is none
         and question.months == some(@unsettled_months)
-      :approver => @approval.after is none and question.key is none and question.months is none
+      :approver =>
+        @repairs.approval.after is none and question.key is none and question.months is none
     }
   }
 
   claim result.is_empty()
-    == (@codes.all(move => move.to is not none)
-      and @suppliers.all(move => move.to is not none)
-      and @budget.after is not none
-      and @approval.after is not none)
+    == (@repairs.codes.all(move => move.to is not none)
+      and @repairs.suppliers.all(move => move.to is not none)
+      and @repairs.budget.after is not none
+      and @repairs.approval.after is not none)
 
-  var questions = unplaced(@codes, :code) + unplaced(@suppliers, :supplier)
-  if @budget.after is none {
+  var questions = unplaced(@repairs.codes, :code) + unplaced(@repairs.suppliers, :supplier)
+  if @repairs.budget.after is none {
     questions.push(Question { about: :budget, months: @unsettled_months })
   }
 
-  if @approval.after is none { questions.push(Question { about: :approver }) }
+  if @repairs.approval.after is none { questions.push(Question { about: :approver }) }
   questions
 }
 
@@ -573,17 +566,17 @@ pub fn Draft.repaired(self) -> Books? {
 
   // They're just what the hotel was shown.
   claim if result is some(after) {
-    are_as_shown(@codes, after.codes)
-      and are_as_shown(@suppliers, after.suppliers)
-      and @budget.after == some(after.budget)
-      and @approval.after == some(after.rules)
+    are_as_shown(@repairs.codes, after.codes)
+      and are_as_shown(@repairs.suppliers, after.suppliers)
+      and @repairs.budget.after == some(after.budget)
+      and @repairs.approval.after == some(after.rules)
   }
 
   Books {
-    codes: try moved(@codes),
-    suppliers: try moved(@suppliers),
-    budget: try @budget.after,
-    rules: try @approval.after,
+    codes: try moved(@repairs.codes),
+    suppliers: try moved(@repairs.suppliers),
+    budget: try @repairs.budget.after,
+    rules: try @repairs.approval.after,
   }
 }
 

@@ -45,7 +45,7 @@ test "a merge with one approver needs no answers" {
 test "a merge asks which approver stays, and the answer doesn't bring their threshold" {
   books = Books { rules: [rule(1, 500, "Ana"), rule(2, 200, "Rui")] }
   asked = prepare(merge, books, Answers { approver: each(none, some("Someone who left")) })
-  expect topics(asked) == [:approver] and asked.approval.threshold == some(200)
+  expect topics(asked) == [:approver] and asked.repairs.approval.threshold == some(200)
   expect prepare(merge, books, Answers { approver: "Ana" }).repaired()
     == Books { rules: [rule(7, 200, "Ana")] }
 }
@@ -56,7 +56,7 @@ test "a hotel with nothing in the categories is asked nothing" {
 
 test "a split settles a code by its name, unless the old category had that name too" {
   books = Books { codes: [mapping("a", "ÁGUA"), mapping("b", "Energia"), mapping("c", "Outros")] }
-  expect prepare(split, books, Answers {}).codes.map(code => code.to) == [8, none, none]
+  expect prepare(split, books, Answers {}).repairs.codes.map(code => code.to) == [8, none, none]
 }
 
 test "the budget and the suppliers follow the codes only if those all go one way" {
@@ -72,7 +72,8 @@ test "the budget and the suppliers follow the codes only if those all go one way
   expect topics(prepare(split, Books { ..books, codes: [] }, apart)) == [:supplier, :budget]
 
   together = prepare(split, books, Answers { codes: placed("b", "Outros", 8) })
-  expect together.suppliers[0].to == 8 and together.budget.after == some([line(8, 90)])
+  expect together.repairs.suppliers[0].to == 8
+    and together.repairs.budget.after == some([line(8, 90)])
 }
 
 test "an inactive code of another part counts against answered codes too, and settles nothing" {
@@ -85,8 +86,11 @@ test "an inactive code of another part counts against answered codes too, and se
 
   elsewhere = Answers { codes: placed("a", "Outros", 7) }
   expect topics(prepare(split, books, elsewhere)) == [:supplier, :budget]
-  expect prepare(split, Books { ..copy books, budget: [line(1, 0)] }, elsewhere).budget.after
-    == some([line(7, 0), line(8, 0)])
+  expect prepare(
+    split,
+    Books { ..copy books, budget: [line(1, 0)] },
+    elsewhere,
+  ).repairs.budget.after == some([line(7, 0), line(8, 0)])
   expect topics(prepare(split, books, Answers { codes: placed("a", "Outros", 8) })) == []
   expect topics(prepare(split, Books { ..books, codes: [] }, elsewhere)) == [:supplier, :budget]
 }
@@ -112,7 +116,7 @@ test "an answer overrules what was inferred" {
 }
 
 test "a split doesn't ask how to share a budget of zero" {
-  expect prepare(split, Books { budget: [line(1, 0)] }, Answers {}).budget.after
+  expect prepare(split, Books { budget: [line(1, 0)] }, Answers {}).repairs.budget.after
     == some([line(7, 0), line(8, 0)])
 }
 
@@ -132,11 +136,11 @@ test "a month goes by its own shares, or the general ones, or the codes, or else
   coded = Books { ..books, codes: [mapping("a", "Água")] }
   general = Answers { ..march_alone, shares: [Share { category_id: 7, weight: 1 }] }
   march = in_month(3, 7, 0)
-  expect prepare(split, coded, general).budget.after == some([march, in_month(4, 7, 0)])
-  expect prepare(split, coded, march_alone).budget.after == some([march, in_month(4, 8, 0)])
-  expect prepare(split, books, march_alone).budget.after
+  expect prepare(split, coded, general).repairs.budget.after == some([march, in_month(4, 7, 0)])
+  expect prepare(split, coded, march_alone).repairs.budget.after == some([march, in_month(4, 8, 0)])
+  expect prepare(split, books, march_alone).repairs.budget.after
     == some([march, in_month(4, 7, 0), in_month(4, 8, 0)])
-  expect prepare(split, each(books, coded), march_alone).budget.basis == :answered
+  expect prepare(split, each(books, coded), march_alone).repairs.budget.basis == :answered
 }
 
 test "only the months that nothing settles are asked about, in order" {
@@ -146,7 +150,7 @@ test "only the months that nothing settles are asked about, in order" {
 }
 
 test "a merge, or a month with no line, makes no use of a month's shares" {
-  expect prepare(merge, Books { budget: [line(1, 5)] }, march_alone).budget.basis == :merged
+  expect prepare(merge, Books { budget: [line(1, 5)] }, march_alone).repairs.budget.basis == :merged
   books = Books { budget: [in_month(4, 1, 0)] }
   expect prepare(split, books, march_alone) == prepare(split, books, Answers {})
 }
