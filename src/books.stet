@@ -13,7 +13,6 @@ import ./core/draft { Books, Mapping, Plan }
 pub fn load(edit tx: Tx, hotel: AtHotel, plan: Plan) -> Books {
   Books {
     codes: codes(edit tx, hotel, plan),
-    inactive_names: inactive_names(edit tx, hotel, plan),
     suppliers: suppliers(edit tx, hotel, plan),
     budget: budget_lines(edit tx, hotel, plan),
     rules: rules(edit tx, hotel, plan),
@@ -27,7 +26,7 @@ pub fn codes(edit tx: Tx, hotel: AtHotel, plan: Plan) -> List<Mapping> {
     """)
 }
 
-fn inactive_names(edit tx: Tx, hotel: AtHotel, plan: Plan) -> List<Text> {
+pub fn inactive_names(edit tx: Tx, hotel: AtHotel, plan: Plan) -> List<Text> {
   tx.all<Text>("""
     select name from {access.codes(hotel)} where not is_active and category_id = any({plan.source_ids()})
     """)

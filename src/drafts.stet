@@ -31,11 +31,17 @@ pub fn current(edit tx: Tx, hotel: AtHotel, change_id: Int, plan: Plan) -> Draft
   // It's the proved calculation, on this hotel's books and its answers to this change.
   claim if succeeds {
     last books.load(hotel: hotel, plan: plan) returned loaded
+      and last books.inactive_names(hotel: hotel, plan: plan) returned inactive
       and last answers.load(hotel: hotel, change_id: change_id) returned said
-      and result == draft.prepare(plan, loaded, said)
+      and result == draft.prepare(plan, loaded, inactive, said)
   }
 
-  draft.prepare(plan, books.load(edit tx, hotel, plan), answers.load(edit tx, hotel, change_id))
+  draft.prepare(
+    plan,
+    books.load(edit tx, hotel, plan),
+    books.inactive_names(edit tx, hotel, plan),
+    answers.load(edit tx, hotel, change_id),
+  )
 }
 
 // The books lose their old lines and rules at activation, so this is the only trace of those.

@@ -21,11 +21,9 @@ pub fn Plan.has_target(self, id: Int) -> Bool { @targets.any(target => target.id
 // An active local code or a supplier's default. The key is the code or the supplier's number.
 pub data Mapping is Row { key: Text, name: Text, category_id: Int }
 
-// The part of one hotel's books that's in a plan's sources. A change never moves an inactive code,
-// so only the names of those are here.
+// The rows of one hotel's books that a change replaces, or those that it puts in their place.
 pub data Books {
   codes: List<Mapping> = [],
-  inactive_names: List<Text> = [],
   suppliers: List<Mapping> = [],
   budget: List<Line> = [],
   rules: List<Rule> = [],
@@ -128,10 +126,10 @@ spec fn names_other_part(plan: Plan, name: Str, id: Int) -> Bool {
 
 // The hotel has active codes in the old category, and every one of them goes to this part. None of
 // its inactive ones is a sign that it has spent on another.
-spec fn all_point_to(plan: Plan, books: Books, codes: [Move], id: Int) -> Bool {
+spec fn all_point_to(plan: Plan, inactive_names: [Text], codes: [Move], id: Int) -> Bool {
   codes.size > 0
     and every code in codes { code.to == some(id) }
-    and every name in books.inactive_names { not names_other_part(plan, name, id) }
+    and every name in inactive_names { not names_other_part(plan, name, id) }
 }
 
 // Where a split puts a code. It's none, and so asked about, exactly when the case isn't clear.
@@ -146,7 +144,7 @@ spec fn is_right_for_code(plan: Plan, answers: Answers, code: Mapping, to: Int?)
 // The same for a supplier, given where the hotel's codes go.
 spec fn is_right_for_supplier(
   plan: Plan,
-  books: Books,
+  inactive_names: [Text],
   answers: Answers,
   codes: [Move],
   supplier: Mapping,
@@ -154,8 +152,8 @@ spec fn is_right_for_supplier(
 ) -> Bool {
   if chosen_part(plan, answers.suppliers, supplier) is some(id) { return to == some(id) }
   match to {
-    some(id) => all_point_to(plan, books, codes, id)
-    none => every part in plan.targets { not all_point_to(plan, books, codes, part.id) }
+    some(id) => all_point_to(plan, inactive_names, codes, id)
+    none => every part in plan.targets { not all_point_to(plan, inactive_names, codes, part.id) }
   }
 }
 
@@ -170,7 +168,9 @@ spec fn shares_for(plan: Plan, answers: Answers, month: YearMonth) -> [Share] {
   if are_for_parts(plan, answers.shares) { answers.shares } else { [] }
 }
 
-pub fn prepare(plan: Plan, books: Books, answers: Answers) -> Draft {
+// `inactive_names` are those of the hotel's inactive codes in the plan's sources. A change never
+// moves such a code, but its name can make a split unclear.
+pub fn prepare(plan: Plan, books: Books, inactive_names: [Text], answers: Answers) -> Draft {
   claim if result.repaired() is some(after) {
     is_remapped(plan, books.codes, after.codes)
       and is_remapped(plan, books.suppliers, after.suppliers)
@@ -231,7 +231,7 @@ pub fn prepare(plan: Plan, books: Books, answers: Answers) -> Draft {
         and if plan.targets.size > 1 {
           is_right_for_supplier(
             plan,
-            books,
+            inactive_names,
             answers,
             result.repairs.codes,
             books.suppliers[at],
@@ -263,7 +263,7 @@ pub fn prepare(plan: Plan, books: Books, answers: Answers) -> Draft {
   // With no shares, it follows the codes if they agree. If not, it's asked about unless it's zero.
   claim if plan.targets.size > 1 and result.repairs.budget.after is some(lines) {
     every part in plan.targets {
-      if all_point_to(plan, books, result.repairs.codes, part.id) {
+      if all_point_to(plan, inactive_names, result.repairs.codes, part.id) {
         every line in lines {
           shares_for(plan, answers, line.month).size > 0 or line.category_id == part.id
         }
@@ -276,7 +276,7 @@ pub fn prepare(plan: Plan, books: Books, answers: Answers) -> Draft {
       == (plan.targets.size > 1
         and shares_for(plan, answers, month).size == 0
         and every part in plan.targets {
-          not all_point_to(plan, books, result.repairs.codes, part.id)
+          not all_point_to(plan, inactive_names, result.repairs.codes, part.id)
         }
         and budget.cents_in(books.budget, month) != 0)
   }
@@ -308,7 +308,7 @@ pub fn prepare(plan: Plan, books: Books, answers: Answers) -> Draft {
     place(plan, code, answers.codes.get(code.key), namesake, :same_name)
   })
 
-  home = home_part(plan, books, codes)
+  home = home_part(plan, inactive_names, codes)
   suppliers = books.suppliers.map(supplier => {
     place(plan, supplier, answers.suppliers.get(supplier.key), home, :follows_codes)
   })
@@ -385,16 +385,18 @@ fn telling_names(plan: Plan) -> Map<Text, Int> {
 }
 
 // Returns the part that suppliers and the budget follow the codes to, if there is one.
-fn home_part(plan: Plan, books: Books, codes: [Move]) -> Int? {
-  claim every id: Int { (result == some(id)) == all_point_to(plan, books, codes, id) }
+fn home_part(plan: Plan, inactive_names: [Text], codes: [Move]) -> Int? {
+  claim every id: Int {
+    (result == some(id)) == all_point_to(plan, inactive_names, codes, id)
+  }
 
   home = try common_target(codes)
-  if books.inactive_names.is_empty() { return home }
+  if inactive_names.is_empty() { return home }
 
   old_names = Set.of(plan.sources.map(source => names.key(source.name)))
   other_parts =
     Set.of(plan.targets.filter(part => part.id != home).map(part => names.key(part.name)))
-  for name in books.inactive_names {
+  for name in inactive_names {
     key = names.key(name)
     if other_parts.has(key) and not old_names.has(key) { return none }
   }

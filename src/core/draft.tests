@@ -24,6 +24,10 @@ fn placed(key: Str, name: Str, category_id: Int) -> Map<Text, Placed> {
   Map.of_pairs([(copy key, Placed { name, category_id })])
 }
 
+fn draft_of(plan: Plan, books: Books, answers: Answers, inactive_names: [Text] = []) -> Draft {
+  prepare(plan, books, inactive_names, answers)
+}
+
 fn topics(draft: Draft) -> List<Topic> { draft.questions().map(question => question.about) }
 
 test "a merge with one approver needs no answers" {
@@ -34,7 +38,7 @@ test "a merge with one approver needs no answers" {
     rules: [rule(1, 500, "Ana"), rule(2, 200, "Ana")],
   }
 
-  expect prepare(merge, books, Answers {}).repaired() == Books {
+  expect draft_of(merge, books, Answers {}).repaired() == Books {
     codes: [mapping("a", "Luz", 7), mapping("b", "Gás", 7)],
     suppliers: [mapping("s", "Galp", 7)],
     budget: [line(7, 11.01)],
@@ -44,19 +48,19 @@ test "a merge with one approver needs no answers" {
 
 test "a merge asks which approver stays, and the answer doesn't bring their threshold" {
   books = Books { rules: [rule(1, 500, "Ana"), rule(2, 200, "Rui")] }
-  asked = prepare(merge, books, Answers { approver: each(none, some("Someone who left")) })
+  asked = draft_of(merge, books, Answers { approver: each(none, some("Someone who left")) })
   expect topics(asked) == [:approver] and asked.repairs.approval.threshold == some(200)
-  expect prepare(merge, books, Answers { approver: "Ana" }).repaired()
+  expect draft_of(merge, books, Answers { approver: "Ana" }).repaired()
     == Books { rules: [rule(7, 200, "Ana")] }
 }
 
 test "a hotel with nothing in the categories is asked nothing" {
-  expect prepare(each(merge, split), Books {}, Answers {}).repaired() == Books {}
+  expect draft_of(each(merge, split), Books {}, Answers {}).repaired() == Books {}
 }
 
 test "a split settles a code by its name, unless the old category had that name too" {
   books = Books { codes: [mapping("a", "ÁGUA"), mapping("b", "Energia"), mapping("c", "Outros")] }
-  expect prepare(split, books, Answers {}).repairs.codes.map(code => code.to) == [8, none, none]
+  expect draft_of(split, books, Answers {}).repairs.codes.map(code => code.to) == [8, none, none]
 }
 
 test "the budget and the suppliers follow the codes only if those all go one way" {
@@ -66,12 +70,12 @@ test "the budget and the suppliers follow the codes only if those all go one way
     budget: [line(1, 90)],
   }
 
-  expect topics(prepare(split, books, Answers {})) == [:code, :supplier, :budget]
+  expect topics(draft_of(split, books, Answers {})) == [:code, :supplier, :budget]
   apart = Answers { codes: placed("b", "Outros", 7) }
-  expect topics(prepare(split, books, apart)) == [:supplier, :budget]
-  expect topics(prepare(split, Books { ..books, codes: [] }, apart)) == [:supplier, :budget]
+  expect topics(draft_of(split, books, apart)) == [:supplier, :budget]
+  expect topics(draft_of(split, Books { ..books, codes: [] }, apart)) == [:supplier, :budget]
 
-  together = prepare(split, books, Answers { codes: placed("b", "Outros", 8) })
+  together = draft_of(split, books, Answers { codes: placed("b", "Outros", 8) })
   expect together.repairs.suppliers[0].to == 8
     and together.repairs.budget.after == some([line(8, 90)])
 }
@@ -79,20 +83,20 @@ test "the budget and the suppliers follow the codes only if those all go one way
 test "an inactive code of another part counts against answered codes too, and settles nothing" {
   books = Books {
     codes: [mapping("a", "Outros")],
-    inactive_names: ["á\u{ad}gua"],
     suppliers: [mapping("s", "EPAL")],
     budget: [line(1, 90)],
   }
 
+  inactive_names: List<Text> = ["á\u{ad}gua"]
   elsewhere = Answers { codes: placed("a", "Outros", 7) }
-  expect topics(prepare(split, books, elsewhere)) == [:supplier, :budget]
-  expect prepare(
-    split,
-    Books { ..copy books, budget: [line(1, 0)] },
-    elsewhere,
-  ).repairs.budget.after == some([line(7, 0), line(8, 0)])
-  expect topics(prepare(split, books, Answers { codes: placed("a", "Outros", 8) })) == []
-  expect topics(prepare(split, Books { ..books, codes: [] }, elsewhere)) == [:supplier, :budget]
+  expect topics(draft_of(split, books, elsewhere, inactive_names)) == [:supplier, :budget]
+  unfunded = Books { ..copy books, budget: [line(1, 0)] }
+  expect draft_of(split, unfunded, elsewhere, inactive_names).repairs.budget.after
+    == some([line(7, 0), line(8, 0)])
+  same_part = Answers { codes: placed("a", "Outros", 8) }
+  expect topics(draft_of(split, books, same_part, inactive_names)) == []
+  expect topics(draft_of(split, Books { ..books, codes: [] }, elsewhere, inactive_names))
+    == [:supplier, :budget]
 }
 
 test "an answer overrules what was inferred" {
@@ -108,7 +112,7 @@ test "an answer overrules what was inferred" {
     shares: [Share { category_id: 7, weight: 1 }, Share { category_id: 8, weight: 2 }],
   }
 
-  expect prepare(split, books, answers).repaired() == Books {
+  expect draft_of(split, books, answers).repaired() == Books {
     codes: [mapping("a", "Água", 7)],
     suppliers: [mapping("s", "EPAL", 8)],
     budget: [line(7, 30), line(8, 60)],
@@ -116,7 +120,7 @@ test "an answer overrules what was inferred" {
 }
 
 test "a split doesn't ask how to share a budget of zero" {
-  expect prepare(split, Books { budget: [line(1, 0)] }, Answers {}).repairs.budget.after
+  expect draft_of(split, Books { budget: [line(1, 0)] }, Answers {}).repairs.budget.after
     == some([line(7, 0), line(8, 0)])
 }
 
@@ -136,21 +140,23 @@ test "a month goes by its own shares, or the general ones, or the codes, or else
   coded = Books { ..books, codes: [mapping("a", "Água")] }
   general = Answers { ..march_alone, shares: [Share { category_id: 7, weight: 1 }] }
   march = in_month(3, 7, 0)
-  expect prepare(split, coded, general).repairs.budget.after == some([march, in_month(4, 7, 0)])
-  expect prepare(split, coded, march_alone).repairs.budget.after == some([march, in_month(4, 8, 0)])
-  expect prepare(split, books, march_alone).repairs.budget.after
+  expect draft_of(split, coded, general).repairs.budget.after == some([march, in_month(4, 7, 0)])
+  expect draft_of(split, coded, march_alone).repairs.budget.after
+    == some([march, in_month(4, 8, 0)])
+  expect draft_of(split, books, march_alone).repairs.budget.after
     == some([march, in_month(4, 7, 0), in_month(4, 8, 0)])
-  expect prepare(split, each(books, coded), march_alone).repairs.budget.basis == :answered
+  expect draft_of(split, each(books, coded), march_alone).repairs.budget.basis == :answered
 }
 
 test "only the months that nothing settles are asked about, in order" {
   lines = [in_month(9, 1, 5), in_month(3, 1, 5), in_month(4, 1, 0), in_month(1, 1, 5)]
-  expect prepare(split, Books { budget: lines }, march_alone).questions()
+  expect draft_of(split, Books { budget: lines }, march_alone).questions()
     == [Question { about: :budget, months: [lines[3].month, lines[0].month] }]
 }
 
 test "a merge, or a month with no line, makes no use of a month's shares" {
-  expect prepare(merge, Books { budget: [line(1, 5)] }, march_alone).repairs.budget.basis == :merged
+  expect draft_of(merge, Books { budget: [line(1, 5)] }, march_alone).repairs.budget.basis
+    == :merged
   books = Books { budget: [in_month(4, 1, 0)] }
-  expect prepare(split, books, march_alone) == prepare(split, books, Answers {})
+  expect draft_of(split, books, march_alone) == draft_of(split, books, Answers {})
 }
