@@ -302,7 +302,7 @@ pub fn prepare(plan: Plan, books: Books, inactive_names: [Text], answers: Answer
   claim starts_from(books.codes, result.repairs.codes)
     and starts_from(books.suppliers, result.repairs.suppliers)
 
-  by_name = telling_names(plan)
+  by_name = parts_by_name(plan)
   codes = books.codes.map(code => {
     namesake = by_name.get(names.key(code.name))
     place(plan, code, answers.codes.get(code.key), namesake, :same_name)
@@ -355,10 +355,20 @@ fn place(
   open
 }
 
-// Returns the targets by their names' keys. It leaves out a name that an old category had too,
-// since a code of that name may cover all of the old category. It also leaves out one that two
-// parts share, as they may in a draft that an older build stored.
-fn telling_names(plan: Plan) -> Map<Text, Int> {
+data PartName { key: Text, id: Int }
+
+// Returns the names that link a code to a part. One that an old category had too tells nothing,
+// since a code of that name may cover all of the old category.
+fn telling_names(plan: Plan) -> List<PartName> {
+  old_names = Set.of(plan.sources.map(source => names.key(source.name)))
+  plan.targets
+    .map(target => PartName { key: names.key(target.name), id: target.id })
+    .filter(part => not old_names.has(part.key))
+}
+
+// Returns the part that each telling name picks out, by its key. That leaves out a name that two
+// parts have, as they may in a draft that an older build stored.
+fn parts_by_name(plan: Plan) -> Map<Text, Int> {
   claim every key, id in result {
     plan.targets.any(target => target.id == id and names.key(target.name) == key)
       and plan.targets.all(target => target.id == id or names.key(target.name) != key)
@@ -373,12 +383,24 @@ fn telling_names(plan: Plan) -> Map<Text, Int> {
       )
   }
 
-  old_names = Set.of(plan.sources.map(source => names.key(source.name)))
-  parts = plan.targets.map(target => (names.key(target.name), target.id))
+  parts = telling_names(plan)
   var by_name = Map<Text, Int>()
-  for (key, id) in parts {
-    is_shared = parts.any(other => other.1 != id and other.0 == key)
-    if not old_names.has(key) and not is_shared { by_name[key] = id }
+  for part in parts {
+    has_twin = parts.any(other => other.id != part.id and other.key == part.key)
+    if not has_twin { by_name[part.key] = part.id }
+  }
+
+  prove every part in parts {
+    by_name.has(part.key) or parts.any(other => other.id != part.id and other.key == part.key)
+  }
+
+  prove every target in plan.targets {
+    plan.sources.any(source => names.key(source.name) == names.key(target.name))
+      or parts.any(part => part.id == target.id and part.key == names.key(target.name))
+  }
+
+  prove every part in parts {
+    plan.targets.any(target => part.id == target.id and part.key == names.key(target.name))
   }
 
   by_name
@@ -393,15 +415,9 @@ fn home_part(plan: Plan, inactive_names: [Text], codes: [Move]) -> Int? {
   home = try common_target(codes)
   if inactive_names.is_empty() { return home }
 
-  old_names = Set.of(plan.sources.map(source => names.key(source.name)))
   other_parts =
-    Set.of(plan.targets.filter(part => part.id != home).map(part => names.key(part.name)))
-  for name in inactive_names {
-    key = names.key(name)
-    if other_parts.has(key) and not old_names.has(key) { return none }
-  }
-
-  home
+    Set.of(telling_names(plan).filter(part => part.id != home).map(part => copy part.key))
+  if inactive_names.any(name => other_parts.has(names.key(name))) { none } else { home }
 }
 
 // Returns the target that all of the codes go to, if there are some and they agree.
@@ -446,14 +462,16 @@ fn draft_budget(
   claim if plan.targets.size == 1 { result.0.after is not none }
 
   month_shares = fitting_month_shares(plan, answers.month_shares)
-  (shares, general_basis) = choose_shares(plan, answers.shares, home)
-  if general_basis == :nothing_to_decide {
+  settled = choose_shares(plan, answers.shares, home)
+  if settled is none {
     unsettled = budget.funded_months(lines).filter(month => not month_shares.has(month))
     if not unsettled.is_empty() {
       return (BudgetDraft { before: lines, after: none, basis: :unanswered }, unsettled)
     }
   }
 
+  // If nothing settled them, the months that lack their own are zero, and each part gets zero.
+  (shares, general_basis) = settled else (even_shares(plan), Basis.nothing_to_decide)
   basis: Basis = if lines.any(line => month_shares.has(line.month)) {
     :answered
   } else {
@@ -481,13 +499,16 @@ fn fits(plan: Plan, answer: [Share]) -> Bool {
   not answer.is_empty() and answer.all(share => plan.has_target(share.category_id))
 }
 
-// Returns the shares for a month with no shares of its own. The last only do for a month of zero.
-fn choose_shares(plan: Plan, answer: [Share], home: Int?) -> (List<Share>, Basis) {
-  evenly = plan.targets.map(target => Share { category_id: target.id, weight: 1 })
-  if plan.targets.size == 1 { return (evenly, :merged) }
+// Returns the shares for the months that lack their own, or none if nothing settles those.
+fn choose_shares(plan: Plan, answer: [Share], home: Int?) -> (List<Share>, Basis)? {
+  if plan.targets.size == 1 { return (even_shares(plan), :merged) }
   if fits(plan, answer) { return (answer, :answered) }
   if home is some(category_id) { return ([Share { category_id, weight: 1 }], :follows_codes) }
-  (evenly, :nothing_to_decide)
+  none
+}
+
+fn even_shares(plan: Plan) -> List<Share> {
+  plan.targets.map(target => Share { category_id: target.id, weight: 1 })
 }
 
 fn draft_approval(plan: Plan, rules: [Rule], answer: Text?) -> ApprovalDraft {
