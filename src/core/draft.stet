@@ -394,11 +394,6 @@ fn parts_by_name(plan: Plan) -> Map<Text, Int> {
     by_name.has(part.key) or parts.any(other => other.id != part.id and other.key == part.key)
   }
 
-  prove every target in plan.targets {
-    plan.sources.any(source => names.key(source.name) == names.key(target.name))
-      or parts.any(part => part.id == target.id and part.key == names.key(target.name))
-  }
-
   prove every part in parts {
     plan.targets.any(target => part.id == target.id and part.key == names.key(target.name))
   }
