@@ -2,57 +2,58 @@
 """One hotel has every month that's allowed, and gives the largest budget answer to a 100-way split.
 The group then closes 25 years of the result, and merges the parts back."""
 import json
-import time
 
-from harness import Client, server
+from harness import Group, server, shares, target_ids, timed
+from large_books import EVERY_MONTH, LARGEST_AMOUNT, LARGEST_WEIGHT, MOST_PARTS, split_longest_budget
 
-PARTS, WITH_OWN_SHARES, CLOSED = 100, 120, 300
-MONTHS = [f"{year}-{month:02}" for year in range(2000, 2100) for month in range(1, 13)]
-AMOUNT = 1_000_000_000
+WITH_OWN_SHARES, CLOSED = EVERY_MONTH[:120], EVERY_MONTH[:300]
 
 
-def timed(label, client, *request):
-    started = time.monotonic()
-    reply = client.call(*request)
-    print(f"{label}: {time.monotonic() - started:.2f} s")
-    return reply
+def answer_and_activate(group, hotel, split):
+    """Returns the lines that the split made."""
+    assert hotel.draft(split)["questions"] == [{"about": "budget", "months": EVERY_MONTH}]
+    parts = target_ids(split)
+    general = {part: LARGEST_WEIGHT for part in parts}
+    own = {
+        month: {part: LARGEST_WEIGHT - n * part * 10**6 for part in parts}
+        for n, month in enumerate(WITH_OWN_SHARES)
+    }
+    month_shares = [{"month": month, "shares": shares(weights)} for month, weights in own.items()]
+    body = json.dumps({"shares": shares(general), "months": month_shares}, indent=4)
+    with timed("answer"):
+        hotel.put(f"/changes/{split['id']}/budget", body)
+    assert hotel.questions() == [[]]
+    with timed("split"):
+        group.activate(split)
 
-
-with server() as port:
-    group = Client(port)
-    path, token = group.open_hotel("Porto")
-    hotel = Client(port, token)
-    category = group.call("POST", "/categories", {"name": "Tudo"})["id"]
-    for month in MONTHS:
-        hotel.call("PUT", f"{path}/budget/{month}/{category}", {"amount": AMOUNT})
-
-    names = [f"Parte {n}" for n in range(PARTS)]
-    split = group.call("POST", "/splits", {"category_id": category, "into": names})
-    parts, draft = [part["id"] for part in split["targets"]], f"{path}/changes/{split['id']}"
-    assert hotel.call("GET", draft)["questions"] == [{"about": "budget", "months": MONTHS}]
-
-    general = {part: 10**11 for part in parts}
-    own = {month: {part: 10**11 - n * part * 10**6 for part in parts} for n, month in enumerate(MONTHS[:WITH_OWN_SHARES])}
-
-    def shares(weights):
-        return [{"category_id": part, "weight": weight} for part, weight in weights.items()]
-
-    months = [{"month": month, "shares": shares(weights)} for month, weights in own.items()]
-    timed("answer", hotel, "PUT", f"{draft}/budget", json.dumps({"shares": shares(general), "months": months}, indent=4))
-    assert [item["questions"] for item in hotel.items(f"{path}/questions")] == [[]]
-    timed("split", group, "POST", f"/changes/{split['id']}/activate")
-    lines = hotel.call("GET", draft)["repairs"]["budget"]["after"]
-    assert len(lines) == len(MONTHS) * PARTS
+    lines = hotel.draft(split)["repairs"]["budget"]["after"]
+    assert len(lines) == len(EVERY_MONTH) * MOST_PARTS
     for line in lines:
         weights = own.get(line["month"], general)
-        whole = sum(weights.values())
-        assert abs(int(line["amount"] * 100) * whole - AMOUNT * 100 * weights[line["category_id"]]) < whole
+        weight, whole = weights[line["category_id"]], sum(weights.values())
+        assert abs(int(line["amount"] * 100) * whole - LARGEST_AMOUNT * 100 * weight) < whole
+    return lines
 
-    timed("closing", group, "PUT", "/closed-months", {"through": MONTHS[CLOSED - 1]})
-    merge = group.call("POST", "/merges", {"category_ids": parts, "into": "Tudo"})
-    timed("merge", group, "POST", f"/changes/{merge['id']}/activate")
-    totals = [(row["month"], row["total"], row["is_closed"]) for row in hotel.items(f"{path}/budget")]
-    assert totals == [(month, AMOUNT, n < CLOSED) for n, month in enumerate(MONTHS)]
-    now_in = [merge["targets"][0]["id"]]
-    kept = [{**line, "now_in": now_in} for line in lines if line["month"] == MONTHS[1]]
-    assert hotel.call("GET", f"{path}/budget/{MONTHS[1]}")["lines"] == kept
+
+def close_and_merge_back(group, hotel, split, lines):
+    with timed("closing"):
+        group.close_through(CLOSED[-1])
+    merge = group.merge(target_ids(split), "Tudo")
+    with timed("merge"):
+        group.activate(merge)
+
+    totals = [(row["month"], row["total"], row["is_closed"]) for row in hotel.items(f"{hotel.path}/budget")]
+    assert totals == [(month, LARGEST_AMOUNT, month in CLOSED) for month in EVERY_MONTH]
+    kept = [{**line, "now_in": target_ids(merge)} for line in lines if line["month"] == CLOSED[1]]
+    assert hotel.get(f"/budget/{CLOSED[1]}")["lines"] == kept
+
+
+def main():
+    with server() as port:
+        group = Group(port)
+        hotel, split = split_longest_budget(group)
+        lines = answer_and_activate(group, hotel, split)
+        close_and_merge_back(group, hotel, split, lines)
+
+
+main()
