@@ -54,9 +54,8 @@ fn find_token(hash: [u8; 32]) -> auth.LookupResult<Identity> {
   :found(Identity { account_id: owner.id, token_hash: hash }, Int(owner.role))
 }
 
-// Each caller below, which is the only way to a table that can be written, starts its transaction
-// with this. It checks the token again, which may have been revoked since `sign_in` ran, as the
-// request's headers arrived.
+// A handler needs one of the callers below to write to a table, and each of those calls this. It
+// checks the token again, which may have been revoked since `sign_in` saw the request's headers.
 fn let_in(edit tx: Tx, caller: SignedIn<Identity>) {
   // A write's token is checked under the lock, so it can't be revoked between here and the commit.
   claim before Tx.one { Tx.lock returned _ }

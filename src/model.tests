@@ -5,7 +5,7 @@ import random { Rng }
 import server/test_db
 import ./scenes/helpers/client {
   Desk, activate, add_category, by_month, chosen, close, group, merge, open_hotel, placed_in,
-  refusal, shares_for, shared_by, split,
+  refusal, shared_by, shares_for, split,
 }
 
 // Category 7 is named "c7". A split always has two parts.

@@ -4,8 +4,8 @@ import server/scenarios { set_peer, wait }
 import server/test_db
 import ../main { with_server }
 import ./helpers/client {
-  Desk, activate, add_category, by_month, close, group, merge, open_hotel, refusal, shares_for,
-  shared_by, split,
+  Desk, activate, add_category, by_month, close, group, merge, open_hotel, refusal, shared_by,
+  shares_for, split,
 }
 import ./helpers/fixtures { evenly, laundry, set_clock }
 import ./helpers/postgres { stored_budget }

@@ -1,7 +1,7 @@
 // Splitting a budget month by month.
 import ../main { with_server }
 import ./helpers/client {
-  activate, by_month, close, group, merge, named, placed_in, refusal, shares_for, shared_by,
+  activate, by_month, close, group, merge, named, placed_in, refusal, shared_by, shares_for,
 }
 import ./helpers/fixtures { evenly, laundry }
 import ./helpers/postgres { stored_budget }
